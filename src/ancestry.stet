@@ -20,13 +20,25 @@ spec fn count_in(parts: Map<Source, Nat>, source: Source) -> Int {
 pub spec fn Ancestry.part(self, source: Source) -> Int { count_in(@parts, source) }
 pub spec fn Ancestry.whole(self) -> Int { big.power(2, @halvings) }
 
-pub spec fn Ancestry.is_all(self, source: Source) -> Bool { @part(source) == @whole() }
+pub spec fn Ancestry.is_all(self, source: Source) -> Bool {
+  every other: Source {
+    @part(other) == if other == source { @whole() } else { 0 }
+  }
+}
 
 // Whether each share is the mean of the parents' shares, with the denominators multiplied out.
 pub spec fn Ancestry.is_mean_of(self, mother: Ancestry, father: Ancestry) -> Bool {
   every source: Source {
     2 * @part(source) * mother.whole() * father.whole()
       == (mother.part(source) * father.whole() + father.part(source) * mother.whole()) * @whole()
+  }
+}
+
+// Whether each share is half the mother's, with the other half of the plant unknown.
+pub spec fn Ancestry.is_half_unknown(self, mother: Ancestry) -> Bool {
+  every source: Source {
+    2 * @part(source) * mother.whole()
+      == (mother.part(source) + (if source is :unknown { mother.whole() } else { 0 })) * @whole()
   }
 }
 
@@ -50,6 +62,12 @@ pub fn Ancestry.of_cross(mother: Ancestry, father: Ancestry) -> Ancestry {
   proof big.exponents_add(2, father.halvings, halvings - father.halvings)
   prove big.power(2, halvings + 1) == 2 * big.power(2, halvings)
   Ancestry { parts, halvings: halvings + 1 }
+}
+
+pub fn Ancestry.of_unknown_father(mother: Ancestry) -> Ancestry {
+  claim result.is_half_unknown(mother)
+
+  Ancestry.of_cross(mother, Ancestry.all_from(:unknown))
 }
 
 // Adds a parent's parts to `parts`, after halving each of them `splits` times.
