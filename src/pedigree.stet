@@ -8,7 +8,7 @@ pub type Origin =
   | unknown_father(mother: Size)
   | crossed(mother: Size, father: Size)
 
-pub spec fn Origin.has_parent(self, plant: Int) -> Bool {
+pub fn Origin.has_parent(self, plant: Int) -> Bool {
   match self {
     :founder(_) => false
     :selfed(mother) | :unknown_father(mother) => plant == mother
@@ -20,7 +20,7 @@ pub spec fn Origin.has_parent(self, plant: Int) -> Bool {
 pub type Pedigree {
   pub readonly origins: List<Origin>,
   pub readonly order: List<Size>,  // every plant once, and after its parents
-  ranks: List<Size>,               // each plant's place in that order
+  pub readonly ranks: List<Size>,  // each plant's place in that order
 }
   where order.size == origins.size
     and ranks.size == origins.size

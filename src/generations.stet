@@ -1,0 +1,120 @@
+// Works out the generation label of each plant in a pedigree.
+import ./ancestry { Ancestry }
+import ./label { Kind, Label }
+import ./pedigree { Origin, Pedigree }
+
+pub fn labels(family: Pedigree, ancestries: Map<Size, Ancestry>) -> Map<Size, Label> {
+  claim every plant, origin in family.origins {
+    result.has(plant) and suits(result[plant], origin, result)
+  }
+
+  var known = Map<Size, Label>()
+  for rank, next in family.order {
+    invariant every plant in 0..family.origins.size {
+      known.has(plant) == (family.ranks[plant] < rank)
+    }
+
+    invariant every plant, origin in family.origins {
+      if known.has(plant) { suits(known[plant], origin, known) }
+    }
+
+    elders = Elders { origins: family.origins, ancestries, labels: known }
+    known[next] = elders.label_for(family.origins[next])
+  }
+
+  known
+}
+
+// What a label has to say of an origin. It leaves open which kind of cross a cross is.
+spec fn suits(given: Label, origin: Origin, known: Map<Size, Label>) -> Bool {
+  match origin {
+    :founder(_) => given.kind is :founder
+    :unknown_father(_) => given.kind is :unknown_father
+    :crossed(_, _) => given.kind is :first_cross | :sibling_cross | :backcross
+    :selfed(mother) => given.kind is :selfed
+      and known.has(mother)
+      and given.start == known[mother].start
+      and given.generations_since == known[mother].generations_since + 1
+  }
+}
+
+// A view of the family in which all of the next plant's ancestors have their labels.
+type Elders {
+  origins: [Origin],
+  ancestries: read Map<Size, Ancestry>,
+  labels: read Map<Size, Label>,
+}
+
+fn Elders.label_for(self, origin: Origin) -> Label {
+  claim suits(result, origin, @labels)
+
+  match origin {
+    :founder(_) => Label { kind: :founder, start: :no_known_cross }
+    :unknown_father(_) => Label { kind: :unknown_father, start: :no_known_cross }
+    :selfed(mother) => @generation_after(mother, :selfed)
+    :crossed(mother, father) => @label_for_cross(mother, father)
+  }
+}
+
+fn Elders.label_for_cross(self, mother: Size, father: Size) -> Label {
+  if @are_siblings(mother, father) { return @generation_after(mother, :sibling_cross) }
+  if @goes_back_to(mother, father) { return @backcross(mother, father) }
+  if @goes_back_to(father, mother) { return @backcross(father, mother) }
+  Label { kind: :first_cross, start: :cross }
+}
+
+fn Elders.generation_after(self, parent: Size, kind: Kind) -> Label {
+  before = @labels[parent]
+  Label { kind, start: before.start, generations_since: before.generations_since + 1 }
+}
+
+fn Elders.backcross(self, plant: Size, parent: Size) -> Label {
+  earlier = match @labels[plant].start {
+    :backcross(times, last) if last == parent or @are_one_variety(last, parent) => times
+    else => 0
+  }
+
+  Label { kind: :backcross, start: :backcross(earlier + 1, parent) }
+}
+
+// Whether two plants are known to have both parents in common.
+fn Elders.are_siblings(self, a: Size, b: Size) -> Bool {
+  other = @origins[b]
+  match @origins[a] {
+    :founder(_) | :unknown_father(_) => false
+    :selfed(mother) => other == :selfed(mother)
+    :crossed(mother, father) => other.has_parent(mother) and other.has_parent(father)
+  }
+}
+
+// Whether `mate` is a parent of `plant`, or of an earlier generation of the same cross. A parent
+// seldom lives that long, so another plant of its variety may stand in for it.
+fn Elders.goes_back_to(self, plant: Size, mate: Size) -> Bool {
+  is_mixed = @ancestries[plant].pure_variety() is none
+  @parents_in_line(plant)
+    .any(parent => parent == mate or (is_mixed and @are_one_variety(parent, mate)))
+}
+
+// The parents of each generation, from the plant's back to the one that its label counts from.
+fn Elders.parents_in_line(self, plant: Size) -> List<Size> {
+  var parents = List<Size>(), child = plant
+  for _ in 0..=@labels[plant].generations_since {
+    match @origins[child] {
+      :founder(_) => {}
+      :selfed(mother) | :unknown_father(mother) => {
+        parents.push(mother)
+        child = mother
+      }
+      :crossed(mother, father) => {
+        parents.extend([mother, father])
+        child = mother  // The count only goes on past siblings, who have the same parents.
+      }
+    }
+  }
+
+  parents
+}
+
+fn Elders.are_one_variety(self, a: Size, b: Size) -> Bool {
+  @ancestries[a].pure_variety() is some(name) and @ancestries[b].pure_variety() == name
+}

@@ -1,0 +1,69 @@
+const poblano = 0
+const habanero = 1
+const other_poblano = 2
+const serrano = 3
+const hybrid = 4
+
+// Adds plants to those above, numbered from 5, and returns the last one's label.
+fn last_label(added: List<Origin>) -> Text {
+  var origins: List<Origin> = [
+    :founder(:variety("Poblano")),
+    :founder(:variety("Habanero")),
+    :founder(:variety("Poblano")),
+    :founder(:variety("Serrano")),
+    :crossed(poblano, habanero),
+  ]
+  origins.extend(added)
+  family = Pedigree(origins)
+  labels(family, family.ancestries())[origins.size - 1].text()
+}
+
+test "a cross with a new plant is a first cross" {
+  expect last_label([]) == "F1 first cross"
+  expect last_label([:crossed(hybrid, serrano)]) == "F1 first cross"
+  expect last_label([:crossed(hybrid, serrano), :crossed(5, poblano)]) == "F1 first cross"
+}
+
+test "self-pollinating counts on from the mother" {
+  expect last_label([:selfed(hybrid)]) == "F2 self-pollinated"
+  expect last_label([:selfed(hybrid), :selfed(5)]) == "F3 self-pollinated"
+  expect last_label([:crossed(hybrid, poblano), :selfed(5)]) == "BC1F2 self-pollinated"
+  expect last_label([:selfed(poblano), :selfed(5)]) == "S2 self-pollinated"
+}
+
+test "an unknown father starts the count again" {
+  expect last_label([:selfed(hybrid), :unknown_father(5)]) == "unknown father"
+  expect last_label([:selfed(hybrid), :unknown_father(5), :selfed(6)]) == "S1 self-pollinated"
+}
+
+test "a cross back to a parent, either way round and from any generation" {
+  expected = "BC1 cross back to a parent"
+  expect last_label([:crossed(hybrid, poblano)]) == expected
+  expect last_label([:crossed(habanero, hybrid)]) == expected
+  expect last_label([:selfed(hybrid), :selfed(5), :crossed(6, habanero)]) == expected
+  expect last_label([:selfed(hybrid), :crossed(5, hybrid)]) == expected
+  expect last_label([:unknown_father(hybrid), :crossed(5, hybrid)]) == expected
+}
+
+test "crosses back are counted while they go to the same parent" {
+  once = Origin.crossed(hybrid, poblano)
+  expect last_label([once, :crossed(poblano, 5)]) == "BC2 cross back to a parent"
+  expect last_label([once, :selfed(5), :crossed(6, poblano)]) == "BC2 cross back to a parent"
+  expect last_label([once, :crossed(5, other_poblano)]) == "BC2 cross back to a parent"
+  expect last_label([once, :crossed(5, hybrid)]) == "BC1 cross back to a parent"
+}
+
+test "only a known variety stands in for a parent, and only for a mixed plant's" {
+  expect last_label([:crossed(hybrid, other_poblano)]) == "BC1 cross back to a parent"
+  expect last_label([:selfed(poblano), :crossed(hybrid, 5)]) == "BC1 cross back to a parent"
+  expect last_label([:selfed(poblano), :crossed(5, other_poblano)]) == "F1 first cross"
+  expect last_label([:founder(:unknown), :founder(:unknown), :crossed(5, serrano), :crossed(7, 6)])
+    == "F1 first cross"
+}
+
+test "siblings give the next generation, unless their fathers are unknown" {
+  expect last_label([:crossed(habanero, poblano), :crossed(hybrid, 5)]) == "F2 sibling cross"
+  expect last_label([:selfed(hybrid), :selfed(hybrid), :crossed(5, 6)]) == "F3 sibling cross"
+  expect last_label([:unknown_father(hybrid), :unknown_father(hybrid), :crossed(5, 6)])
+    == "F1 first cross"
+}
