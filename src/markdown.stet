@@ -1,0 +1,97 @@
+// As much Markdown as a notebook needs. Each piece keeps its position, so that it can be edited
+// without touching the text around it.
+import unicode
+import ./problem { Problem }
+
+// The text has no line ending, and `start` is its offset in the document, in bytes.
+pub data Line { number: Int, start: Int, text: Str }
+
+pub fn Line.end(self) -> Int { @start + @text.size }
+
+fn all_lines(document: Str) -> List<Line> {
+  body = document.trim_prefix("\u{FEFF}")
+  var lines = List<Line>(), start = document.size - body.size
+  for text in body.split('\n') {
+    lines.push(Line { number: lines.size + 1, start, text: text.trim_suffix("\r") })
+    start += text.size + 1
+  }
+
+  lines
+}
+
+// A run of lines that aren't read.
+type Block = comment | code(fence: Text)
+
+fn block_opened_by(text: Str) -> Block? {
+  if text.starts_with("<!--") and not text.contains("-->") { return :comment }
+  if text.starts_with("~~~") { return :code(text[..text.skip(0, "~")]) }
+
+  ticks = text.skip(0, "`")
+  if ticks >= 3 and not text[ticks..].has('`') { :code(text[..ticks]) } else { none }
+}
+
+fn Block.is_closed_by(self, text: Str) -> Bool {
+  match self {
+    :comment => text.contains("-->")
+    :code(fence) => text.starts_with(fence) and text.bytes.all(byte => byte == fence[0])
+  }
+}
+
+// Returns the lines outside code blocks and comments. Fails if one of those is left open, since it
+// would hide the rest of the document.
+pub fn prose_lines(document: Str) -> List<Line> {
+  var prose = List<Line>(), open: Block? = none, opened_at = 0
+  for line in all_lines(document) {
+    if open is some(block) {
+      if block.is_closed_by(line.text.trim()) { open = none }
+    } else if block_opened_by(line.text.trim()) is some(block) {
+      open = block
+      opened_at = line.number
+    } else {
+      prose.push(line)
+    }
+  }
+
+  if open is not none {
+    fail Problem { line: opened_at, message: "this code block or comment is never closed" }
+  }
+
+  prose
+}
+
+// Returns what follows the # marks, if the line is a heading.
+pub fn Line.heading(self) -> Str? {
+  marked = @text.trim()
+  title = marked[marked.skip(0, "#")..]
+  if marked.starts_with("#") and title.bytes.first() is none | some(' ' | '\t') {
+    title.trim()
+  } else {
+    none
+  }
+}
+
+// A line such as "Mother: Rosa" or "- **Mother:** Rosa". The key is in lower case.
+pub data Field { bullet: Str, key: Text, value: Str, after_key: Int }
+
+const emphasis = ascii_set("*_")
+
+pub fn Line.field(self) -> Field? {
+  colon = try @text.find(':')
+  var key = @text[..colon].trim_start()
+  if key.bytes is ['-' | '*' | '+', ' ' | '\t', ..] { key = key[1..].trim_start() }
+
+  // In "**Mother:** Rosa", the marks that open the key close after the colon.
+  marks = key[..key.skip(0, emphasis)]
+  rest = if key.ends_with(marks) {
+    @text[colon + 1..]
+  } else {
+    @text[colon + 1..].trim_prefix(marks)
+  }
+
+  Field {
+    bullet: @text[..colon - key.size],
+    key: key.trim().trim_chars(emphasis).lower_ascii(),
+    value: unicode.trim(rest),
+    after_key: @end() - rest.size,
+  }
+}

@@ -1,0 +1,26 @@
+fn line(text: Str) -> Line { Line { number: 1, start: 0, text } }
+
+fn prose(document: Str) -> Text { prose_lines(document).map(found => found.text).join("|") }
+
+test "lines know where they start, past a byte-order mark and CR LF" {
+  expect prose_lines("\u{FEFF}a\r\nb")
+    == [Line { number: 1, start: 3, text: "a" }, Line { number: 2, start: 6, text: "b" }]
+}
+
+test "code blocks and comments are skipped, and have to be closed" {
+  expect prose("a\n````md\n```\nb\n````\nc\n~~~\nd\n~~~\n<!--\ne\n-->\nf") == "a|c|f"
+  expect prose("```inline```\n<!-- short -->\na") == "```inline```|<!-- short -->|a"
+  expect prose("a\n{each("```", "<!--")}\nb") fails Problem { line: 2, .. }
+}
+
+test "a heading has a space after its marks" {
+  expect line("## Plant: Rosa ").heading() == "Plant: Rosa"
+  expect line(each("#3 was hotter", "Rosa", "")).heading() is none
+}
+
+test "a field may be in a list, or in bold" {
+  bullet = each("", "- ", "  * ")
+  text = "{bullet}{each("Mother:", "MOTHER :", "**Mother:**", "__Mother__:")} Güera  "
+  expect line(text).field()
+    == Field { bullet, key: "mother", value: "Güera", after_key: text.size - " Güera  ".size }
+}
