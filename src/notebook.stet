@@ -1,0 +1,81 @@
+// Finds the plants and packets in a notebook, and the records among their notes.
+import unicode
+import ./markdown { Field, Line }
+import ./problem { Problem }
+
+pub table Topic | title: Str         | is_about_parents: Bool {
+  variety       | "Variety"          | false
+  mother        | "Mother"           | true
+  father        | "Father"           | true
+  protected     | "Protected flower" | true
+  sown_from     | "Sown from"        | true
+}
+
+pub data Record { topic: Topic, line: Line, field: Field }
+
+pub type Subject = plant | packet
+
+// An entry runs from its heading to the next heading of any level, so that a section about a
+// plant's own flowers is never taken for the record of the seed that it grew from.
+pub data Entry { subject: Subject, name: Str, heading: Line, records: List<Record> = [] }
+
+// The strays are records of parents that belong to no entry, as under a mistyped heading.
+pub data Notebook { entries: List<Entry>, strays: List<Record> }
+
+pub fn parse(document: Str) -> Notebook {
+  var entries = List<Entry>(), strays = List<Record>(), is_in_entry = false
+  for line in markdown.prose_lines(document) {
+    if line.heading() is some(title) {
+      entry = entry_titled(title, line)
+      is_in_entry = entry is not none
+      if entry is some(opened) { entries.push(opened) }
+    } else if record_on(line) is some(record) {
+      if is_in_entry {
+        entries[entries.size - 1].add(record)
+      } else if record.topic.is_about_parents {
+        strays.push(record)
+      }
+    }
+  }
+
+  Notebook { entries, strays }
+}
+
+// Reads a title such as "Plant: Rosa [blue pot]", whose name ends at the first bracket.
+fn entry_titled(title: Str, heading: Line) -> Entry? {
+  (word, some(rest)) = title.cut(':') else return none
+  subject = try Subject.from_name(word.trim().lower_ascii())
+  name = unicode.trim(rest.cut('[').0)
+  if name.is_empty() {
+    fail Problem { line: heading.number, message: "this {subject.name} has no name" }
+  }
+
+  Entry { subject, name, heading }
+}
+
+fn record_on(line: Line) -> Record? {
+  field = try line.field()
+  topic = try Topic.all.first_where(known => known.title.equals_no_case_ascii(field.key))
+  Record { topic, line, field }
+}
+
+fn Entry.add(edit self, take record: Record) {
+  if @record(record.topic) is some(first) {
+    fail record.problem("{@name} already has \"{first.topic.title}:\" on line {first.line.number}")
+  }
+
+  @records.push(record)
+}
+
+pub fn Entry.record(self, topic: Topic) -> Record? {
+  @records.first_where(record => record.topic == topic)
+}
+
+// Returns the record unless it's missing or left blank.
+pub fn Entry.stated(self, topic: Topic) -> Record? {
+  record = try @record(topic)
+  if record.field.value.is_empty() { none } else { record }
+}
+
+pub fn Entry.problem(self, message: Str) -> Problem { Problem { line: @heading.number, message } }
+pub fn Record.problem(self, message: Str) -> Problem { Problem { line: @line.number, message } }

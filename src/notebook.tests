@@ -1,0 +1,32 @@
+test "records are found among tasting notes" {
+  [rosa, packet] = parse("""
+    # Plant care
+    ## Plant: Rosa [blue pot]
+    Taste: smoky
+    Mother: Ancho
+    Too hot for Abuela.
+    > Father: said it needs salt
+    Father:
+    ### packet : 26-A
+    """).entries
+    else panic("two entries")
+
+  expect (rosa.subject, rosa.name, packet.subject, packet.name) == (:plant, "Rosa", :packet, "26-A")
+  expect rosa.records.map(record => record.line.number) == [4, 7]
+  expect rosa.stated(:mother)?.field.value == "Ancho"
+  expect rosa.stated(:father) is none
+}
+
+test "any heading ends an entry" {
+  found = parse("## Plant: Rosa\n### Flowers in May\nProtected flower: yes\nVariety: is good")
+  expect found.entries[0].records.is_empty()
+  expect found.strays.map(record => record.line.number) == [3]
+}
+
+test "an entry needs a name, and has each record once" {
+  expect parse("# Plant: [founder]") fails Problem { line: 1, message: "this plant has no name" }
+  expect parse("# Plant: Rosa\nFather: A\nFather: B") fails Problem {
+    line: 3,
+    message: "Rosa already has \"Father:\" on line 2",
+  }
+}
