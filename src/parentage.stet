@@ -1,0 +1,144 @@
+// Turns what the grower recorded into a pedigree, with one origin for each entry.
+import text_search
+import unicode
+import ./ancestry { Source }
+import ./notebook { Entry, Record, Subject, Topic }
+import ./pedigree { Origin, Pedigree }
+import ./problem { Problem }
+
+// What the grower wrote about a seed's father.
+type Father = unstated | unknown | itself | named(Size)
+
+fn seed_origin(mother: Size, father: Father, is_protected: Bool) -> Origin {
+  spec is_said_selfed = father is :itself or father == :named(mother)
+
+  // Seed from an unprotected flower is never self-pollinated without the grower saying so.
+  claim if not is_protected and result is :selfed(_) { is_said_selfed }
+  claim (result == :selfed(mother)) == (is_said_selfed or (is_protected and father is :unstated))
+
+  match father {
+    :named(plant) if plant != mother => :crossed(mother, plant)
+    :named(_) | :itself => :selfed(mother)
+    :unstated if is_protected => :selfed(mother)
+    :unstated | :unknown => :unknown_father(mother)
+  }
+}
+
+// Fails with the first Problem in the records.
+pub fn trace_family(entries: [Entry]) -> Pedigree {
+  index = Index(entries)
+  Pedigree(entries.map(entry => index.origin(entry))) catch pedigree.Cycle(cycle) {
+    fail cycle_problem(entries, cycle.plants)
+  }
+}
+
+fn cycle_problem(entries: [Entry], cycle: [Size]) -> Problem {
+  steps = cycle.map(plant => {
+    entry = entries[plant]
+    packet = if entry.stated(:sown_from) is some(sown) {
+      ", sown from {sown.field.value}"
+    } else {
+      ""
+    }
+
+    "{entry.name} (line {entry.heading.number}{packet})"
+  })
+
+  first = entries[cycle[0]]
+  chain = steps.join(", a child of ")
+  first.problem("{first.name} is listed as its own ancestor: {chain}, a child of {first.name}")
+}
+
+fn means_unknown(word: Str) -> Bool { word == "?" or word.equals_no_case_ascii("unknown") }
+fn means_itself(word: Str) -> Bool { word.equals_no_case_ascii("self") }
+
+// Looks up entries and varieties by name.
+type Index {
+  entries: [Entry],
+  positions: Map<(Subject, Text), Size>,
+  first_spellings: Map<Text, Text>,
+}
+
+fn Index.new(entries: [Entry]) -> Index {
+  var positions = Map<(Subject, Text), Size>(), first_spellings = Map<Text, Text>()
+  for position, entry in entries {
+    if entry.subject is :plant and (means_unknown(entry.name) or means_itself(entry.name)) {
+      fail entry.problem("a plant can't be named \"{entry.name}\", which is a kind of father")
+    }
+
+    key = (entry.subject, unicode.name_key(entry.name))
+    if positions.get(key) is some(first) {
+      line = entries[first].heading.number
+      fail entry.problem("line {line} already has a {entry.subject.name} named \"{entry.name}\"")
+    }
+
+    positions[key] = position
+    if entry.stated(:variety) is some(variety) {
+      _ = first_spellings.get_or_insert(text_search.fold(variety.field.value), variety.field.value)
+    }
+  }
+
+  Index { entries, positions, first_spellings }
+}
+
+fn Index.origin(self, entry: Entry) -> Origin {
+  sown = entry.stated(:sown_from) else return @recorded_origin(entry)
+  if entry.subject is :packet { fail sown.problem("only a plant can be sown from a packet") }
+
+  refuse_other_records(entry, sown)
+  @origin(@entries[@find(:packet, sown)])
+}
+
+fn Index.recorded_origin(self, entry: Entry) -> Origin {
+  if entry.stated(:variety) is some(variety) {
+    refuse_other_records(entry, variety)
+    return :founder(@source(variety.field.value))
+  }
+
+  mother = entry.stated(:mother) else fail entry.problem(
+    "{entry.name} needs a \"Mother:\" line, or \"Variety:\" if it's a founder"
+  )
+
+  if means_unknown(mother.field.value) {
+    fail mother.problem("for a plant whose mother isn't known, write \"Variety: unknown\"")
+  }
+
+  seed_origin(@find(:plant, mother), @father(entry), was_protected(entry))
+}
+
+// A variety or a packet settles an origin by itself, so any other record would be ignored.
+fn refuse_other_records(entry: Entry, deciding: Record) {
+  for topic in [Topic.variety, :mother, :father, :protected] {
+    if topic != deciding.topic and entry.stated(topic) is some(other) {
+      fail other.problem(
+        "{entry.name} can't have both \"{deciding.topic.title}:\" and \"{topic.title}:\""
+      )
+    }
+  }
+}
+
+fn Index.source(self, variety: Str) -> Source {
+  if means_unknown(variety) { return :unknown }
+  :variety(@first_spellings[text_search.fold(variety)])
+}
+
+fn Index.father(self, entry: Entry) -> Father {
+  record = entry.stated(:father) else return :unstated
+  if means_unknown(record.field.value) { return :unknown }
+  if means_itself(record.field.value) { return :itself }
+  :named(@find(:plant, record))
+}
+
+fn was_protected(entry: Entry) -> Bool {
+  record = entry.stated(:protected) else return false
+  match record.field.value.lower_ascii() {
+    "yes" => true
+    "no" => false
+    else => fail record.problem("\"{record.topic.title}:\" has to be yes or no")
+  }
+}
+
+fn Index.find(self, subject: Subject, record: Record) -> Size {
+  @positions.get((subject, unicode.name_key(record.field.value)))
+    else fail record.problem("there's no {subject.name} named \"{record.field.value}\"")
+}

@@ -1,0 +1,64 @@
+const founders = "# Plant: Güera\nVariety: Jalapeño\n# Plant: Fuego\nVariety: Habanero\n"
+
+// The origin of a plant whose heading is on line 5, and whose records follow it.
+fn origin_of(records: Str) -> Origin {
+  document = "{founders}# Plant: Rosa\n{records}"
+  trace_family(notebook.parse(document).entries).origins[2]
+}
+
+fn refusal(records: Str) -> Text {
+  _ = origin_of(records) catch mistake { return "{mistake.line}: {mistake.message}" }
+  "accepted"
+}
+
+test "with no father, seed is self-pollinated only if the flower was protected" {
+  unprotected = each("", "Protected flower: no", "Protected flower:", "Father:", "It selfed?")
+  expect origin_of("Mother: Güera\n{unprotected}") == :unknown_father(0)
+  expect origin_of("Mother: Güera\nProtected flower: Yes") == :selfed(0)
+}
+
+test "what the grower says of the father is believed" {
+  seed = "Mother: Güera\nProtected flower: {each("yes", "no", "")}\nFather:"
+  expect origin_of("{seed} {each("Self", "Güera")}") == :selfed(0)
+  expect origin_of("{seed} {each("Unknown", "?")}") == :unknown_father(0)
+  expect origin_of("{seed} Fuego") == :crossed(0, 1)
+}
+
+test "names match in any case, and varieties without their accents too" {
+  expect origin_of("Mother: GU\u{308}ERA") == :unknown_father(0)
+  expect origin_of("Variety: {each("jalapeno", "JALAPEN\u{303}O")}")
+    == :founder(:variety("Jalapeño"))
+  expect origin_of("Variety: Unknown") == :founder(:unknown)
+}
+
+test "a plant has the parents of its packet, which may share its name" {
+  expect origin_of("Sown from: Rosa\n# Packet: Rosa\nMother: Fuego\nFather: Güera")
+    == :crossed(1, 0)
+}
+
+test "a cycle is spelled out, even through a packet" {
+  expect refusal(
+    "Sown from: A\n# Packet: A\nMother: Luz\n# Plant: Luz\nMother: Fuego\nFather: Rosa"
+  )
+    == "5: Rosa is listed as its own ancestor: "
+      + "Rosa (line 5, sown from A), a child of Luz (line 9), a child of Rosa"
+}
+
+test "records that are missing, unclear or at odds are refused" {
+  expect refusal("Father: Fuego")
+    == `5: Rosa needs a "Mother:" line, or "Variety:" if it's a founder`
+  expect refusal("Mother: Guera") == `6: there's no plant named "Guera"`
+  expect refusal("Mother: Fuego\nFather: self?") == `7: there's no plant named "self?"`
+  expect refusal("Sown from: Fuego") == `6: there's no packet named "Fuego"`
+  expect refusal("Mother: ?") == `6: for a plant whose mother isn't known, write "Variety: unknown"`
+  expect refusal("Mother: Fuego\nProtected flower: maybe")
+    == `7: "Protected flower:" has to be yes or no`
+  expect refusal("Variety: Ancho\nFather: Fuego")
+    == `7: Rosa can't have both "Variety:" and "Father:"`
+  expect refusal("Sown from: A\nMother: Fuego")
+    == `7: Rosa can't have both "Sown from:" and "Mother:"`
+  expect refusal("Sown from: A\n# Packet: A\nSown from: A")
+    == "8: only a plant can be sown from a packet"
+  expect refusal("# Plant: ROSA") == `6: line 5 already has a plant named "ROSA"`
+  expect refusal("# Plant: Self") == `6: a plant can't be named "Self", which is a kind of father`
+}
