@@ -29,3 +29,14 @@ fn Label.code(self) -> Text? {
 pub fn Label.text(self) -> Text {
   if @code() is some(code) { "{code} {@kind.words}" } else { @kind.words }
 }
+
+// Tells a label from a note of the grower's, such as "blue pot" or "my first cross".
+pub fn is_label(text: Str) -> Bool {
+  (code, rest) = text.cut(' ')
+  is_code = code.bytes.all(byte => byte is 'B' | 'C' | 'F' | 'S' | '0'..='9')
+  words = if is_code { rest else return false } else { text }
+  Kind.all.any(kind => kind.words == words)
+}
+
+expect is_label(each("founder", "unknown father", "F1 first cross", "BC2F10 self-pollinated"))
+expect not is_label(each("", "F2", "blue pot", "my first cross"))

@@ -95,3 +95,25 @@ pub fn Line.field(self) -> Field? {
     after_key: @end() - rest.size,
   }
 }
+
+// The line ending for any line that's added to this document.
+pub fn line_ending(document: Str) -> Text {
+  if document.cut('\n').0.ends_with("\r") { "\r\n" } else { "\n" }
+}
+
+// Puts `text` in place of the bytes from `start` up to `end`.
+pub data Edit { start: Int, end: Int, text: Text }
+
+pub fn Edit.insertion(at: Int, text: Str) -> Edit { Edit { start: at, end: at, text } }
+
+// The edits have to be in order, and mustn't overlap.
+pub fn apply(document: Str, edits: [Edit]) -> Text {
+  var edited = "", copied_to = 0
+  for change in edits {
+    edited.add(document[copied_to..change.start])
+    edited.add(change.text)
+    copied_to = change.end
+  }
+
+  edited + document[copied_to..]
+}

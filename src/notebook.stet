@@ -3,12 +3,13 @@ import unicode
 import ./markdown { Field, Line }
 import ./problem { Problem }
 
-pub table Topic | title: Str         | is_about_parents: Bool {
-  variety       | "Variety"          | false
-  mother        | "Mother"           | true
-  father        | "Father"           | true
-  protected     | "Protected flower" | true
-  sown_from     | "Sown from"        | true
+pub table Topic | title: Str          | is_about_parents: Bool {
+  variety       | "Variety"           | false
+  mother        | "Mother"            | true
+  father        | "Father"            | true
+  protected     | "Protected flower"  | true
+  sown_from     | "Sown from"         | true
+  ancestry      | "Expected ancestry" | false
 }
 
 pub data Record { topic: Topic, line: Line, field: Field }

@@ -1,0 +1,83 @@
+// Writes every entry's label and shares into a notebook. They're all worked out afresh from the
+// records, so a correction reaches every descendant.
+import ./generations
+import ./label
+import ./markdown { Edit, Line }
+import ./notebook { Entry, Subject }
+import ./parentage
+
+// An entry's label and shares, before and after. A new entry has nothing before.
+pub data Change { subject: Subject, name: Text, before: Text?, after: Text }
+
+pub data Outcome { document: Text, changes: List<Change> }
+
+// Fails with the first Problem in the notebook.
+pub fn run(document: Str) -> Outcome {
+  entries = notebook.parse(document).entries
+  family = parentage.trace_family(entries)
+  ancestries = family.ancestries()
+  labels = generations.labels(family, ancestries)
+  newline = markdown.line_ending(document)
+
+  var edits = List<Edit>(), changes = List<Change>()
+  for position, entry in entries {
+    generation = labels[position].text()
+    shares = ancestries[position].text()
+    edits.push(label_edit(entry.heading, generation))
+    edits.push(shares_edit(entry, shares, newline))
+
+    before = written_caption(entry)
+    after = caption([generation, shares])
+    if before != after {
+      changes.push(Change { subject: entry.subject, name: entry.name, before, after })
+    }
+  }
+
+  Outcome { document: markdown.apply(document, edits), changes }
+}
+
+// A label and its shares on one line, as they'd go on a packet.
+fn caption(parts: [Str]) -> Text { parts.join("; ") }
+
+fn written_caption(entry: Entry) -> Text? {
+  var parts = List<Str>()
+  if find_label(entry.heading) is some(found) { parts.push(found.text) }
+  if entry.stated(:ancestry) is some(record) { parts.push(record.field.value) }
+  if parts.is_empty() { none } else { caption(parts) }
+}
+
+// A label without its brackets, and its offset in the document.
+data WrittenLabel { start: Int, text: Str }
+
+fn find_label(heading: Line) -> WrittenLabel? {
+  var rest = heading.text
+  loop {
+    rest = try rest.cut('[').1
+    inside = rest[..try rest.find_in(brackets)]
+    if rest[inside.size] == ']' and label.is_label(inside) {
+      return WrittenLabel { start: heading.end() - rest.size, text: inside }
+    }
+  }
+}
+
+const brackets = ascii_set("[]")
+
+fn label_edit(heading: Line, generation: Str) -> Edit {
+  if find_label(heading) is some(found) {
+    return Edit { start: found.start, end: found.start + found.text.size, text: generation }
+  }
+
+  Edit.insertion(heading.start + heading.text.trim_end().size, " [{generation}]")
+}
+
+// New shares go below the entry's last record, with the same bullet.
+fn shares_edit(entry: Entry, shares: Str, newline: Str) -> Edit {
+  if entry.record(:ancestry) is some(record) {
+    end = record.line.start + record.line.text.trim_end().size
+    return Edit { start: record.field.after_key, end, text: " {shares}" }
+  }
+
+  last = entry.records.last() else panic("an entry with no records has no origin")
+  title = notebook.Topic.ancestry.title
+  Edit.insertion(last.line.end(), "{newline}{last.field.bullet}{title}: {shares}")
+}

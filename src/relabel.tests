@@ -1,0 +1,32 @@
+test "a label goes beside the heading, and the shares below the records" {
+  outcome = run("## Plant: Ancho\n- Variety: Poblano\n\nMild.\n")
+  expect outcome.document
+    == "## Plant: Ancho [founder]\n- Variety: Poblano\n- Expected ancestry: all Poblano\n\nMild.\n"
+  expect outcome.changes
+    == [Change { subject: :plant, name: "Ancho", before: none, after: "founder; all Poblano" }]
+}
+
+test "an old label and old shares are replaced where they stand" {
+  outcome = run("""
+    # Plant: Ancho [blue pot] [F1 first cross] died [in May
+    **Expected ancestry:** all Serrano
+    Variety: Poblano
+    """)
+
+  expect outcome.document == """
+    # Plant: Ancho [blue pot] [founder] died [in May
+    **Expected ancestry:** all Poblano
+    Variety: Poblano
+    """
+  expect outcome.changes[0].before == "F1 first cross; all Serrano"
+}
+
+test "the grower's own brackets are kept, and a blank line of shares is filled in" {
+  expect run("# Plant: A [my first cross]\nExpected ancestry:\nVariety: ?").document
+    == "# Plant: A [my first cross] [founder]\nExpected ancestry: all unknown\nVariety: ?"
+}
+
+test "a byte-order mark, CR LF and a missing last newline are kept" {
+  expect run("\u{FEFF}# Plant: A\r\nVariety: Pequín").document
+    == "\u{FEFF}# Plant: A [founder]\r\nVariety: Pequín\r\nExpected ancestry: all Pequín"
+}
