@@ -1,0 +1,24 @@
+// What the command tells the grower after a run.
+import printf
+import ./relabel { Outcome }
+
+pub fn text(outcome: Outcome, is_dry_run: Bool) -> Text {
+  var lines = List<Text>()
+  for change in outcome.changes {
+    lines.push("{change.subject.name} {change.name}: {change.after}")
+    if change.before is some(before) { lines.push("  was: {before}") }
+  }
+
+  count = outcome.changes.size.with_noun("entry", "entries")
+  lines.push(
+    if outcome.changes.is_empty() {
+      "Every label in the notebook is up to date."
+    } else if is_dry_run {
+      "Would update {count}. Nothing was saved."
+    } else {
+      "Updated {count}."
+    }
+  )
+
+  lines.map(line => printf.replace_control_chars(line)).join("\n")
+}
