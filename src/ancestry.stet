@@ -1,5 +1,6 @@
 // The expected share of each founding variety in a plant, as exact fractions.
 import big { Nat }
+import text_search
 
 // Where a share comes from. A variety is known by its name.
 pub type Source = variety(Text) | unknown
@@ -120,7 +121,7 @@ fn Source.text(self) -> Str {
 // Lists the shares from the largest down, with ties by name, and the unknown share last.
 pub fn Ancestry.text(self) -> Text {
   var shares = @parts.entry_list()
-  shares.sort_by(share => share.key.text())
+  shares.sort_by(share => text_search.fold(share.key.text()))
   shares.sort_with((a, b) => a.value.compare(b.value) > 0)
   shares.sort_by(share => share.key is :unknown)
   shares.map(share => "{lowest_terms(share.value, @halvings).text()} {share.key.text()}").join(", ")

@@ -53,6 +53,25 @@ test "a first run labels every entry, and a second changes nothing" with scenari
   })
 }
 
+test "a correction relabels the descendants, and lists their packets" with scenarios {
+  with_notebook(() => {
+    label_and_correct("Father: Fuego", "Father: unknown")
+    stdout = """
+      plant Rosa: unknown father; 1/2 Poblano, 1/2 unknown
+        was: F1 first cross; 1/2 Habanero, 1/2 Poblano
+      packet A: S1 self-pollinated; 1/2 Poblano, 1/2 unknown
+        was: F2 self-pollinated; 1/2 Habanero, 1/2 Poblano
+      Updated 2 entries.
+
+      Packets to rewrite:
+        A: S1 self-pollinated; 1/2 Poblano, 1/2 unknown
+      When one is done, delete its "Rewrite packet:" line from the notebook.
+
+      """
+    expect run_command("patio.md") == CommandResult { stdout }
+  })
+}
+
 test "a dry run saves nothing" with scenarios {
   with_notebook(() => {
     expect run_command("--dry-run patio.md").stdout

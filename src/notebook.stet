@@ -10,6 +10,7 @@ pub table Topic | title: Str          | is_about_parents: Bool {
   protected     | "Protected flower"  | true
   sown_from     | "Sown from"         | true
   ancestry      | "Expected ancestry" | false
+  reminder      | "Rewrite packet"    | false
 }
 
 pub data Record { topic: Topic, line: Line, field: Field }

@@ -1,15 +1,19 @@
 // Writes every entry's label and shares into a notebook. They're all worked out afresh from the
 // records, so a correction reaches every descendant.
+import text_search
 import ./generations
 import ./label
 import ./markdown { Edit, Line }
-import ./notebook { Entry, Subject }
+import ./notebook { Entry, Subject, Topic }
 import ./parentage
 
 // An entry's label and shares, before and after. A new entry has nothing before.
 pub data Change { subject: Subject, name: Text, before: Text?, after: Text }
 
-pub data Outcome { document: Text, changes: List<Change> }
+// A paper packet that's out of date, and what it should say.
+pub data Rewrite { packet: Text, caption: Text }
+
+pub data Outcome { document: Text, changes: List<Change>, rewrites: List<Rewrite> }
 
 // Fails with the first Problem in the notebook.
 pub fn run(document: Str) -> Outcome {
@@ -19,7 +23,7 @@ pub fn run(document: Str) -> Outcome {
   labels = generations.labels(family, ancestries)
   newline = markdown.line_ending(document)
 
-  var edits = List<Edit>(), changes = List<Change>()
+  var edits = List<Edit>(), changes = List<Change>(), rewrites = List<Rewrite>()
   for position, entry in entries {
     generation = labels[position].text()
     shares = ancestries[position].text()
@@ -31,13 +35,27 @@ pub fn run(document: Str) -> Outcome {
     if before != after {
       changes.push(Change { subject: entry.subject, name: entry.name, before, after })
     }
+
+    if entry.subject is :packet {
+      if entry.record(:reminder) is not none {
+        rewrites.push(Rewrite { packet: entry.name, caption: after })
+      } else if before is some(outdated) and is_worth_rewriting(outdated, after) {
+        rewrites.push(Rewrite { packet: entry.name, caption: after })
+        edits.push(reminder_edit(entry, outdated, newline))
+      }
+    }
   }
 
-  Outcome { document: markdown.apply(document, edits), changes }
+  Outcome { document: markdown.apply(document, edits), changes, rewrites }
 }
 
 // A label and its shares on one line, as they'd go on a packet.
 fn caption(parts: [Str]) -> Text { parts.join("; ") }
+
+// A change to a variety's capitals or accents isn't worth a new packet.
+fn is_worth_rewriting(before: Str, after: Str) -> Bool {
+  text_search.fold(before) != text_search.fold(after)
+}
 
 fn written_caption(entry: Entry) -> Text? {
   var parts = List<Str>()
@@ -70,14 +88,23 @@ fn label_edit(heading: Line, generation: Str) -> Edit {
   Edit.insertion(heading.start + heading.text.trim_end().size, " [{generation}]")
 }
 
-// New shares go below the entry's last record, with the same bullet.
 fn shares_edit(entry: Entry, shares: Str, newline: Str) -> Edit {
   if entry.record(:ancestry) is some(record) {
     end = record.line.start + record.line.text.trim_end().size
     return Edit { start: record.field.after_key, end, text: " {shares}" }
   }
 
+  new_record(entry, :ancestry, shares, newline)
+}
+
+// The reminder is saved along with the new label, so it outlasts a report that nobody read.
+fn reminder_edit(packet: Entry, outdated: Str, newline: Str) -> Edit {
+  new_record(packet, :reminder, "it said \"{outdated}\". Delete this line when done.", newline)
+}
+
+// Adds a line below the entry's shares, or else below its last record, with the same bullet.
+fn new_record(entry: Entry, topic: Topic, value: Str, newline: Str) -> Edit {
   last = entry.records.last() else panic("an entry with no records has no origin")
-  title = notebook.Topic.ancestry.title
-  Edit.insertion(last.line.end(), "{newline}{last.field.bullet}{title}: {shares}")
+  above = entry.record(:ancestry) else last
+  Edit.insertion(above.line.end(), "{newline}{above.field.bullet}{topic.title}: {value}")
 }

@@ -30,3 +30,22 @@ test "a byte-order mark, CR LF and a missing last newline are kept" {
   expect run("\u{FEFF}# Plant: A\r\nVariety: Pequín").document
     == "\u{FEFF}# Plant: A [founder]\r\nVariety: Pequín\r\nExpected ancestry: all Pequín"
 }
+
+const packet = "# Packet: A [founder]\nExpected ancestry: all Poblano\n"
+
+test "a packet stays listed until its reminder is deleted" {
+  reminder = "Rewrite packet: it said \"founder; all Poblano\". Delete this line when done.\n"
+  first = run("{packet}Variety: Serrano\n")
+  expect first.document
+    == "# Packet: A [founder]\nExpected ancestry: all Serrano\n{reminder}Variety: Serrano\n"
+  expect first.rewrites == [Rewrite { packet: "A", caption: "founder; all Serrano" }]
+
+  again = run(first.document)
+  expect again.document == first.document and again.rewrites == first.rewrites
+  expect run(first.document.replace(reminder, "")).rewrites.is_empty()
+}
+
+test "a respelled variety isn't worth rewriting a packet for" {
+  outcome = run("{packet}Variety: poblano\n")
+  expect outcome.changes.size == 1 and outcome.rewrites.is_empty()
+}

@@ -1,5 +1,6 @@
 // What the command tells the grower after a run.
 import printf
+import ./notebook { Topic }
 import ./relabel { Outcome }
 
 pub fn text(outcome: Outcome, is_dry_run: Bool) -> Text {
@@ -19,6 +20,14 @@ pub fn text(outcome: Outcome, is_dry_run: Bool) -> Text {
       "Updated {count}."
     }
   )
+
+  if not outcome.rewrites.is_empty() {
+    lines.extend(["", "Packets to rewrite:"])
+    for rewrite in outcome.rewrites { lines.push("  {rewrite.packet}: {rewrite.caption}") }
+    if not is_dry_run {
+      lines.push("When one is done, delete its \"{Topic.reminder.title}:\" line from the notebook.")
+    }
+  }
 
   lines.map(line => printf.replace_control_chars(line)).join("\n")
 }
