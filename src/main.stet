@@ -45,6 +45,10 @@ fn main() -> u8 {
     }
   }
 
+  for warning in outcome.warnings {
+    io.print_error("chili-labels: {file}:{warning.line}: warning: {warning.message}")
+  }
+
   Console.print(report.text(outcome, options.dry_run))
   0
 }

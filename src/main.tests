@@ -91,6 +91,21 @@ test "a plant listed as its own ancestor stops the edit" with scenarios {
   })
 }
 
+test "a mistyped heading gets a warning, as does a notebook with no entries" with scenarios {
+  headings = `a heading such as "## Plant: NAME" or "## Packet: NAME"`
+  with_notebook(() => {
+    write_file("patio.md", patio.replace("Packet: B", "Packet B"))
+    mistyped = run_command("patio.md")
+    expect mistyped.exit_code == 0
+    expect mistyped.stderr
+      == "chili-labels: patio.md:12: warning: \"Mother:\" is only read directly under {headings}\n"
+
+    write_file("patio.md", "")
+    expect run_command("patio.md").stderr
+      == "chili-labels: patio.md:1: warning: nothing here has {headings}\n"
+  })
+}
+
 test "a notebook that's missing or isn't UTF-8 is refused" with scenarios {
   flag = each("", "--dry-run")
   with_notebook(() => {

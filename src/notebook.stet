@@ -43,6 +43,18 @@ pub fn parse(document: Str) -> Notebook {
   Notebook { entries, strays }
 }
 
+// What the grower should hear of, though it needn't stop the edit.
+pub fn Notebook.warnings(self) -> List<Problem> {
+  headings = `a heading such as "## Plant: NAME" or "## Packet: NAME"`
+  if @entries.is_empty() {
+    return [Problem { line: 1, message: "nothing here has {headings}" }]
+  }
+
+  @strays.map(stray => {
+    stray.problem("\"{stray.topic.title}:\" is only read directly under {headings}")
+  })
+}
+
 // Reads a title such as "Plant: Rosa [blue pot]", whose name ends at the first bracket.
 fn entry_titled(title: Str, heading: Line) -> Entry? {
   (word, some(rest)) = title.cut(':') else return none

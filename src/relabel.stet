@@ -6,6 +6,7 @@ import ./label
 import ./markdown { Edit, Line }
 import ./notebook { Entry, Subject, Topic }
 import ./parentage
+import ./problem { Problem }
 
 // An entry's label and shares, before and after. A new entry has nothing before.
 pub data Change { subject: Subject, name: Text, before: Text?, after: Text }
@@ -13,18 +14,23 @@ pub data Change { subject: Subject, name: Text, before: Text?, after: Text }
 // A paper packet that's out of date, and what it should say.
 pub data Rewrite { packet: Text, caption: Text }
 
-pub data Outcome { document: Text, changes: List<Change>, rewrites: List<Rewrite> }
+pub data Outcome {
+  document: Text,
+  changes: List<Change>,
+  rewrites: List<Rewrite>,
+  warnings: List<Problem>,
+}
 
 // Fails with the first Problem in the notebook.
 pub fn run(document: Str) -> Outcome {
-  entries = notebook.parse(document).entries
-  family = parentage.trace_family(entries)
+  book = notebook.parse(document)
+  family = parentage.trace_family(book.entries)
   ancestries = family.ancestries()
   labels = generations.labels(family, ancestries)
   newline = markdown.line_ending(document)
 
   var edits = List<Edit>(), changes = List<Change>(), rewrites = List<Rewrite>()
-  for position, entry in entries {
+  for position, entry in book.entries {
     generation = labels[position].text()
     shares = ancestries[position].text()
     edits.push(label_edit(entry.heading, generation))
@@ -46,7 +52,12 @@ pub fn run(document: Str) -> Outcome {
     }
   }
 
-  Outcome { document: markdown.apply(document, edits), changes, rewrites }
+  Outcome {
+    document: markdown.apply(document, edits),
+    changes,
+    rewrites,
+    warnings: book.warnings(),
+  }
 }
 
 // A label and its shares on one line, as they'd go on a packet.
