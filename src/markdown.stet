@@ -91,7 +91,7 @@ pub fn Line.field(self) -> Field? {
   Field {
     bullet: @text[..colon - key.size],
     key: key.trim().trim_chars(emphasis).lower_ascii(),
-    value: unicode.trim(rest),
+    value: unicode.trim(rest).trim_chars(emphasis),
     after_key: @end() - rest.size,
   }
 }

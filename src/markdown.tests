@@ -24,3 +24,7 @@ test "a field may be in a list, or in bold" {
   expect line(text).field()
     == Field { bullet, key: "mother", value: "Güera", after_key: text.size - " Güera  ".size }
 }
+
+test "emphasis isn't part of a value" {
+  expect line(each("**Variety: Poblano**", "Variety: *Poblano*")).field()?.value == "Poblano"
+}

@@ -100,7 +100,7 @@ fn Index.recorded_origin(self, entry: Entry) -> Origin {
   )
 
   if means_unknown(mother.field.value) {
-    fail mother.problem("for a plant whose mother isn't known, write \"Variety: unknown\"")
+    fail mother.problem("give an unknown mother her own entry, with \"Variety: unknown\"")
   }
 
   seed_origin(@find(:plant, mother), @father(entry), was_protected(entry))

@@ -50,7 +50,7 @@ test "records that are missing, unclear or at odds are refused" {
   expect refusal("Mother: Guera") == `6: there's no plant named "Guera"`
   expect refusal("Mother: Fuego\nFather: self?") == `7: there's no plant named "self?"`
   expect refusal("Sown from: Fuego") == `6: there's no packet named "Fuego"`
-  expect refusal("Mother: ?") == `6: for a plant whose mother isn't known, write "Variety: unknown"`
+  expect refusal("Mother: ?") == `6: give an unknown mother her own entry, with "Variety: unknown"`
   expect refusal("Mother: Fuego\nProtected flower: maybe")
     == `7: "Protected flower:" has to be yes or no`
   expect refusal("Variety: Ancho\nFather: Fuego")
