@@ -10,5 +10,17 @@
 2. Seed from an unprotected flower is never labeled self-pollinated unless I say so.
 3. If a plant is listed as its own ancestor, my notebook isn't changed.
 4. When I correct a parent, no descendant keeps an old label or old shares.
-5. I'm told of every packet that needs rewriting, and of no other.
+5. I'm told of every packet whose label or shares changed, until I say that it's rewritten.
 6. My own notes are never changed or lost, even if the power fails.
+
+## Other rules
+- A name ends at its heading's first `[`, and matches in any case. Accents count. A plant and a packet may share a name, but two plants or two packets may not.
+- No plant can be named `self`, `unknown` or `?`. As a father or a variety, `?` means unknown.
+- Varieties match in any case, with or without accents, and are shown as first spelled. Respelling one in that way lists no packets.
+- Shares go from the largest down, with ties by name, and the unknown share last. A whole share is written `all`.
+- In a cross back, any plant that's wholly of a parent's variety stands in for that parent, unless the plant that it's crossed with is itself of one variety.
+- `Father: unknown` holds even for a protected flower. An unknown mother needs her own entry, with `Variety: unknown`.
+- A blank record counts as missing. A record that's given twice stops the edit, as does a name with no entry, or another record of the seed beside `Variety` or `Sown from`. Only the first mistake is reported.
+- A record of parents outside any entry gets a warning, as does a notebook with no entries. Neither stops the edit.
+- Quotations, fenced code, and comments that start a line aren't read. A fence or a comment that's left open stops the edit.
+- A packet's first label is reported, but isn't listed as one to rewrite. A reminder stays even if the correction is undone, since the paper may have been rewritten meanwhile.
