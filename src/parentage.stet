@@ -14,7 +14,12 @@ fn seed_origin(mother: Size, father: Father, is_protected: Bool) -> Origin {
 
   // Seed from an unprotected flower is never self-pollinated without the grower saying so.
   claim if not is_protected and result is :selfed(_) { is_said_selfed }
-  claim (result == :selfed(mother)) == (is_said_selfed or (is_protected and father is :unstated))
+  claim (result is :selfed(_)) == (is_said_selfed or (is_protected and father is :unstated))
+
+  // Its parents are just the plants that the grower named.
+  claim every plant: Size {
+    result.has_parent(plant) == (plant == mother or father == :named(plant))
+  }
 
   match father {
     :named(plant) if plant != mother => :crossed(mother, plant)
