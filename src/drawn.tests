@@ -17,6 +17,8 @@ type Plantings = List<Planting> where 1 <= it.size <= 12
 // Plant n has a packet n of the seed that it grew from, and may name that or an equal one.
 data Patio { seeds: List<Seed> = [], sown_from: List<Int?> = [] }
 
+fn Patio.of(seeds: [Seed]) -> Patio { Patio { seeds, sown_from: List.filled(seeds.size, none) } }
+
 // Picks each plant's parents from the first `choices(plant)` plants. Drawn numbers tend to be
 // small, so they count back from the youngest, which makes long lines of descent.
 fn grow(plantings: [Planting], choices: fn(Int) -> Int) -> Patio {
@@ -109,20 +111,59 @@ fn without_lines(document: Str, prefix: Str) -> Text {
   document.split('\n').filter(line => not line.starts_with(prefix)).join("\n")
 }
 
-test "the shares match the model's, and the grower's text is kept" (plantings: Plantings) {
-  patio = grow(plantings, plant => plant)
-  var expected = patio.notebook()
-  for plant in 0..patio.seeds.size {
+// The notebook as the model would leave it.
+fn Patio.labeled(self) -> Text {
+  var text = ""
+  for plant in reverse 0..@seeds.size {
+    (label, shares) = (model.label_text(@seeds, plant), model.shares_text(@seeds, plant))
     for subject in subjects {
-      written = patio.body(subject, plant)
-      shares = model.shares_text(patio.seeds, plant)
-      expected = expected.replace(written, "{written}Expected ancestry: {shares}\n")
+      text.add("## {subject}: {plant} [{label}]\n{@body(subject, plant)}")
+      text.add("Expected ancestry: {shares}\n")
     }
   }
 
+  text
+}
+
+test "labels and shares match the model's, and the grower's text is kept" (plantings: Plantings) {
+  patio = grow(plantings, plant => plant)
   labeled = relabel.run(patio.notebook()).document
-  expect labeled.split('\n').map(line => line.cut_text(" [").0).join("\n") == expected
+  expect labeled == patio.labeled()
   expect relabel.run(labeled).document == labeled
+}
+
+// Adds a packet for every pair of plants, so that the rarer kinds of cross needn't be drawn.
+fn check_every_cross(patio: Patio) {
+  var document = patio.notebook(), expected = List<Text>()
+  for mother in 0..patio.seeds.size {
+    for father in 0..patio.seeds.size {
+      seed = Seed.bred(u8(mother), :of(u8(father)), :unstated)
+      document.add("## Packet: {mother}x{father}\n{seed_records(seed)}")
+      expected.push("{mother}x{father}: {model.caption(patio.seeds + [seed], patio.seeds.size)}")
+    }
+  }
+
+  changes = relabel.run(document).changes
+  for at, change in changes.last_items(expected.size) {
+    expect "{change.name}: {change.after}" == expected[at]
+  }
+
+  expect changes.size == 2 * patio.seeds.size + expected.size
+}
+
+test "every cross in a drawn family matches the model's" (plantings: Plantings) {
+  check_every_cross(grow(plantings, plant => plant))
+}
+
+test "every cross matches the model's, in a line of crosses back and sibling crosses" {
+  var seeds: List<Seed> = [:bought(:poblano), :bought(:poblano), :bought(:habanero)]
+  for mate in [0, each(0, 1, 2, 3, 4), each(0, 2, 3, 5, 6), each(1, 4, 7, 8)] {
+    // Two siblings come from the youngest plant and a founder, an elder, its sibling or itself.
+    seed = Seed.bred(u8(seeds.size - 1), :of(u8(mate)), :unstated)
+    seeds.extend([seed, seed])
+  }
+
+  check_every_cross(Patio.of(seeds))
 }
 
 test "a correction ends as if there'd been no mistake, and lists the packets that differ" (
@@ -137,13 +178,17 @@ test "a correction ends as if there'd been no mistake, and lists the packets tha
 
   before = relabel.run(wrong.notebook())
   after = relabel.run(wrong.correct(before.document, right))
-  fresh = relabel.run(right.notebook())
-  expect without_lines(after.document, "Rewrite packet:") == fresh.document
+  expect without_lines(after.document, "Rewrite packet:") == right.labeled()
 
-  differing =
-    fresh.changes.filter(change => change.subject is :packet and not before.changes.has(change))
-  expect after.rewrites
-    == differing.map(change => relabel.Rewrite { packet: change.name, caption: change.after })
+  var differing = List<relabel.Rewrite>()
+  for packet in reverse 0..plantings.size {
+    caption = model.caption(right.seeds, packet)
+    if caption != model.caption(wrong.seeds, packet) {
+      differing.push(relabel.Rewrite { packet: "{packet}", caption })
+    }
+  }
+
+  expect after.rewrites == differing
   expect relabel.run(after.document).rewrites == after.rewrites
 }
 
@@ -160,10 +205,7 @@ test "a notebook is refused exactly when a plant is its own ancestor" (plantings
 }
 
 test "a slip of the keyboard is refused, or is labeled once and for all" {
-  patio = Patio {
-    seeds: [:bought(:poblano), :bred(0, :unstated, :unstated)],
-    sown_from: [none, none],
-  }
+  patio = Patio.of([:bought(:poblano), :bred(0, :unstated, :unstated)])
 
   document = relabel.run(patio.notebook()).document
   slip = each("[", "]", "*", "_", ":", "\n", "\r", " ", "#", "ñ", "\u{A0}", "```", "<!--")

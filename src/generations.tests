@@ -67,3 +67,20 @@ test "siblings give the next generation, unless their fathers are unknown" {
   expect last_label([:unknown_father(hybrid), :unknown_father(hybrid), :crossed(5, 6)])
     == "F1 first cross"
 }
+
+test "a sibling cross after a cross back counts on from it" {
+  once = Origin.crossed(hybrid, poblano)
+  expect last_label([once, once, :crossed(5, 6)]) == "BC1F2 sibling cross"
+  expect last_label([once, once, :crossed(5, 6), :selfed(7)]) == "BC1F3 self-pollinated"
+}
+
+test "a cross back after a sibling cross finds the parents on either side" {
+  siblings: List<Origin> = [:crossed(habanero, poblano), :crossed(hybrid, 5)]
+  expect last_label(siblings + [:crossed(6, each(poblano, other_poblano, habanero, hybrid, 5))])
+    == "BC1 cross back to a parent"
+  expect last_label(siblings + [:crossed(6, serrano)]) == "F1 first cross"
+
+  once = Origin.crossed(hybrid, poblano)
+  expect last_label([once, once, :crossed(5, 6), :crossed(7, poblano)])
+    == "BC2 cross back to a parent"
+}

@@ -53,3 +53,72 @@ pub fn shares_text(seeds: [Seed], plant: Int) -> Text {
 
   shown.join(", ")
 }
+
+fn pure_variety(seeds: [Seed], plant: Int) -> Variety? {
+  Variety.all.first_where(variety => variety != :unknown and share(seeds, plant, variety) == whole)
+}
+
+fn are_alike(seeds: [Seed], a: Int, b: Int) -> Bool {
+  a == b or (pure_variety(seeds, a) is some(variety) and pure_variety(seeds, b) == variety)
+}
+
+// Whether a plant is self-pollinated, or comes of two plants with the same parents.
+fn is_inbred(seeds: [Seed], plant: Int) -> Bool {
+  [mother, father] = parents(seeds[plant]) else return false
+  grandparents = parents(seeds[mother]).sorted()
+  mother == father or (grandparents.size == 2 and grandparents == parents(seeds[father]).sorted())
+}
+
+// Whether `mate` is a parent of this or an earlier generation of the plant's cross, or stands in
+// for one. Unlike the program, this looks up the father's side too.
+fn is_cross_back(seeds: [Seed], plant: Int, mate: Int) -> Bool {
+  parents(seeds[plant]).any(parent => {
+    parent == mate
+      or (are_alike(seeds, parent, mate) and pure_variety(seeds, plant) is none)
+      or (is_inbred(seeds, plant) and is_cross_back(seeds, parent, mate))
+  })
+}
+
+// The plant that a line of inbreeding began with, and how many generations ago.
+fn line_start(seeds: [Seed], plant: Int) -> (Int, Int) {
+  if not is_inbred(seeds, plant) { return (plant, 0) }
+  (start, generations) = line_start(seeds, parents(seeds[plant])[1])
+  (start, generations + 1)
+}
+
+data CrossBack { child: Int, parent: Int }
+
+fn cross_back(seeds: [Seed], start: Int) -> CrossBack? {
+  [a, b] = parents(seeds[start]) else return none
+  if is_cross_back(seeds, b, a) { return CrossBack { child: b, parent: a } }
+  if is_cross_back(seeds, a, b) { CrossBack { child: a, parent: b } } else { none }
+}
+
+fn times_back(seeds: [Seed], cross: CrossBack) -> Int {
+  earlier = cross_back(seeds, line_start(seeds, cross.child).0) else return 1
+  if are_alike(seeds, earlier.parent, cross.parent) { times_back(seeds, earlier) + 1 } else { 1 }
+}
+
+pub fn label_text(seeds: [Seed], plant: Int) -> Text {
+  (start, generations) = line_start(seeds, plant)
+  code = if cross_back(seeds, start) is some(cross) {
+    "BC{times_back(seeds, cross)}" + if generations > 0 { "F{generations + 1}" } else { "" }
+  } else if parents(seeds[start]).size == 2 {
+    "F{generations + 1}"
+  } else {
+    "S{generations}"
+  }
+
+  match parents(seeds[plant]) {
+    [] => "founder"
+    [_] => "unknown father"
+    [mother, father] if mother == father => "{code} self-pollinated"
+    _ if generations > 0 => "{code} sibling cross"
+    _ if cross_back(seeds, plant) is not none => "{code} cross back to a parent"
+    else => "F1 first cross"
+  }
+}
+
+pub fn caption(seeds: [Seed], plant: Int) -> Text {
+  "{label_text(seeds, plant)}; {shares_text(seeds, plant)}"
+}
