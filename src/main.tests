@@ -80,6 +80,34 @@ test "a dry run saves nothing" with scenarios {
   })
 }
 
+test "a dry run lists the packets to rewrite, and leaves them for a real run" with scenarios {
+  with_notebook(() => {
+    label_and_correct("Father: self", "Father: Ancho")
+    corrected = saved_text()
+    change = """
+      packet A: BC1 cross back to a parent; 3/4 Poblano, 1/4 Habanero
+        was: F2 self-pollinated; 1/2 Habanero, 1/2 Poblano
+      """
+    list = "\nPackets to rewrite:\n  A: BC1 cross back to a parent; 3/4 Poblano, 1/4 Habanero\n"
+    expect run_command("--dry-run patio.md")
+      == CommandResult { stdout: "{change}\nWould update 1 entry. Nothing was saved.\n{list}" }
+    expect saved_text() == corrected
+
+    expect run_command("patio.md").stdout.starts_with("{change}\nUpdated 1 entry.\n{list}")
+    reminded = saved_text()
+    expect run_command("-n patio.md")
+      == CommandResult { stdout: "Every label in the notebook is up to date.\n{list}" }
+    expect saved_text() == reminded
+  })
+}
+
+test "a mistyped option saves nothing" with scenarios {
+  with_notebook(() => {
+    expect run_command("--dryrun patio.md").exit_code == 2
+    expect saved_text() == patio
+  })
+}
+
 test "a plant listed as its own ancestor stops the edit" with scenarios {
   with_notebook(() => {
     label_and_correct("Variety: Poblano", "Mother: Rosa")
@@ -120,6 +148,13 @@ test "a notebook that's missing or isn't UTF-8 is refused" with scenarios {
 
 test "whatever fails, the notebook is the old one or the new one" with scenarios {
   with_notebook(() => check_all_or_nothing("patio.md"))
+}
+
+test "whatever fails, a packet's new label is never saved without its reminder" with scenarios {
+  with_notebook(() => {
+    label_and_correct("Father: Fuego", "Father: unknown")
+    check_all_or_nothing("patio.md")
+  })
 }
 
 test "two runs at once act as if one came after the other" with scenarios {
