@@ -30,13 +30,30 @@ pub fn Label.text(self) -> Text {
   if @code() is some(code) { "{code} {@kind.words}" } else { @kind.words }
 }
 
-// Tells a label from a note of the grower's, such as "blue pot" or "my first cross".
+// Tells a label from a note of the grower's, such as "blue pot" or "2025 first cross".
 pub fn is_label(text: Str) -> Bool {
-  (code, rest) = text.cut(' ')
-  is_code = code.bytes.all(byte => byte is 'B' | 'C' | 'F' | 'S' | '0'..='9')
-  words = if is_code { rest else return false } else { text }
+  (first, rest) = text.cut(' ')
+  words = if is_code(first) { rest else return false } else { text }
   Kind.all.any(kind => kind.words == words)
 }
 
+fn is_code(word: Str) -> Bool {
+  if word.strip_prefix("BC") is some(numbers) {
+    (times, generation) = numbers.cut('F')
+    return is_number(times) and is_number(generation else times)
+  }
+
+  word.bytes is ['F' | 'S', ..] and is_number(word[1..])
+}
+
+fn is_number(text: Str) -> Bool {
+  not text.is_empty() and text.bytes.all(byte => byte.is_digit())
+}
+
 expect is_label(each("founder", "unknown father", "F1 first cross", "BC2F10 self-pollinated"))
-expect not is_label(each("", "F2", "blue pot", "my first cross"))
+expect not is_label(each("", "F2", "blue pot", "my first cross", "2025 first cross", "B founder"))
+
+test "every label that's written is known again" (kind: Kind, times: u8, since: u8) {
+  start: Start = each(:no_known_cross, :cross, :backcross(times, 0))
+  expect is_label(Label { kind, start, generations_since: since }.text())
+}

@@ -70,6 +70,46 @@ pub fn Line.heading(self) -> Str? {
   }
 }
 
+// A piece of the document, and its offset there.
+pub data Span { start: Int, text: Str }
+
+// Returns what stands in plain brackets. That leaves out links and pictures, and whatever is
+// escaped, struck out, in code or in a comment.
+pub fn Line.bracketed(self) -> List<Span> {
+  var found = List<Span>(), at = 0
+  while at < @text.size {
+    if plain_brackets_end(@text, at) is some(end) {
+      found.push(Span { start: @start + at + 1, text: @text[at + 1..end] })
+    }
+
+    at += aside_size(@text.bytes[at..]) else 1
+  }
+
+  found
+}
+
+const brackets = ascii_set("[]")
+
+// If plain brackets open at `at`, returns where they close.
+fn plain_brackets_end(text: [u8], at: Int) -> Int? {
+  if text[at] != '[' or text.get(at - 1) is some('!' | '\\' | '[' | ']') { return none }
+  end = at + 1 + (try text[at + 1..].find_in(brackets))
+  if text[end] == ']' and text.get(end + 1) is not some('(' | '[') { end } else { none }
+}
+
+const aside_marks: List<(Text, Text)> = [("``", "``"), ("`", "`"), ("~~", "~~"), ("<!--", "-->")]
+
+// The size of the code, the struck-out text or the comment that `text` begins with.
+fn aside_size(text: [u8]) -> Int? {
+  for (opening, closing) in aside_marks {
+    if text.strip_prefix(opening) is some(rest) and rest.find_bytes(closing) is some(size) {
+      return opening.size + size + closing.size
+    }
+  }
+
+  none
+}
+
 // A line such as "Mother: Rosa" or "- **Mother:** Rosa". The key is in lower case.
 pub data Field { bullet: Str, key: Text, value: Str, after_key: Int }
 

@@ -3,7 +3,7 @@
 import text_search
 import ./generations
 import ./label
-import ./markdown { Edit, Line }
+import ./markdown { Edit, Line, Span }
 import ./notebook { Entry, Subject, Topic }
 import ./parentage
 import ./problem { Problem }
@@ -75,21 +75,9 @@ fn written_caption(entry: Entry) -> Text? {
   if parts.is_empty() { none } else { caption(parts) }
 }
 
-// A label without its brackets, and its offset in the document.
-data WrittenLabel { start: Int, text: Str }
-
-fn find_label(heading: Line) -> WrittenLabel? {
-  var rest = heading.text
-  loop {
-    rest = try rest.cut('[').1
-    inside = rest[..try rest.find_in(brackets)]
-    if rest[inside.size] == ']' and label.is_label(inside) {
-      return WrittenLabel { start: heading.end() - rest.size, text: inside }
-    }
-  }
+fn find_label(heading: Line) -> Span? {
+  heading.bracketed().first_where(span => label.is_label(span.text))
 }
-
-const brackets = ascii_set("[]")
 
 fn label_edit(heading: Line, generation: Str) -> Edit {
   if find_label(heading) is some(found) {

@@ -26,6 +26,31 @@ test "the grower's own brackets are kept, and a blank line of shares is filled i
     == "# Plant: A [my first cross] [founder]\nExpected ancestry: all unknown\nVariety: ?"
 }
 
+test "a link or an aside in a heading is kept, even with a label's words" {
+  note = each(
+    "[first cross](photo.jpg)",
+    "[first cross][photo]",
+    "[photo][first cross]",
+    "[[first cross]]",
+    "[2025 first cross]",
+    "[pot] ![first cross]",
+    "[pot] \\[first cross]",
+    "[pot] ~~not [F1 first cross]~~",
+    "[pot] `[first cross]` ``[founder]``",
+    "[pot] <!-- was [F1 first cross] -->",
+    "[pot] ` ~~ <!--",
+  )
+  labeled = run("## Plant: B {note}\nMother: A\n## Plant: A\nVariety: ?").document
+  expect labeled.lines()[0] == "## Plant: B {note} [unknown father]"
+  expect run(labeled).document == labeled
+}
+
+test "a label is still replaced when the grower's text touches it" {
+  (before, after) = each(("", ""), (" ", ", died"), (" ", " (died)"), (" [pot] **", "**"))
+  expect run("# Plant: A{before}[F1 first cross]{after}\nVariety: ?").document.lines()[0]
+    == "# Plant: A{before}[founder]{after}"
+}
+
 test "a byte-order mark, CR LF and a missing last newline are kept" {
   expect run("\u{FEFF}# Plant: A\r\nVariety: Pequín").document
     == "\u{FEFF}# Plant: A [founder]\r\nVariety: Pequín\r\nExpected ancestry: all Pequín"
