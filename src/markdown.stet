@@ -1,6 +1,5 @@
 // As much Markdown as a notebook needs. Each piece keeps its position, so that it can be edited
 // without touching the text around it.
-import unicode
 import ./problem { Problem }
 
 // The text has no line ending, and `start` is its offset in the document, in bytes.
@@ -111,7 +110,7 @@ fn aside_size(text: [u8]) -> Int? {
 }
 
 // A line such as "Mother: Rosa" or "- **Mother:** Rosa". The key is in lower case.
-pub data Field { bullet: Str, key: Text, value: Str, after_key: Int }
+pub data Field { bullet: Str, key: Text, value: Str, after_key: Int, value_start: Int }
 
 const emphasis = ascii_set("*_")
 
@@ -128,12 +127,29 @@ pub fn Line.field(self) -> Field? {
     @text[colon + 1..].trim_prefix(marks)
   }
 
+  value = without_padding(Span { start: @end() - rest.size, text: rest })
   Field {
     bullet: @text[..colon - key.size],
     key: key.trim().trim_chars(emphasis).lower_ascii(),
-    value: unicode.trim(rest).trim_chars(emphasis),
+    value: value.text,
     after_key: @end() - rest.size,
+    value_start: value.start,
   }
+}
+
+// Trims any mix of spaces and marks of emphasis.
+fn without_padding(span: Span) -> Span {
+  var start = 0, end = 0, at = 0
+  for char in span.text.chars {
+    if not char.is_space() and char is not '*' | '_' {
+      if end == 0 { start = at }
+      end = at + char.utf8_size()
+    }
+
+    at += char.utf8_size()
+  }
+
+  Span { start: span.start + start, text: span.text[start..end] }
 }
 
 // The line ending for any line that's added to this document.

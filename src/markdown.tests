@@ -21,10 +21,17 @@ test "a heading has a space after its marks" {
 test "a field may be in a list, or in bold" {
   bullet = each("", "- ", "  * ")
   text = "{bullet}{each("Mother:", "MOTHER :", "**Mother:**", "__Mother__:")} Güera  "
-  expect line(text).field()
-    == Field { bullet, key: "mother", value: "Güera", after_key: text.size - " Güera  ".size }
+  expect line(text).field() == Field {
+    bullet,
+    key: "mother",
+    value: "Güera",
+    after_key: text.size - " Güera  ".size,
+    value_start: text.size - "Güera  ".size,
+  }
 }
 
 test "emphasis isn't part of a value" {
-  expect line(each("**Variety: Poblano**", "Variety: *Poblano*")).field()?.value == "Poblano"
+  expect line(each("**Variety: Poblano**", "Variety: *Poblano*", "Variety: Poblano *"))
+      .field()?.value
+    == "Poblano"
 }

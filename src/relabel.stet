@@ -88,12 +88,10 @@ fn label_edit(heading: Line, generation: Str) -> Edit {
 }
 
 fn shares_edit(entry: Entry, shares: Str, newline: Str) -> Edit {
-  if entry.record(:ancestry) is some(record) {
-    end = record.line.start + record.line.text.trim_end().size
-    return Edit { start: record.field.after_key, end, text: " {shares}" }
-  }
-
-  new_record(entry, :ancestry, shares, newline)
+  record = entry.record(:ancestry) else return new_record(entry, :ancestry, shares, newline)
+  field = record.field
+  if field.value.is_empty() { return Edit.insertion(field.after_key, " {shares}") }
+  Edit { start: field.value_start, end: field.value_start + field.value.size, text: shares }
 }
 
 // The reminder is saved along with the new label, so it outlasts a report that nobody read.

@@ -51,6 +51,17 @@ test "a label is still replaced when the grower's text touches it" {
     == "# Plant: A{before}[founder]{after}"
 }
 
+test "the marks around the shares are kept" {
+  line = each("**Expected ancestry: all Serrano**", "Expected ancestry:  _all Serrano_ *")
+  expect run("# Plant: A\nVariety: Poblano\n{line}").document.lines()[2..]
+    == [line.replace("Serrano", "Poblano")]
+}
+
+test "a variety with a footnote's star doesn't make its packet change on every run" {
+  again = run(run("# Packet: A\nVariety: Poblano *").document)
+  expect again.changes.is_empty() and again.rewrites.is_empty()
+}
+
 test "a byte-order mark, CR LF and a missing last newline are kept" {
   expect run("\u{FEFF}# Plant: A\r\nVariety: Pequín").document
     == "\u{FEFF}# Plant: A [founder]\r\nVariety: Pequín\r\nExpected ancestry: all Pequín"
