@@ -4,6 +4,7 @@
 - SPEC.md gives no layout for the notebook. It's taken to be one Markdown file, which the grower corrects in an editor before running the command. Its keywords are in English. Should Spanish ones work too?
 - None of the spec's four labels fits a bought plant, or a cross of two siblings. They get `founder` and `sibling cross`. Any other cross that isn't back to a parent is a first cross, even between cousins. Is that what the grower would write?
 - If the grower names a father for an unprotected flower, that's believed, though a bee may have come first. Should it count as an unknown father?
+- A remark on an `Expected ancestry` line can look just like a variety that's since been corrected, as `all Habanero (red)` does. To be safe both ways, the text is kept on a line below, and a packet is listed, though its shares may be the same. Would the grower rather mark remarks, so that they can stay on the line?
 
 ## Rules that always hold
 1. A plant's or a packet's shares are exact fractions that sum to one, including any unknown share. Each parent gives half.
@@ -19,6 +20,7 @@
 - No plant can be named `self`, `unknown` or `?`. As a father or a variety, `?` means unknown.
 - Varieties match in any case, with or without accents, and are shown as first spelled. Respelling one in that way lists no packets.
 - Shares go from the largest down, with ties by name, and the unknown share last. A whole share is written `all`.
+- Old shares are dropped only if they sum to one, and each is followed by just a name. That's one word, a variety in the notebook, or a former variety: plain words that follow `all` on one line, name a share on another, and don't begin with a present variety.
 - In a cross back, any plant that's wholly of a parent's variety stands in for that parent, unless the plant that it's crossed with is itself of one variety.
 - `Father: unknown` holds even for a protected flower. An unknown mother needs her own entry, with `Variety: unknown`.
 - A blank record counts as missing. A record that's given twice stops the edit, as does a name with no entry, or another record of the seed beside `Variety` or `Sown from`. Only the first mistake is reported.

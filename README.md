@@ -31,7 +31,7 @@ It's one Markdown file, in UTF-8. An entry starts at a heading such as `## Plant
 
 Each entry needs one of `Variety`, `Mother` and `Sown from`. With no `Father`, seed from a protected flower is self-pollinated, and any other has an unknown father.
 
-The command writes the label in brackets and the `Expected ancestry` line, and replaces them when they're out of date, so keep your own remarks off that line.
+The command writes the label in brackets and the `Expected ancestry` line, and replaces them when they're out of date. If you've written on that line, all that it said moves to an `Earlier ancestry` line below, which is yours.
 
     ## Plant: Rosa [blue pot] [F1 first cross]
     - Mother: Ancho

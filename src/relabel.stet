@@ -4,9 +4,10 @@ import text_search
 import ./generations
 import ./label
 import ./markdown { Edit, Line, Span }
-import ./notebook { Entry, Subject, Topic }
+import ./notebook { Entry, Record, Subject, Topic }
 import ./parentage
 import ./problem { Problem }
+import ./remarks { Varieties }
 
 // An entry's label and shares, before and after. A new entry has nothing before.
 pub data Change { subject: Subject, name: Text, before: Text?, after: Text }
@@ -27,6 +28,7 @@ pub fn run(document: Str) -> Outcome {
   family = parentage.trace_family(book.entries)
   ancestries = family.ancestries()
   labels = generations.labels(family, ancestries)
+  varieties = Varieties(book.entries)
   newline = markdown.line_ending(document)
 
   var edits = List<Edit>(), changes = List<Change>(), rewrites = List<Rewrite>()
@@ -34,7 +36,7 @@ pub fn run(document: Str) -> Outcome {
     generation = labels[position].text()
     shares = ancestries[position].text()
     edits.push(label_edit(entry.heading, generation))
-    edits.push(shares_edit(entry, shares, newline))
+    edits.push(shares_edit(entry, shares, varieties, newline))
 
     before = written_caption(entry)
     after = caption([generation, shares])
@@ -87,11 +89,25 @@ fn label_edit(heading: Line, generation: Str) -> Edit {
   Edit.insertion(heading.start + heading.text.trim_end().size, " [{generation}]")
 }
 
-fn shares_edit(entry: Entry, shares: Str, newline: Str) -> Edit {
+fn shares_edit(entry: Entry, shares: Str, varieties: Varieties, newline: Str) -> Edit {
   record = entry.record(:ancestry) else return new_record(entry, :ancestry, shares, newline)
   field = record.field
   if field.value.is_empty() { return Edit.insertion(field.after_key, " {shares}") }
-  Edit { start: field.value_start, end: field.value_start + field.value.size, text: shares }
+  if field.value == shares or varieties.has_only_shares(field.value) {
+    Edit { start: field.value_start, end: field.value_start + field.value.size, text: shares }
+  } else {
+    Edit.insertion(field.value_start, "{shares}{break_before_remark(record, newline)}")
+  }
+}
+
+// Ends the line of shares, and starts one in the same style for what was on it. A remark stays
+// with the old shares, since it may not be true of the new ones.
+fn break_before_remark(record: Record, newline: Str) -> Text {
+  (line, value_at) = (record.line.text, record.field.value_start - record.line.start)
+  key_at = line.bytes.find_where(byte => byte.is_letter()) else panic("a record has a key")
+  closing = line[value_at + record.field.value.size..]
+  after_key = line[key_at + record.topic.title.size..value_at]
+  "{closing}{newline}{line[..key_at]}Earlier ancestry{after_key}"
 }
 
 // The reminder is saved along with the new label, so it outlasts a report that nobody read.

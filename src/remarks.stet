@@ -1,0 +1,93 @@
+// Tells the shares that the command wrote from a line that the grower has added to. A variety's
+// name is free text, and may since have been corrected, so any doubt counts as a remark.
+import big { Nat }
+import system
+import text_search
+import unicode
+import ./notebook { Entry }
+
+// The names that an earlier run may have written, folded.
+pub type Varieties { names: Set<Text> }
+
+pub fn Varieties.new(entries: [Entry]) -> Varieties {
+  var names = Set.of(values(entries, :variety).map(name => text_search.fold(name)))
+  names.add("unknown")
+  names.add_all(former_names(values(entries, :ancestry), names))
+  Varieties { names }
+}
+
+fn values(entries: [Entry], topic: notebook.Topic) -> List<Str> {
+  entries.filter_map(entry => entry.stated(topic)?.field.value)
+}
+
+// A name that was just corrected is still on its founder's line, and on a descendant's.
+fn former_names(lines: [Str], current: Set<Text>) -> Set<Text> {
+  var mentions = Map<Text, Int>()
+  for line in lines {
+    if line.strip_prefix("all ") is some(name) and not is_one_word(name) { mentions[name] = 0 }
+  }
+
+  mentions.retain((name, _) => is_plain(name) and not begins_with_any(name, current))
+  if mentions.is_empty() { return Set() }
+
+  for line in lines {
+    for name in names_in(line) else [] {
+      if mentions.has(name) { mentions[name] += 1 }
+    }
+  }
+
+  Set.of(mentions.filter_map((name, count) => if count > 1 {
+    text_search.fold(name)
+  } else {
+    none
+  }))
+}
+
+fn is_plain(name: Str) -> Bool {
+  name.chars.all(char => char is '-' | '\'' or not unicode.is_punctuation_or_symbol(char))
+}
+
+fn is_one_word(name: Str) -> Bool { name.chars.all(is_in_word) }
+
+fn is_in_word(char: Char) -> Bool {
+  not char.is_space() and not unicode.is_punctuation_or_symbol(char)
+}
+
+fn begins_with_any(name: Str, folded_names: Set<Text>) -> Bool {
+  folded = text_search.fold(name)
+  folded_names.any(known => folded.starts_with(known))
+}
+
+// Whether a line has only shares, so that replacing it loses nothing of the grower's.
+pub fn Varieties.has_only_shares(self, line: Str) -> Bool {
+  names = names_in(line) else return false
+  names.all(name => is_one_word(name) or @names.has(text_search.fold(name)))
+}
+
+// Returns the text after each fraction, if they sum to one. The last runs to the end of the line.
+fn names_in(line: Str) -> List<Str>? {
+  if line.strip_prefix("all ") is some(name) { return [name] }
+
+  // The sum so far is count / 2^halvings.
+  var names = List<Str>(), rest = line, count = Nat.zero(), halvings = 0
+  loop {
+    (fraction, some(after)) = rest.cut(' ') else return none
+    (numerator, exponent) = try read_fraction(fraction)
+    common = max(halvings, exponent)
+    count = count.shl(common - halvings).add(numerator.shl(common - exponent))
+    halvings = common
+    if count.trailing_zeros() == halvings and count.count_ones() == 1 { return names + [after] }
+
+    (name, some(others)) = after.cut_text(", ") else return none
+    names.push(name)
+    rest = others
+  }
+}
+
+// Reads "3/8" as (3, 3), since a share's denominator is always a power of two.
+fn read_fraction(word: Str) -> (Nat, Int)? {
+  (above, below) = word.cut('/')
+  denominator = try Nat.parse_decimal(try below, system.no_limit)
+  if denominator.count_ones() != 1 { return none }
+  (try Nat.parse_decimal(above, system.no_limit), denominator.bit_length() - 1)
+}

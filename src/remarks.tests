@@ -1,0 +1,73 @@
+import ./relabel
+
+const patio = """
+  # Plant: A
+  Variety: Poblano
+  # Plant: B
+  Variety: Serrano
+  # Packet: C
+  Mother: A
+  Father: B
+
+  """
+
+fn labeled(document: Str) -> Text { relabel.run(document).document }
+
+test "a line of shares that the grower has written on is kept below the new one" {
+  written = each(
+    "1/2 Poblano, 1/2 Serrano (I doubt it)",
+    "1/2 Poblano, 1/2 Serrano I think",
+    "1/2 Poblano, 1/2 Serrano?",
+    "1/2 Poblano, 1/2 Serrano-ish",
+    "1/2 Poblano, 1/2 Serrano🌶",
+    "1/2 Poblano, 1/2 Serrano, 1/4 sprouted",
+    "1/2 Poblano from Abuela, 1/2 Serrano",
+    "about 1/2 Poblano, 1/2 Serrano",
+    "1/3 Poblano, 2/3 Serrano",
+    "1/2 sprouted",
+    "1/0 Poblano",
+    "all a guess",
+    "ask Abuela",
+  )
+  variety = each("Serrano", "Tabasco")
+  corrected = patio.replace("Serrano", variety)
+  document = labeled("{corrected}Expected ancestry: {written}\n")
+  expect document == "{labeled(corrected)}Earlier ancestry: {written}\n{reminder(written)}"
+  expect labeled(document) == document
+}
+
+fn reminder(caption: Str) -> Text {
+  "Rewrite packet: it said \"{caption}\". Delete this line when done.\n"
+}
+
+test "a kept line has the same bullet, emphasis and line ending" {
+  style = each("  - **KEY:** VALUE", "**KEY: VALUE**", "* __KEY__ : *VALUE*  ")
+  top = "# Plant: A [founder]\r\nVariety: Poblano\r\n"
+  shares = style.replace("KEY", "Expected ancestry")
+  earlier = style.replace("KEY", "Earlier ancestry").replace("VALUE", "all Serrano, I hope")
+  expect labeled(top + shares.replace("VALUE", "all Serrano, I hope"))
+    == "{top}{shares.replace("VALUE", "all Poblano")}\r\n{earlier}"
+}
+
+test "the same remark on a founder's line and a descendant's is kept on both" {
+  remark = each(" I think", " (mislabeled)", "?")
+  document = labeled(patio).replace(" Serrano\n#", " Serrano{remark}\n#").trim_end() + remark
+  lines = labeled(document).lines().map(line => "{line}")
+  expect lines.has("Earlier ancestry: all Serrano{remark}")
+  expect lines.has("Earlier ancestry: 1/2 Poblano, 1/2 Serrano{remark}")
+}
+
+test "correcting a variety of several words leaves no old shares behind" {
+  wrong = each("Chile de árbol", "Trinidad 7-Pot", "Bishop's Crown")
+  before = labeled(patio.replace("Serrano", wrong))
+  after = labeled(before.replace("Variety: {wrong}", "Variety: Serrano"))
+  expect after.cut_text("Rewrite packet:").0 == labeled(patio)
+}
+
+test "shortening a variety's name is a correction, though its end looks like a remark" {
+  wrong = each("Serrano Tampiqueño", "Serrano (purple)", "Serrano?")
+  before = labeled(patio.replace("Serrano", wrong))
+  after = relabel.run(before.replace("Variety: {wrong}", "Variety: Serrano"))
+  expect after.document.contains("Expected ancestry: 1/2 Poblano, 1/2 Serrano\n")
+  expect after.rewrites.map(rewrite => rewrite.packet) == ["C"]
+}
