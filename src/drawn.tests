@@ -1,4 +1,5 @@
 // Draws whole notebooks, and runs them against the slow model.
+import ./drawn_notes { Notes }
 import ./model { Flower, Pollen, Seed, Variety }
 import ./problem { Problem }
 import ./relabel
@@ -11,13 +12,19 @@ type Step =
   | sow_again(sibling: u8)
 
 // A plant that's sown names its packet in place of its parents.
-data Planting { step: Step, is_sown: Bool = false }
+data Planting { step: Step, is_sown: Bool, notes: Notes }
 type Plantings = List<Planting> where 1 <= it.size <= 12
 
 // Plant n has a packet n of the seed that it grew from, and may name that or an equal one.
-data Patio { seeds: List<Seed> = [], sown_from: List<Int?> = [] }
+data Patio { seeds: List<Seed> = [], sown_from: List<Int?> = [], notes: List<Notes> = [] }
 
-fn Patio.of(seeds: [Seed]) -> Patio { Patio { seeds, sown_from: List.filled(seeds.size, none) } }
+fn Patio.of(seeds: [Seed]) -> Patio {
+  Patio {
+    seeds,
+    sown_from: List.filled(seeds.size, none),
+    notes: List.filled(seeds.size, Notes {}),
+  }
+}
 
 // Picks each plant's parents from the first `choices(plant)` plants. Drawn numbers tend to be
 // small, so they count back from the youngest, which makes long lines of descent.
@@ -41,6 +48,7 @@ fn grow(plantings: [Planting], choices: fn(Int) -> Int) -> Patio {
     }
 
     patio.seeds.push(seed)
+    patio.notes.push(planting.notes)
     patio.sown_from.push(if planting.is_sown { packet } else { none })
   }
 
@@ -74,7 +82,7 @@ fn father_record(pollen: Pollen) -> Text {
 
 const subjects = ["Plant", "Packet"]
 
-// What the grower wrote below a heading.
+// An entry's records, after a line that's in no other entry.
 fn Patio.body(self, subject: Str, plant: Int) -> Text {
   records = if subject == "Plant" and @sown_from[plant] is some(packet) {
     "Sown from: {packet}\n"
@@ -82,14 +90,18 @@ fn Patio.body(self, subject: Str, plant: Int) -> Text {
     seed_records(@seeds[plant])
   }
 
-  "{subject} {plant} is picante.\n{records}"
+  lines = records.lines().map(line => "{@notes[plant].bullet()}{line}\n")
+  "{subject} {plant} is picante.\n{lines.join("")}"
 }
 
 // Lists the youngest plant first.
 fn Patio.notebook(self) -> Text {
   var text = ""
   for plant in reverse 0..@seeds.size {
-    for subject in subjects { text.add("## {subject}: {plant}\n{@body(subject, plant)}") }
+    for subject in subjects {
+      text.add("## {subject}: {plant}{@notes[plant].asides()}\n")
+      text.add(@notes[plant].around(@body(subject, plant)))
+    }
   }
 
   text
@@ -107,8 +119,9 @@ fn Patio.correct(self, document: Str, right: Patio) -> Text {
   text
 }
 
-fn without_lines(document: Str, prefix: Str) -> Text {
-  document.split('\n').filter(line => not line.starts_with(prefix)).join("\n")
+fn without_reminders(document: Str) -> Text {
+  opening = "Rewrite packet: it said"
+  document.split('\n').filter(line => not line.trim_prefix("- ").starts_with(opening)).join("\n")
 }
 
 // The notebook as the model would leave it.
@@ -116,9 +129,10 @@ fn Patio.labeled(self) -> Text {
   var text = ""
   for plant in reverse 0..@seeds.size {
     (label, shares) = (model.label_text(@seeds, plant), model.shares_text(@seeds, plant))
+    notes = @notes[plant]
     for subject in subjects {
-      text.add("## {subject}: {plant} [{label}]\n{@body(subject, plant)}")
-      text.add("Expected ancestry: {shares}\n")
+      text.add("## {subject}: {plant}{notes.asides()} [{label}]\n")
+      text.add(notes.around("{@body(subject, plant)}{notes.bullet()}Expected ancestry: {shares}\n"))
     }
   }
 
@@ -127,8 +141,9 @@ fn Patio.labeled(self) -> Text {
 
 test "labels and shares match the model's, and the grower's text is kept" (plantings: Plantings) {
   patio = grow(plantings, plant => plant)
-  labeled = relabel.run(patio.notebook()).document
-  expect labeled == patio.labeled()
+  newline = each("\n", "\r\n")
+  labeled = relabel.run(patio.notebook().replace("\n", newline)).document
+  expect labeled == patio.labeled().replace("\n", newline)
   expect relabel.run(labeled).document == labeled
 }
 
@@ -169,16 +184,19 @@ test "every cross matches the model's, in a line of crosses back and sibling cro
 test "a correction ends as if there'd been no mistake, and lists the packets that differ" (
   plantings: Plantings,
   position: u8,
-  correction: Planting,
+  step: Step,
+  is_sown: Bool,
 ) {
   var corrected: List<Planting> = copy plantings
-  corrected[Int(position) % plantings.size] = correction
+  edit planting = corrected[Int(position) % plantings.size]
+  planting.step = step
+  planting.is_sown = is_sown
   wrong = grow(plantings, plant => plant)
   right = grow(corrected, plant => plant)
 
   before = relabel.run(wrong.notebook())
   after = relabel.run(wrong.correct(before.document, right))
-  expect without_lines(after.document, "Rewrite packet:") == right.labeled()
+  expect without_reminders(after.document) == right.labeled()
 
   var differing = List<relabel.Rewrite>()
   for packet in reverse 0..plantings.size {
@@ -215,4 +233,23 @@ test "a slip of the keyboard is refused, or is labeled once and for all" {
     expect again.document == labeled.document
     expect again.changes == []
   }
+}
+
+test "no remark on a line of shares is lost, wherever it's typed" (
+  plantings: Plantings,
+  position: u8,
+  column: u8,
+  words: Text,
+) {
+  patio = grow(plantings, plant => plant)
+  plant = Int(position) % plantings.size
+  bullet = patio.notes[plant].bullet()
+  above = "{patio.body("Plant", plant)}{bullet}Expected ancestry: "
+  shares = model.shares_text(patio.seeds, plant)
+  at = shares.size - Int(column) % (shares.size + 1)
+  remarked = "{shares[..at]}({words.replace("\n", " ")}){shares[at..]}"
+
+  labeled = patio.labeled()
+  expect relabel.run(labeled.replace(above + shares, above + remarked)).document
+    == labeled.replace(above + shares, "{above}{shares}\n{bullet}Earlier ancestry: {remarked}")
 }

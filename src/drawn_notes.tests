@@ -1,0 +1,61 @@
+// The grower's own writing in a drawn notebook, much of which looks like the command's.
+
+pub data Notes {
+  in_heading: List<Aside> = [],
+  above_records: List<Note> = [],
+  below_records: List<Note> = [],
+  is_bulleted: Bool = false,
+}
+
+pub table Aside | markup: Str {
+  pot           | "[blue pot]"
+  dated         | "[2025 first cross]"
+  link          | "[first cross](photo.jpg)"
+  reference     | "[founder][unknown father]"
+  wiki_link     | "[[F2 self-pollinated]]"
+  struck        | "[ñ] ~~[F1 first cross]~~"
+  code          | "[] `[founder]`"
+  comment       | "[🌶] <!-- [founder] -->"
+  unclosed      | "[died: in May"
+}
+
+pub table Decoy | line: Str {
+  heading       | "## Plant: 0 [founder]"
+  father        | "Father: self"
+  protected     | "Protected flower: yes"
+  shares        | "Expected ancestry: all poblano"
+  reminder      | "- Rewrite packet: soon"
+}
+
+pub type Note =
+  | blank
+  | spaces
+  | tasting(Text)
+  | quoted(Decoy)
+  | fenced(Decoy)
+  | commented(Decoy)
+  | in_table(Decoy)
+
+fn Note.lines(self) -> Text {
+  match self {
+    :blank => "\n"
+    :spaces => " \t\u{A0}\n"
+    :tasting(text) => "Taste {text.replace("\n", "\nand ")}  \n"
+    :quoted(decoy) => "> {decoy.line}\n"
+    :fenced(decoy) => "```\n{decoy.line}\n```\n"
+    :commented(decoy) => "<!--\n{decoy.line}\n-->\n"
+    :in_table(decoy) => "| {decoy.line} | 8/10 |\n"
+  }
+}
+
+pub fn Notes.asides(self) -> Text { @in_heading.map(aside => " {aside.markup}").join("") }
+
+pub fn Notes.bullet(self) -> Text {
+  if @is_bulleted { "- " } else { "" }
+}
+
+pub fn Notes.around(self, records: Str) -> Text {
+  above = @above_records.map(note => note.lines()).join("")
+  below = @below_records.map(note => note.lines()).join("")
+  "{above}{records}{below}"
+}
