@@ -29,8 +29,79 @@ fn seed_origin(mother: Size, father: Father, is_protected: Bool) -> Origin {
   }
 }
 
+// Whether the entry at `position` is the plant or the packet that a record names.
+pub spec fn is_named(entries: [Entry], position: Int, subject: Subject, record: Record?) -> Bool {
+  0 <= position < entries.size
+    and entries[position].subject == subject
+    and record is some(naming)
+    and unicode.name_key(entries[position].name) == unicode.name_key(naming.field.value)
+}
+
+spec fn says(entry: Entry, topic: Topic, word: Str) -> Bool {
+  entry.stated(topic) is some(record) and record.field.value.equals_no_case_ascii(word)
+}
+
+spec fn says_unknown(entry: Entry, topic: Topic) -> Bool {
+  says(entry, topic, "unknown") or entry.stated(topic)?.field.value == "?"
+}
+
+// The father is given as "self" or as the mother, or isn't given and the flower was protected.
+pub spec fn is_recorded_selfed(seed: Entry) -> Bool {
+  mother = seed.stated(:mother) else return false
+  father = seed.stated(:father) else return says(seed, :protected, "yes")
+  says(seed, :father, "self")
+    or (not says_unknown(seed, :father)
+      and unicode.name_key(father.field.value) == unicode.name_key(mother.field.value))
+}
+
+// Whether an origin is what the records of a seed say.
+pub spec fn is_recorded_in(origin: Origin, seed: Entry, entries: [Entry]) -> Bool {
+  (origin is :selfed(_)) == is_recorded_selfed(seed) and match origin {
+    :founder(source) => is_source_of(source, seed)
+    :selfed(mother) => is_named(entries, mother, :plant, seed.stated(:mother))
+    :unknown_father(mother) => is_named(entries, mother, :plant, seed.stated(:mother))
+      and (seed.stated(:father) is none or says_unknown(seed, :father))
+    :crossed(mother, father) => is_named(entries, mother, :plant, seed.stated(:mother))
+      and is_named(entries, father, :plant, seed.stated(:father))
+  }
+}
+
+spec fn is_source_of(source: Source, founder: Entry) -> Bool {
+  record = founder.stated(:variety) else return false
+  match source {
+    :unknown => says_unknown(founder, :variety)
+    :variety(name) => not says_unknown(founder, :variety)
+      and text_search.fold(name) == text_search.fold(record.field.value)
+  }
+}
+
+// An entry's seed is recorded in the packet that it was sown from, or else in the entry itself.
+pub spec fn is_origin_of(origin: Origin, entry: Entry, entries: [Entry]) -> Bool {
+  if entry.stated(:sown_from) is none { return is_recorded_in(origin, entry, entries) }
+  any packet in 0..entries.size {
+    is_named(entries, packet, :packet, entry.stated(:sown_from))
+      and is_recorded_in(origin, entries[packet], entries)
+  }
+}
+
+spec fn have_distinct_names(entries: [Entry]) -> Bool {
+  every later, entry in entries {
+    every earlier in 0..later {
+      entries[earlier].subject != entry.subject
+        or unicode.name_key(entries[earlier].name) != unicode.name_key(entry.name)
+    }
+  }
+}
+
 // Fails with the first Problem in the records.
 pub fn trace_family(entries: [Entry]) -> Pedigree {
+  claim if succeeds { have_distinct_names(entries) }
+  claim if succeeds {
+    result.origins.size == entries.size and every position, entry in entries {
+      is_origin_of(result.origins[position], entry, entries)
+    }
+  }
+
   index = Index(entries)
   Pedigree(entries.map(entry => index.origin(entry))) catch pedigree.Cycle(cycle) {
     fail cycle_problem(entries, cycle.plants)
@@ -63,8 +134,18 @@ type Index {
   positions: Map<(Subject, Text), Size>,
   first_spellings: Map<Text, Text>,
 }
+  claim every key, position in @positions {
+    position < @entries.size
+      and key.0 == @entries[position].subject
+      and key.1 == unicode.name_key(@entries[position].name)
+  }
+  claim every folded, spelling in @first_spellings { text_search.fold(spelling) == folded }
 
 fn Index.new(entries: [Entry]) -> Index {
+  claim if succeeds {
+    identical(result.entries, entries) and have_distinct_names(entries)
+  }
+
   var positions = Map<(Subject, Text), Size>(), first_spellings = Map<Text, Text>()
   for position, entry in entries {
     if entry.subject is :plant and (means_unknown(entry.name) or means_itself(entry.name)) {
@@ -87,6 +168,9 @@ fn Index.new(entries: [Entry]) -> Index {
 }
 
 fn Index.origin(self, entry: Entry) -> Origin {
+  claim if succeeds { is_origin_of(result, entry, @entries) }
+  claim if succeeds and entry.subject is :packet { entry.stated(:sown_from) is none }
+
   sown = entry.stated(:sown_from) else return @recorded_origin(entry)
   if entry.subject is :packet { fail sown.problem("only a plant can be sown from a packet") }
 
@@ -95,6 +179,8 @@ fn Index.origin(self, entry: Entry) -> Origin {
 }
 
 fn Index.recorded_origin(self, entry: Entry) -> Origin {
+  claim if succeeds { is_recorded_in(result, entry, @entries) }
+
   if entry.stated(:variety) is some(variety) {
     refuse_other_records(entry, variety)
     return :founder(@source(variety.field.value))
