@@ -90,7 +90,7 @@ pub fn Ancestry.pure_variety(self) -> Text? {
   if @parts.size == 1 and @parts.keys() is [:variety(name)] { name } else { none }
 }
 
-data Fraction { numerator: Nat, denominator: Nat }
+pub data Fraction { numerator: Nat, denominator: Nat }
 
 // Reduces count / 2^halvings.
 fn lowest_terms(count: Nat, halvings: Size) -> Fraction {
@@ -107,8 +107,53 @@ fn lowest_terms(count: Nat, halvings: Size) -> Fraction {
   Fraction { numerator, denominator: Nat.from_u64(1).shl(left) }
 }
 
-fn Fraction.text(self) -> Text {
-  if @numerator == @denominator { "all" } else { "{@numerator}/{@denominator}" }
+pub data Share { source: Source, fraction: Fraction }
+
+// Whether a list has each of the plant's sources once, with its exact share, and sums to one.
+pub spec fn Ancestry.is_listed_in(self, shares: [Share]) -> Bool {
+  (every share in shares { @has_share(share) })
+    and (every source: Source {
+      @part(source) == 0 or any share in shares { share.source == source }
+    })
+    and shares.all_distinct(share => share.source)
+    and shares.sum(share => @part(share.source)) == @whole()
+}
+
+spec fn Ancestry.has_share(self, share: Share) -> Bool {
+  denominator = share.fraction.denominator.value()
+  denominator > 0
+    and share.fraction.numerator.value() * @whole() == @part(share.source) * denominator
+}
+
+// Lists the shares from the largest down, with ties by name, and the unknown share last.
+fn Ancestry.shares(self) -> List<Share> {
+  claim @is_listed_in(result)
+
+  var parts = @parts.entry_list()
+  prove parts.sum(part => part.value.value()) == @whole()
+  parts.sort_by(part => text_search.fold(part.key.text()))
+  parts.sort_with((a, b) => a.value.compare(b.value) > 0)
+  parts.sort_by(part => part.key is :unknown)
+  prove is_permutation(parts, @parts.entry_list())
+  prove every part in parts { @part(part.key) == part.value.value() }
+  proof permutation_sum(parts, @parts.entry_list(), part => part.value.value())
+  proof permutation_distinct(parts, @parts.entry_list(), part => part.key)
+  prove parts.all_distinct(part => part.key)
+  prove every source: Source {
+    @part(source) == 0 or any part in parts { part.key == source }
+  }
+
+  prove parts.sum(part => part.value.value()) == @whole()
+  prove parts.sum(part => @part(part.key)) == @whole()
+  shares =
+    parts.map(part => Share { source: part.key, fraction: lowest_terms(part.value, @halvings) })
+  prove every at, part in parts { shares[at].source == part.key and @has_share(shares[at]) }
+  prove shares.all_distinct(share => share.source)
+  prove every source: Source {
+    @part(source) == 0 or any share in shares { share.source == source }
+  }
+
+  shares
 }
 
 fn Source.text(self) -> Str {
@@ -118,11 +163,29 @@ fn Source.text(self) -> Str {
   }
 }
 
-// Lists the shares from the largest down, with ties by name, and the unknown share last.
+spec fn words_for(share: Share) -> [u8] {
+  (above, below) = (share.fraction.numerator.value(), share.fraction.denominator.value())
+  amount = if above == below { "all".bytes } else { decimal(above) + "/" + decimal(below) }
+  amount + " " + if share.source is :variety(name) { name.bytes } else { "unknown".bytes }
+}
+
+fn Share.text(self) -> Text {
+  claim result == words_for(self)
+
+  Fraction { numerator, denominator } = @fraction
+  if numerator.compare(denominator) == 0 { return "all {@source.text()}" }
+  "{numerator.decimal()}/{denominator.decimal()} {@source.text()}"
+}
+
+// Whether a text spells out all of the plant's shares, and nothing else.
+pub spec fn Ancestry.is_written_as(self, text: [u8]) -> Bool {
+  any shares: List<Share> {
+    @is_listed_in(shares) and text == shares.map(share => words_for(share)).join(", ")
+  }
+}
+
 pub fn Ancestry.text(self) -> Text {
-  var shares = @parts.entry_list()
-  shares.sort_by(share => text_search.fold(share.key.text()))
-  shares.sort_with((a, b) => a.value.compare(b.value) > 0)
-  shares.sort_by(share => share.key is :unknown)
-  shares.map(share => "{lowest_terms(share.value, @halvings).text()} {share.key.text()}").join(", ")
+  claim @is_written_as(result)
+
+  @shares().map(share => share.text()).join(", ")
 }
