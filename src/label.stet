@@ -27,6 +27,8 @@ fn Label.code(self) -> Text? {
 }
 
 pub fn Label.text(self) -> Text {
+  claim result.ends_with("self-pollinated") == (@kind is :selfed)
+
   if @code() is some(code) { "{code} {@kind.words}" } else { @kind.words }
 }
 

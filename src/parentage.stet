@@ -30,7 +30,7 @@ fn seed_origin(mother: Size, father: Father, is_protected: Bool) -> Origin {
 }
 
 // Whether the entry at `position` is the plant or the packet that a record names.
-pub spec fn is_named(entries: [Entry], position: Int, subject: Subject, record: Record?) -> Bool {
+spec fn is_named(entries: [Entry], position: Int, subject: Subject, record: Record?) -> Bool {
   0 <= position < entries.size
     and entries[position].subject == subject
     and record is some(naming)
@@ -46,7 +46,7 @@ spec fn says_unknown(entry: Entry, topic: Topic) -> Bool {
 }
 
 // The father is given as "self" or as the mother, or isn't given and the flower was protected.
-pub spec fn is_recorded_selfed(seed: Entry) -> Bool {
+spec fn is_recorded_selfed(seed: Entry) -> Bool {
   mother = seed.stated(:mother) else return false
   father = seed.stated(:father) else return says(seed, :protected, "yes")
   says(seed, :father, "self")
@@ -55,7 +55,7 @@ pub spec fn is_recorded_selfed(seed: Entry) -> Bool {
 }
 
 // Whether an origin is what the records of a seed say.
-pub spec fn is_recorded_in(origin: Origin, seed: Entry, entries: [Entry]) -> Bool {
+spec fn is_recorded_in(origin: Origin, seed: Entry, entries: [Entry]) -> Bool {
   (origin is :selfed(_)) == is_recorded_selfed(seed) and match origin {
     :founder(source) => is_source_of(source, seed)
     :selfed(mother) => is_named(entries, mother, :plant, seed.stated(:mother))
@@ -76,11 +76,20 @@ spec fn is_source_of(source: Source, founder: Entry) -> Bool {
 }
 
 // An entry's seed is recorded in the packet that it was sown from, or else in the entry itself.
-pub spec fn is_origin_of(origin: Origin, entry: Entry, entries: [Entry]) -> Bool {
+spec fn is_origin_of(origin: Origin, entry: Entry, entries: [Entry]) -> Bool {
   if entry.stated(:sown_from) is none { return is_recorded_in(origin, entry, entries) }
   any packet in 0..entries.size {
     is_named(entries, packet, :packet, entry.stated(:sown_from))
       and is_recorded_in(origin, entries[packet], entries)
+  }
+}
+
+// Whether the grower called an entry's seed self-pollinated, there or in its packet's entry.
+pub spec fn is_called_selfed(entry: Entry, entries: [Entry]) -> Bool {
+  if entry.stated(:sown_from) is none { return is_recorded_selfed(entry) }
+  any packet in 0..entries.size {
+    is_named(entries, packet, :packet, entry.stated(:sown_from))
+      and is_recorded_selfed(entries[packet])
   }
 }
 
@@ -99,6 +108,12 @@ pub fn trace_family(entries: [Entry]) -> Pedigree {
   claim if succeeds {
     result.origins.size == entries.size and every position, entry in entries {
       is_origin_of(result.origins[position], entry, entries)
+    }
+  }
+
+  claim if succeeds {
+    every position, entry in entries {
+      (result.origins[position] is :selfed(_)) == is_called_selfed(entry, entries)
     }
   }
 

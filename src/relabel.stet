@@ -1,11 +1,9 @@
-// Writes every entry's label and shares into a notebook. They're all worked out afresh from the
-// records, so a correction reaches every descendant.
+// Writes every entry's label and shares into a notebook.
 import text_search
-import ./generations
+import ./captions
 import ./label
 import ./markdown { Edit, Line, Span }
 import ./notebook { Entry, Record, Subject, Topic }
-import ./parentage
 import ./problem { Problem }
 import ./remarks { Varieties }
 
@@ -25,16 +23,14 @@ pub data Outcome {
 // Fails with the first Problem in the notebook.
 pub fn run(document: Str) -> Outcome {
   book = notebook.parse(document)
-  family = parentage.trace_family(book.entries)
-  ancestries = family.ancestries()
-  labels = generations.labels(family, ancestries)
+  fresh = captions.for_entries(book.entries)
   varieties = Varieties(book.entries)
   newline = markdown.line_ending(document)
 
   var edits = List<Edit>(), changes = List<Change>(), rewrites = List<Rewrite>()
   for position, entry in book.entries {
-    generation = labels[position].text()
-    shares = ancestries[position].text()
+    generation = fresh[position].label
+    shares = fresh[position].shares
     edits.push(label_edit(entry.heading, generation))
     edits.push(shares_edit(entry, shares, varieties, newline))
 
