@@ -7,10 +7,17 @@ pub data Line { number: Int, start: Int, text: Str }
 
 pub fn Line.end(self) -> Int { @start + @text.size }
 
+pub spec fn Line.is_in(self, document: Str) -> Bool { appears_at(document, @text, @start) }
+
 fn all_lines(document: Str) -> List<Line> {
+  claim every line in result { line.is_in(document) }
+
   body = document.trim_prefix("\u{FEFF}")
   var lines = List<Line>(), start = document.size - body.size
   for text in body.split('\n') {
+    invariant _rest.remaining().is_empty()
+      or (0 <= start <= document.size and _rest.remaining() == document.bytes[start..].parts('\n'))
+
     lines.push(Line { number: lines.size + 1, start, text: text.trim_suffix("\r") })
     start += text.size + 1
   }
@@ -39,6 +46,10 @@ fn Block.is_closed_by(self, text: Str) -> Bool {
 // Returns the lines outside code blocks and comments. Fails if one of those is left open, since it
 // would hide the rest of the document.
 pub fn prose_lines(document: Str) -> List<Line> {
+  claim if succeeds {
+    every line in result { line.is_in(document) }
+  }
+
   var prose = List<Line>(), open: Block? = none, opened_at = 0
   for line in all_lines(document) {
     if open is some(block) {
@@ -72,9 +83,24 @@ pub fn Line.heading(self) -> Str? {
 // A piece of the document, and its offset there.
 pub data Span { start: Int, text: Str }
 
+pub spec fn Line.holds(self, text: Str, start: Int) -> Bool {
+  appears_at(@text, text, start - @start)
+}
+
+pub spec fn Line.holds_in_brackets(self, span: Span) -> Bool {
+  at = span.start - @start
+  @holds(span.text, span.start)
+    and 1 <= at
+    and at + span.text.size < @text.size
+    and @text[at - 1] == '['
+    and @text[at + span.text.size] == ']'
+}
+
 // Returns what stands in plain brackets. That leaves out links and pictures, and whatever is
 // escaped, struck out, in code or in a comment.
 pub fn Line.bracketed(self) -> List<Span> {
+  claim every span in result { @holds_in_brackets(span) }
+
   var found = List<Span>(), at = 0
   while at < @text.size {
     if plain_brackets_end(@text, at) is some(end) {
@@ -115,6 +141,8 @@ pub data Field { bullet: Str, key: Text, value: Str, after_key: Int, value_start
 const emphasis = ascii_set("*_")
 
 pub fn Line.field(self) -> Field? {
+  claim if result is some(found) { @holds(found.value, found.value_start) }
+
   colon = try @text.find(':')
   var key = @text[..colon].trim_start()
   if key.bytes is ['-' | '*' | '+', ' ' | '\t', ..] { key = key[1..].trim_start() }
@@ -139,6 +167,8 @@ pub fn Line.field(self) -> Field? {
 
 // Trims any mix of spaces and marks of emphasis.
 fn without_padding(span: Span) -> Span {
+  claim appears_at(span.text, result.text, result.start - span.start)
+
   var start = 0, end = 0, at = 0
   for char in span.text.chars {
     if not char.is_space() and char is not '*' | '_' {
@@ -158,14 +188,39 @@ pub fn line_ending(document: Str) -> Text {
 }
 
 // Puts `text` in place of the bytes from `start` up to `end`.
-pub data Edit { start: Int, end: Int, text: Text }
+pub data Edit { start: Int, end: Int, text: Text } where start <= end
 
 pub fn Edit.insertion(at: Int, text: Str) -> Edit { Edit { start: at, end: at, text } }
 
-// The edits have to be in order, and mustn't overlap.
+// The document with each edit's text in its place, and every other byte as it was.
+pub spec fn with_edits(document: [u8], edits: [Edit]) -> [u8] {
+  last = edits.last() else return document
+  if not (0 <= last.start <= last.end <= document.size) { return document }
+  with_edits(document[..last.start], edits[..edits.size - 1])
+    + last.text.bytes
+    + document[last.end..]
+}
+
+// Whether the edits are in order, apart from each other and inside the document.
+pub spec fn fit(document: [u8], edits: [Edit]) -> Bool {
+  every at, change in edits {
+    (if at == 0 { 0 } else { edits[at - 1].end }) <= change.start <= change.end <= document.size
+  }
+}
+
+// Panics if the edits don't fit.
 pub fn apply(document: Str, edits: [Edit]) -> Text {
+  claim fit(document, edits) and result == with_edits(document, edits)
+
   var edited = "", copied_to = 0
-  for change in edits {
+  for at, change in edits {
+    invariant copied_to == (if at == 0 { 0 } else { edits[at - 1].end })
+    invariant copied_to > document.size or fit(document, edits[..at])
+    invariant every end in copied_to..=document.size {
+      with_edits(document.bytes[..end], edits[..at])
+        == edited.bytes + document.bytes[copied_to..end]
+    }
+
     edited.add(document[copied_to..change.start])
     edited.add(change.text)
     copied_to = change.end

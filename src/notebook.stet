@@ -24,7 +24,18 @@ pub data Entry { subject: Subject, name: Str, heading: Line, records: List<Recor
 // The strays are records of parents that belong to no entry, as under a mistyped heading.
 pub data Notebook { entries: List<Entry>, strays: List<Record> }
 
+// Whether the heading and each record's value are where the entry says that they are.
+pub spec fn Entry.is_in(self, document: Str) -> Bool {
+  @heading.is_in(document) and every record in @records {
+    appears_at(document, record.field.value, record.field.value_start)
+  }
+}
+
 pub fn parse(document: Str) -> Notebook {
+  claim if succeeds {
+    every entry in result.entries { entry.is_in(document) }
+  }
+
   var entries = List<Entry>(), strays = List<Record>(), is_in_entry = false
   for line in markdown.prose_lines(document) {
     if line.heading() is some(title) {
@@ -82,11 +93,23 @@ fn Entry.add(edit self, take record: Record) {
 }
 
 pub fn Entry.record(self, topic: Topic) -> Record? {
+  claim if result is some(found) {
+    found.topic == topic and @records.has(found)
+  } else {
+    every other in @records { other.topic != topic }
+  }
+
   @records.first_where(record => record.topic == topic)
 }
 
 // Returns the record unless it's missing or left blank.
 pub fn Entry.stated(self, topic: Topic) -> Record? {
+  claim if @record(topic) is some(found) and found.field.value.size > 0 {
+    result == found
+  } else {
+    result is none
+  }
+
   record = try @record(topic)
   if record.field.value.is_empty() { none } else { record }
 }
