@@ -1,6 +1,6 @@
 // Writes every entry's label and shares into a notebook.
 import text_search
-import ./captions
+import ./captions { Caption }
 import ./label
 import ./markdown { Edit, Line, Span }
 import ./notebook { Entry, Record, Subject, Topic }
@@ -18,10 +18,34 @@ pub data Outcome {
   changes: List<Change>,
   rewrites: List<Rewrite>,
   warnings: List<Problem>,
+  edits: ProofOnly<List<Edit>>,
 }
 
 // Fails with the first Problem in the notebook.
 pub fn run(document: Str) -> Outcome {
+  // The new notebook is the old one, apart from the edits.
+  claim if succeeds {
+    markdown.fit(document, result.edits)
+      and result.document == markdown.with_edits(document, result.edits)
+  }
+
+  // No edit takes away anything but an old label or old shares.
+  claim if succeeds {
+    notebook.parse(document) returns book
+      and every change in result.edits { keeps_notes(change, document, Varieties(book.entries)) }
+  }
+
+  // Each entry gets its own label and its own shares.
+  claim if succeeds {
+    notebook.parse(document) returns book
+      and captions.for_entries(book.entries) returns own
+      and every position, entry in book.entries {
+        captions.is_label_of(own[position].label, position, book.entries)
+          and captions.are_shares_of(own[position].shares, position, book.entries)
+          and write_caption(result.edits, entry, own[position])
+      }
+  }
+
   book = notebook.parse(document)
   fresh = captions.for_entries(book.entries)
   varieties = Varieties(book.entries)
@@ -29,8 +53,10 @@ pub fn run(document: Str) -> Outcome {
 
   var edits = List<Edit>(), changes = List<Change>(), rewrites = List<Rewrite>()
   for position, entry in book.entries {
-    generation = fresh[position].label
-    shares = fresh[position].shares
+    invariant every change in edits { keeps_notes(change, document, varieties) }
+    invariant every done in 0..position { write_caption(edits, book.entries[done], fresh[done]) }
+
+    Caption { label: generation, shares } = fresh[position]
     edits.push(label_edit(entry.heading, generation))
     edits.push(shares_edit(entry, shares, varieties, newline))
 
@@ -55,7 +81,53 @@ pub fn run(document: Str) -> Outcome {
     changes,
     rewrites,
     warnings: book.warnings(),
+    edits: proof_only(edits),
   }
+}
+
+spec fn keeps_notes(change: Edit, document: Str, varieties: Varieties) -> Bool {
+  change.start == change.end or any removed: Text {
+    appears_at(document, removed, change.start)
+      and change.end == change.start + removed.size
+      and (removed == change.text or label.is_label(removed) or varieties.has_only_shares(removed))
+  }
+}
+
+spec fn write_caption(edits: [Edit], entry: Entry, own: Caption) -> Bool {
+  (any change in edits { writes_label(change, entry.heading, own.label) })
+    and any change in edits { writes_shares(change, entry, own.shares) }
+}
+
+// The label takes the old one's place, or else goes at the end of the heading.
+spec fn writes_label(change: Edit, heading: Line, generation: Str) -> Bool {
+  if find_label(heading) is some(found) {
+    change.start == found.start
+      and change.end == found.start + found.text.size
+      and change.text == generation
+  } else {
+    change.start == change.end == heading.start + heading.text.trim_end().size
+      and change.text == " [".bytes + generation + "]"
+  }
+}
+
+// The shares start the value of the entry's line of shares, or else of a new one after a record.
+spec fn writes_shares(change: Edit, entry: Entry, shares: Str) -> Bool {
+  record = entry.record(:ancestry)
+    else return entry.records.last() is some(last)
+      and change.start == last.line.start + last.line.text.size
+      and change.text.ends_with("Expected ancestry: ".bytes + shares)
+
+  field = record.field
+  if field.value.size == 0 {
+    return change.start == field.after_key and change.text == " ".bytes + shares
+  }
+
+  change.start == field.value_start
+    and if change.end == change.start {
+      change.text.starts_with(shares) and change.text.bytes[shares.size..].has('\n')
+    } else {
+      change.end == change.start + field.value.size and change.text == shares
+    }
 }
 
 // A label and its shares on one line, as they'd go on a packet.
@@ -78,6 +150,13 @@ fn find_label(heading: Line) -> Span? {
 }
 
 fn label_edit(heading: Line, generation: Str) -> Edit {
+  claim writes_label(result, heading, generation)
+  claim every document: Text {
+    every varieties: Varieties {
+      if heading.is_in(document) { keeps_notes(result, document, varieties) }
+    }
+  }
+
   if find_label(heading) is some(found) {
     return Edit { start: found.start, end: found.start + found.text.size, text: generation }
   }
@@ -86,6 +165,11 @@ fn label_edit(heading: Line, generation: Str) -> Edit {
 }
 
 fn shares_edit(entry: Entry, shares: Str, varieties: Varieties, newline: Str) -> Edit {
+  claim if newline.has('\n') { writes_shares(result, entry, shares) }
+  claim every document: Text {
+    if entry.is_in(document) { keeps_notes(result, document, varieties) }
+  }
+
   record = entry.record(:ancestry) else return new_record(entry, :ancestry, shares, newline)
   field = record.field
   if field.value.is_empty() { return Edit.insertion(field.after_key, " {shares}") }
