@@ -46,6 +46,15 @@ pub fn run(document: Str) -> Outcome {
       }
   }
 
+  // A packet that's out of date is listed, and has a reminder that keeps it so.
+  claim if succeeds {
+    notebook.parse(document) returns book
+      and captions.for_entries(book.entries) returns own
+      and every position, entry in book.entries {
+        is_listed_if_due(entry, own[position], result.rewrites, result.edits)
+      }
+  }
+
   book = notebook.parse(document)
   fresh = captions.for_entries(book.entries)
   varieties = Varieties(book.entries)
@@ -55,6 +64,9 @@ pub fn run(document: Str) -> Outcome {
   for position, entry in book.entries {
     invariant every change in edits { keeps_notes(change, document, varieties) }
     invariant every done in 0..position { write_caption(edits, book.entries[done], fresh[done]) }
+    invariant every done in 0..position {
+      is_listed_if_due(book.entries[done], fresh[done], rewrites, edits)
+    }
 
     Caption { label: generation, shares } = fresh[position]
     edits.push(label_edit(entry.heading, generation))
@@ -130,6 +142,25 @@ spec fn writes_shares(change: Edit, entry: Entry, shares: Str) -> Bool {
     }
 }
 
+spec fn is_listed_if_due(entry: Entry, own: Caption, rewrites: [Rewrite], edits: [Edit]) -> Bool {
+  if entry.subject is :plant { return true }
+
+  now = caption([own.label, own.shares])
+  is_listed = any rewrite in rewrites { rewrite.packet == entry.name and rewrite.caption == now }
+  if entry.record(:reminder) is not none { return is_listed }
+
+  before = written_caption(entry) else return true
+  text_search.fold(before) == text_search.fold(now)
+    or (is_listed and any change in edits { writes_reminder(change, entry, before) })
+}
+
+spec fn writes_reminder(change: Edit, packet: Entry, outdated: Str) -> Bool {
+  (any record in packet.records { change.start == record.line.start + record.line.text.size })
+    and change.text.ends_with(
+      "Rewrite packet: it said \"".bytes + outdated + "\". Delete this line when done."
+    )
+}
+
 // A label and its shares on one line, as they'd go on a packet.
 fn caption(parts: [Str]) -> Text { parts.join("; ") }
 
@@ -192,6 +223,8 @@ fn break_before_remark(record: Record, newline: Str) -> Text {
 
 // The reminder is saved along with the new label, so it outlasts a report that nobody read.
 fn reminder_edit(packet: Entry, outdated: Str, newline: Str) -> Edit {
+  claim result.start == result.end and writes_reminder(result, packet, outdated)
+
   new_record(packet, :reminder, "it said \"{outdated}\". Delete this line when done.", newline)
 }
 
