@@ -8,6 +8,12 @@ pub fn labels(family: Pedigree, ancestries: Map<Size, Ancestry>) -> Map<Size, La
     result.has(plant) and suits(result[plant], origin, result)
   }
 
+  claim every plant, origin in family.origins {
+    if origin is :crossed(mother, father) {
+      result.has(plant) and suits_cross(result[plant], mother, father, family.origins, result)
+    }
+  }
+
   var known = Map<Size, Label>()
   for rank, next in family.order {
     invariant every plant in 0..family.origins.size {
@@ -16,6 +22,12 @@ pub fn labels(family: Pedigree, ancestries: Map<Size, Ancestry>) -> Map<Size, La
 
     invariant every plant, origin in family.origins {
       if known.has(plant) { suits(known[plant], origin, known) }
+    }
+
+    invariant every plant, origin in family.origins {
+      if known.has(plant) and origin is :crossed(mother, father) {
+        suits_cross(known[plant], mother, father, family.origins, known)
+      }
     }
 
     elders = Elders { origins: family.origins, ancestries, labels: known }
@@ -31,11 +43,41 @@ spec fn suits(given: Label, origin: Origin, known: Map<Size, Label>) -> Bool {
     :founder(_) => given.kind is :founder
     :unknown_father(_) => given.kind is :unknown_father
     :crossed(_, _) => given.kind is :first_cross | :sibling_cross | :backcross
-    :selfed(mother) => given.kind is :selfed
-      and known.has(mother)
-      and given.start == known[mother].start
-      and given.generations_since == known[mother].generations_since + 1
+    :selfed(mother) => given.kind is :selfed and follows(given, mother, known)
   }
+}
+
+// Just a cross of siblings is called one, and counts on from them. A cross with a parent is always
+// a cross back. This leaves open which other crosses go back, and how many times.
+spec fn suits_cross(
+  given: Label,
+  mother: Size,
+  father: Size,
+  origins: [Origin],
+  known: Map<Size, Label>,
+) -> Bool {
+  (some(hers), some(his)) = (origins.get(mother), origins.get(father)) else return false
+  if have_same_parents(hers, his) {
+    given.kind is :sibling_cross and follows(given, mother, known)
+  } else if hers.has_parent(father) or his.has_parent(mother) {
+    given.kind is :backcross
+  } else {
+    given.kind is :first_cross | :backcross
+  }
+}
+
+spec fn have_same_parents(one: Origin, other: Origin) -> Bool {
+  match (one, other) {
+    (:selfed(a), :selfed(b)) => a == b
+    (:crossed(a, b), :crossed(c, d)) => (a == c and b == d) or (a == d and b == c)
+    else => false
+  }
+}
+
+spec fn follows(given: Label, mother: Size, known: Map<Size, Label>) -> Bool {
+  known.has(mother)
+    and given.start == known[mother].start
+    and given.generations_since == known[mother].generations_since + 1
 }
 
 // A view of the family in which all of the next plant's ancestors have their labels.
@@ -47,6 +89,9 @@ type Elders {
 
 fn Elders.label_for(self, origin: Origin) -> Label {
   claim suits(result, origin, @labels)
+  claim if origin is :crossed(mother, father) {
+    suits_cross(result, mother, father, @origins, @labels)
+  }
 
   match origin {
     :founder(_) => Label { kind: :founder, start: :no_known_cross }
@@ -83,7 +128,8 @@ fn Elders.are_siblings(self, a: Size, b: Size) -> Bool {
   match @origins[a] {
     :founder(_) | :unknown_father(_) => false
     :selfed(mother) => other == :selfed(mother)
-    :crossed(mother, father) => other.has_parent(mother) and other.has_parent(father)
+    :crossed(mother, father) =>
+      other == :crossed(mother, father) or other == :crossed(father, mother)
   }
 }
 
@@ -97,6 +143,10 @@ fn Elders.goes_back_to(self, plant: Size, mate: Size) -> Bool {
 
 // The parents of each generation, from the plant's back to the one that its label counts from.
 fn Elders.parents_in_line(self, plant: Size) -> List<Size> {
+  claim every parent: Size {
+    if @origins.get(plant) is some(origin) and origin.has_parent(parent) { result.has(parent) }
+  }
+
   var parents = List<Size>(), child = plant
   for _ in 0..=@labels[plant].generations_since {
     match @origins[child] {

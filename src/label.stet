@@ -13,7 +13,7 @@ pub table Kind   | words: Str {
 // What the generations are counted from.
 pub type Start = no_known_cross | cross | backcross(times: Int, parent: Size)
 
-pub data Label { kind: Kind, start: Start, generations_since: Int = 0 }
+pub data Label { kind: Kind, start: Start, generations_since: Size = 0 }
 
 // The breeder's short form. A cross is itself F1, so the generation after it is F2.
 fn Label.code(self) -> Text? {
