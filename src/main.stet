@@ -22,6 +22,14 @@ fn relabel_file(path: Path, is_dry_run: Bool) -> Outcome {
 
   var saved: Outcome? = none
   io.update(path, contents => {
+    // What's saved is the relabeled notebook, and nothing is if it has a mistake.
+    claim if succeeds {
+      contents is some(had)
+        and had.utf8() is some(text)
+        and relabel.run(text) returns relabeled
+        and result == relabeled.document.bytes
+    }
+
     bytes = contents else fail io.error(path, :missing)
     outcome = relabel.run(bytes.utf8() else fail io.error(path, :not_utf8))
     saved = outcome
