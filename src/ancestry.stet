@@ -137,14 +137,11 @@ fn Ancestry.shares(self) -> List<Share> {
   prove is_permutation(parts, @parts.entry_list())
   prove every part in parts { @part(part.key) == part.value.value() }
   proof permutation_sum(parts, @parts.entry_list(), part => part.value.value())
-  proof permutation_distinct(parts, @parts.entry_list(), part => part.key)
   prove parts.all_distinct(part => part.key)
   prove every source: Source {
     @part(source) == 0 or any part in parts { part.key == source }
   }
 
-  prove parts.sum(part => part.value.value()) == @whole()
-  prove parts.sum(part => @part(part.key)) == @whole()
   shares =
     parts.map(part => Share { source: part.key, fraction: lowest_terms(part.value, @halvings) })
   prove every at, part in parts { shares[at].source == part.key and @has_share(shares[at]) }

@@ -214,8 +214,6 @@ pub fn apply(document: Str, edits: [Edit]) -> Text {
 
   var edited = "", copied_to = 0
   for at, change in edits {
-    invariant copied_to == (if at == 0 { 0 } else { edits[at - 1].end })
-    invariant copied_to > document.size or fit(document, edits[..at])
     invariant every end in copied_to..=document.size {
       with_edits(document.bytes[..end], edits[..at])
         == edited.bytes + document.bytes[copied_to..end]

@@ -64,9 +64,6 @@ pub fn run(document: Str) -> Outcome {
   for position, entry in book.entries {
     invariant every change in edits { keeps_notes(change, document, varieties) }
     invariant every done in 0..position { write_caption(edits, book.entries[done], fresh[done]) }
-    invariant every done in 0..position {
-      is_listed_if_due(book.entries[done], fresh[done], rewrites, edits)
-    }
 
     Caption { label: generation, shares } = fresh[position]
     edits.push(label_edit(entry.heading, generation))
