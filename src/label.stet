@@ -54,6 +54,7 @@ fn is_number(text: Str) -> Bool {
 
 expect is_label(each("founder", "unknown father", "F1 first cross", "BC2F10 self-pollinated"))
 expect not is_label(each("", "F2", "blue pot", "my first cross", "2025 first cross", "B founder"))
+expect not is_label(each("BCF2 founder", "BC1Fall founder", "Spring founder"))
 
 test "every label that's written is known again" (kind: Kind, times: u8, since: u8) {
   start: Start = each(:no_known_cross, :cross, :backcross(times, 0))

@@ -101,6 +101,15 @@ test "a dry run lists the packets to rewrite, and leaves them for a real run" wi
   })
 }
 
+test "a control character stays in the notebook, and out of the report" with scenarios {
+  with_notebook(() => {
+    write_file("patio.md", "# Plant: A\u{1B}c\nVariety: ?\n")
+    stdout = run_command("patio.md").stdout
+    expect stdout.starts_with("plant A") and not stdout.has(0x1b)
+    expect saved_text().starts_with("# Plant: A\u{1B}c [founder]\n")
+  })
+}
+
 test "a mistyped option saves nothing" with scenarios {
   with_notebook(() => {
     expect run_command("--dryrun patio.md").exit_code == 2

@@ -51,6 +51,11 @@ test "a label is still replaced when the grower's text touches it" {
     == "# Plant: A{before}[founder]{after}"
 }
 
+test "only a heading's first label is the entry's" {
+  expect run("# Plant: A [first cross] next to B [unknown father]\nVariety: ?").document.lines()[0]
+    == "# Plant: A [founder] next to B [unknown father]"
+}
+
 test "the marks around the shares are kept" {
   line = each("**Expected ancestry: all Serrano**", "Expected ancestry:  _all Serrano_ *")
   expect run("# Plant: A\nVariety: Poblano\n{line}").document.lines()[2..]

@@ -24,6 +24,8 @@ test "a line of shares that the grower has written on is kept below the new one"
     "1/2 Poblano from Abuela, 1/2 Serrano",
     "about 1/2 Poblano, 1/2 Serrano",
     "1/3 Poblano, 2/3 Serrano",
+    "1/3 Poblano, 1/3 Serrano",
+    "3/1 odds",
     "1/2 sprouted",
     "1/0 Poblano",
     "all a guess",
@@ -50,11 +52,19 @@ test "a kept line has the same bullet, emphasis and line ending" {
 }
 
 test "the same remark on a founder's line and a descendant's is kept on both" {
-  remark = each(" I think", " (mislabeled)", "?")
-  document = labeled(patio).replace(" Serrano\n#", " Serrano{remark}\n#").trim_end() + remark
-  lines = labeled(document).lines().map(line => "{line}")
-  expect lines.has("Earlier ancestry: all Serrano{remark}")
-  expect lines.has("Earlier ancestry: 1/2 Poblano, 1/2 Serrano{remark}")
+  (variety, remark, correction) = each(
+    ("Serrano", " I think", "Serrano"),
+    ("Serrano", " (mislabeled)", "Serrano"),
+    ("Serrano", "?", "Serrano"),
+    ("Serrano", " (mislabeled)", "Tabasco"),
+    ("unknown", " so far", "Tabasco"),
+  )
+  document = labeled(patio.replace("Serrano", variety))
+    .replace("Variety: {variety}", "Variety: {correction}")
+    .replace("all {variety}", "all {variety}{remark}")
+    .replace("1/2 {variety}", "1/2 {variety}{remark}")
+  expect labeled(document).contains("\nEarlier ancestry: all {variety}{remark}\n")
+  expect labeled(document).contains("\nEarlier ancestry: 1/2 Poblano, 1/2 {variety}{remark}\n")
 }
 
 test "correcting a variety of several words leaves no old shares behind" {
