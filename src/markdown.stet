@@ -102,7 +102,8 @@ pub fn Line.bracketed(self) -> List<Span> {
   claim every span in result { @holds_in_brackets(span) }
 
   var found = List<Span>(), at = 0
-  while at < @text.size {
+  while @text.bytes[at..].find_in(openers) is some(distance) {
+    at += distance
     if plain_brackets_end(@text, at) is some(end) {
       found.push(Span { start: @start + at + 1, text: @text[at + 1..end] })
     }
@@ -113,6 +114,7 @@ pub fn Line.bracketed(self) -> List<Span> {
   found
 }
 
+const openers = ascii_set("[`~<")
 const brackets = ascii_set("[]")
 
 // If plain brackets open at `at`, returns where they close.
