@@ -94,6 +94,7 @@ pub fn run(document: Str) -> Outcome {
   }
 }
 
+// What counts as a label, or as only shares, is tested and not proved.
 spec fn keeps_notes(change: Edit, document: Str, varieties: Varieties) -> Bool {
   change.start == change.end or any removed: Text {
     appears_at(document, removed, change.start)

@@ -1,5 +1,5 @@
 // Tells the shares that the command wrote from a line that the grower has added to. A variety's
-// name is free text, and may since have been corrected, so any doubt counts as a remark.
+// name is free text, and may since have been corrected, so what isn't clearly one is a remark.
 import big { Nat }
 import system
 import text_search
@@ -36,11 +36,8 @@ fn former_names(lines: [Str], current: Set<Text>) -> Set<Text> {
     }
   }
 
-  Set.of(mentions.filter_map((name, count) => if count > 1 {
-    text_search.fold(name)
-  } else {
-    none
-  }))
+  mentions.retain((_, count) => count > 1)
+  Set.of(mentions.map((name, _) => text_search.fold(name)))
 }
 
 fn is_plain(name: Str) -> Bool {
