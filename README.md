@@ -50,16 +50,20 @@ When a packet's label or shares change, it also gets a `Rewrite packet` line, an
 | `unknown father` | Half of the ancestry is the mother's, and half is unknown. |
 
 ## What's proved and what's tested
-Proved for every family, once its records have been read:
-- The shares are exact and sum to one, including any unknown share. Each parent gives half, in every generation, and reducing a fraction keeps its value.
-- Seed is labeled self-pollinated exactly when its father is given as `self` or as its mother, or its flower was protected and no father is given. It's then one generation after its mother.
-- A dry run saves nothing.
+The proofs are about runs that accept the notebook. They start from the headings and records that were found in it, and end at the text that's handed over to be saved.
 
-Checked on every run: that the plants are put in an order with parents first. It's proved that no plant in such an order is its own ancestor.
+| Proved | Where the proof stops, and tests take over |
+|-|-|
+| An entry's parents or variety are those in its records, or in the records of the packet that it was sown from. | Finding the headings and records in the Markdown, and which entry a record belongs to. |
+| The label that's written in an entry's heading is that entry's. It ends in `self-pollinated` exactly when the father is given as `self` or as the mother, or no father is given and the flower was protected. It's then one generation after the mother. | Finding the heading's old label. Spelling the other labels, and codes such as `F2`. |
+| A cross is a sibling cross exactly when the two plants have the same known parents, and is then one generation on. Any other cross with a plant's own mother or father is a cross back. | Crosses back to an earlier generation or to a plant that stands in, and the numbers of first crosses and crosses back. |
+| Shares are exact and sum to one, including any unknown share. Each parent gives half. The fractions that are written for an entry are that entry's, with none left out or repeated. | Their order, that they're in lowest terms, and the layout of the line around them. |
+| Nothing is taken out of the notebook but text that reads as a label, or as only shares. Every other byte stays, in order. | Which text reads that way, and telling a label from a link. NOTES.md has those rules. A note of yours that meets them, such as a heading's `[first cross]`, is replaced. |
+| A packet is listed if it has a reminder, or if its written label or shares change by more than capitals and accents. It then gets a reminder. | Reading what was written, that no other packet is listed, and printing the list. |
+| A dry run saves nothing. Any other run hands over the relabeled notebook, or nothing if it found a mistake. | That a crash, a power cut or a failing disk leaves the old notebook or the new one, and that two runs can overlap. |
 
-Only tested:
-- Reading the records, and writing the labels and shares as text without touching your notes.
-- Which kind of cross a cross is, and its number.
-- That a plant listed as its own ancestor is reported, and the notebook left alone.
-- That a correction reaches every descendant's entry, and which packets are listed.
-- That a crash, a power cut or a failing disk leaves the old notebook or the new one, and that two runs can overlap.
+Checked on every run: that the edits don't overlap, and that the plants are put in an order with parents first. It's proved that no plant in such an order is its own ancestor.
+
+Also only tested: that a sound notebook is accepted, the messages for mistakes, and that a second run changes nothing.
+
+The tests in src/drawn.tests draw whole notebooks, with every kind of record and with notes that look like the command's own writing. They compare the text, before and after a correction, and the list of packets with those of a slow model in src/model.tests.
