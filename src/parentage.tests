@@ -62,3 +62,8 @@ test "records that are missing, unclear or at odds are refused" {
   expect refusal("# Plant: ROSA") == `6: line 5 already has a plant named "ROSA"`
   expect refusal("# Plant: Self") == `6: a plant can't be named "Self", which is a kind of father`
 }
+
+test "a star in a name doesn't turn a cross into a self-pollination" {
+  expect refusal("Mother: Fuego\nFather: Fuego*\n# Plant: Fuego*\nVariety: Serrano")
+    == `8: line 3 already has a plant named "Fuego"`
+}
