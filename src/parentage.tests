@@ -67,3 +67,32 @@ test "a star in a name doesn't turn a cross into a self-pollination" {
   expect refusal("Mother: Fuego\nFather: Fuego*\n# Plant: Fuego*\nVariety: Serrano")
     == `8: line 3 already has a plant named "Fuego"`
 }
+
+table NamePiece | text: Str {
+  letter        | "a"
+  capital       | "A"
+  star          | "*"
+  underscore    | "_"
+  hyphen        | "-"
+  colon         | ":"
+  space         | " "
+  hard_space    | "\u{A0}"
+}
+
+test "a record that copies a heading's name finds that entry, and no other" (
+  hers: List<NamePiece>,
+  his: List<NamePiece>,
+) {
+  mother = hers.map(piece => piece.text).join("")
+  father = his.map(piece => piece.text).join("")
+  parents = "# Plant: {mother}\nVariety: ?\n# Plant: {father}\nVariety: ?\n"
+  _ = trace_family(notebook.parse(parents).entries) catch mistake {
+    expect mistake.message == "this plant has no name"
+      or mistake.message.starts_with("line 1 already has a plant named")
+    return
+  }
+
+  packet = "# Packet: {father}\nMother: {mother}\nFather: {father}\n"
+  document = "{parents}{packet}# Plant: Rosa\nSown from: {father}"
+  expect trace_family(notebook.parse(document).entries).origins[3] == :crossed(0, 1)
+}
