@@ -167,6 +167,9 @@ pub fn Line.field(self) -> Field? {
   }
 }
 
+// Trims text just as a field's value is trimmed.
+pub fn unpadded(text: Str) -> Str { without_padding(Span { start: 0, text }).text }
+
 // Trims any mix of spaces and marks of emphasis.
 fn without_padding(span: Span) -> Span {
   claim appears_at(span.text, result.text, result.start - span.start)

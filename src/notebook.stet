@@ -1,5 +1,4 @@
 // Finds the plants and packets in a notebook, and the records among their notes.
-import unicode
 import ./markdown { Field, Line }
 import ./problem { Problem }
 
@@ -70,7 +69,7 @@ pub fn Notebook.warnings(self) -> List<Problem> {
 fn entry_titled(title: Str, heading: Line) -> Entry? {
   (word, some(rest)) = title.cut(':') else return none
   subject = try Subject.from_name(word.trim().lower_ascii())
-  name = unicode.trim(rest.cut('[').0)
+  name = markdown.unpadded(rest.cut('[').0)
   if name.is_empty() {
     fail Problem { line: heading.number, message: "this {subject.name} has no name" }
   }
