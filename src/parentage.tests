@@ -96,3 +96,7 @@ test "a record that copies a heading's name finds that entry, and no other" (
   document = "{parents}{packet}# Plant: Rosa\nSown from: {father}"
   expect trace_family(notebook.parse(document).entries).origins[3] == :crossed(0, 1)
 }
+
+test "a plant with a picture in its heading can be a parent" {
+  expect origin_of("Mother: Luz\n# Plant: Luz ![pods](luz.jpg)\nVariety: ?") == :unknown_father(3)
+}
