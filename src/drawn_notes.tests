@@ -13,9 +13,12 @@ pub table Aside | markup: Str {
   link          | "[first cross](photo.jpg)"
   reference     | "[founder][unknown father]"
   wiki_link     | "[[F2 self-pollinated]]"
-  struck        | "[ñ] ~~[F1 first cross]~~"
-  code          | "[] `[founder]`"
-  comment       | "[🌶] <!-- [founder] -->"
+  struck        | "~~not [F1 first cross]~~ [ñ]"
+  code          | "`[founder]` []"
+  comment       | "<!-- [founder] --> [🌶]"
+  picture       | "![first cross](photo.jpg)"
+  escaped       | "\\[founder]"
+  bold          | "**[blue pot]**"
   unclosed      | "[died: in May"
 }
 
