@@ -114,6 +114,19 @@ pub fn Line.bracketed(self) -> List<Span> {
   found
 }
 
+// Returns what's before the first bracket, or before the picture or the aside that it's part of.
+pub fn before_brackets(text: Str) -> Str {
+  bracket = text.find('[') else return text
+  var at = 0
+  while at < bracket {
+    size = aside_size(text.bytes[at..]) else 1
+    if at + size > bracket { return text[..at] }
+    at += size
+  }
+
+  text[..bracket].trim_suffix("!").trim_suffix("\\")
+}
+
 const openers = ascii_set("[`~<")
 const brackets = ascii_set("[]")
 

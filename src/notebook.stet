@@ -69,7 +69,7 @@ pub fn Notebook.warnings(self) -> List<Problem> {
 fn entry_titled(title: Str, heading: Line) -> Entry? {
   (word, some(rest)) = title.cut(':') else return none
   subject = try Subject.from_name(word.trim().lower_ascii())
-  name = markdown.unpadded(rest.cut('[').0)
+  name = markdown.unpadded(markdown.before_brackets(rest))
   if name.is_empty() {
     fail Problem { line: heading.number, message: "this {subject.name} has no name" }
   }
