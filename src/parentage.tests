@@ -100,3 +100,9 @@ test "a record that copies a heading's name finds that entry, and no other" (
 test "a plant with a picture in its heading can be a parent" {
   expect origin_of("Mother: Luz\n# Plant: Luz ![pods](luz.jpg)\nVariety: ?") == :unknown_father(3)
 }
+
+test "a comment isn't part of a variety's name" {
+  expect origin_of("Variety: Habanero <!-- from the market -->") == :founder(:variety("Habanero"))
+  expect refusal("Variety: Habanero <!-- {each("or not", "pale --> orange")}")
+    == "6: a variety's name can't have a comment inside it"
+}
