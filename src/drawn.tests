@@ -90,7 +90,8 @@ fn Patio.body(self, subject: Str, plant: Int) -> Text {
     seed_records(@seeds[plant])
   }
 
-  lines = records.lines().map(line => "{@notes[plant].bullet()}{line}\n")
+  notes = @notes[plant]
+  lines = records.lines().map(line => "{notes.bullet()}{line}{notes.after_values.markup}\n")
   "{subject} {plant} is picante.\n{lines.join("")}"
 }
 

@@ -5,6 +5,15 @@ pub data Notes {
   above_records: List<Note> = [],
   below_records: List<Note> = [],
   is_bulleted: Bool = false,
+  after_values: Unseen = :nothing,
+}
+
+// Text that a reader of the rendered page wouldn't see.
+pub table Unseen | markup: Str {
+  nothing        | ""
+  spaces         | " \u{A0}"
+  comment        | " <!-- Father: self -->"
+  comments       | "<!-- checked --> <!-- twice --> "
 }
 
 pub table Aside | markup: Str {
