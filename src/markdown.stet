@@ -183,13 +183,17 @@ pub fn Line.field(self) -> Field? {
 // Trims text just as a field's value is trimmed.
 pub fn unpadded(text: Str) -> Str { without_padding(Span { start: 0, text }).text }
 
-// Trims any mix of spaces and marks of emphasis.
+// Trims any mix of spaces, comments and marks of emphasis.
 fn without_padding(span: Span) -> Span {
   claim appears_at(span.text, result.text, result.start - span.start)
 
-  var start = 0, end = 0, at = 0
+  var start = 0, end = 0, at = 0, comment_end = 0
   for char in span.text.chars {
-    if not char.is_space() and char is not '*' | '_' {
+    if at >= comment_end and char == '<' and aside_size(span.text.bytes[at..]) is some(size) {
+      comment_end = at + size
+    }
+
+    if at >= comment_end and not char.is_space() and char is not '*' | '_' {
       if end == 0 { start = at }
       end = at + char.utf8_size()
     }

@@ -81,3 +81,10 @@ test "shortening a variety's name is a correction, though its end looks like a r
   expect after.document.contains("Expected ancestry: 1/2 Poblano, 1/2 Serrano\n")
   expect after.rewrites.map(rewrite => rewrite.packet) == ["C"]
 }
+
+test "a remark in a comment stays on its line, and lists no packet" {
+  remarked = labeled(patio).replace("1/2 Serrano", "1/2 Serrano <!-- I doubt it -->")
+  expect labeled(remarked) == remarked
+  expect labeled(remarked.replace("Father: B", "Father: A"))
+    .contains("Expected ancestry: all Poblano <!-- I doubt it -->\nRewrite packet:")
+}
