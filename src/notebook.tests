@@ -30,3 +30,8 @@ test "an entry needs a name, and has each record once" {
     message: "Rosa already has \"Father:\" on line 2",
   }
 }
+
+test "code in two lists doesn't hide the entries between them" {
+  code = "- ```\n  pH 6.5\n  ```\n"
+  expect parse("{code}# Packet: 25-A\n{code}").entries.size == 1
+}

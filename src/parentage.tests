@@ -106,3 +106,8 @@ test "a comment isn't part of a variety's name" {
   expect refusal("Variety: Habanero <!-- {each("or not", "pale --> orange")}")
     == "6: a variety's name can't have a comment inside it"
 }
+
+test "a record that's commented out or fenced off doesn't make seed self-pollinated" {
+  hidden = each("Hot. <!-- wrong pot\nFather: self\n-->", "- ```\n  Father: self\n  ```")
+  expect origin_of("Mother: Güera\n{hidden}") == :unknown_father(0)
+}
