@@ -14,6 +14,7 @@ pub table Unseen | markup: Str {
   spaces         | " \u{A0}"
   comment        | " <!-- Father: self -->"
   comments       | "<!-- checked --> <!-- twice --> "
+  long_comment   | " <!-- or was it\n\nFather: self\n-->"
 }
 
 pub table Aside | markup: Str {
@@ -39,13 +40,23 @@ pub table Decoy | line: Str {
   reminder      | "- Rewrite packet: soon"
 }
 
+pub table Margin | markup: Str {
+  flush          | ""
+  indented       | "  "
+  bulleted       | "* "
+  numbered       | "12. "
+}
+
 pub type Note =
   | blank
   | spaces
   | tasting(Text)
   | quoted(Decoy)
-  | fenced(Decoy)
-  | commented(Decoy)
+  | fenced(Margin, Decoy)
+  | commented(Margin, Decoy)
+  | commented_twice(Decoy)
+  | commented_after_text(Decoy)
+  | about_comments
   | in_table(Decoy)
 
 fn Note.lines(self) -> Text {
@@ -54,8 +65,14 @@ fn Note.lines(self) -> Text {
     :spaces => " \t\u{A0}\n"
     :tasting(text) => "Taste {text.replace("\n", "\nand ")}  \n"
     :quoted(decoy) => "> {decoy.line}\n"
-    :fenced(decoy) => "```\n{decoy.line}\n```\n"
-    :commented(decoy) => "<!--\n{decoy.line}\n-->\n"
+    :fenced(margin, decoy) => "{margin.markup}```\n{decoy.line}\n```\n"
+    :commented(margin, decoy) => "{margin.markup}<!--\n{decoy.line}\n-->\n"
+    :commented_twice(decoy) => "<!--\n--> <!--\n{decoy.line}\n-->\n"
+    :commented_after_text(decoy) => {
+      line = decoy.line.trim_prefix("## ")  // In Markdown, such a comment can't hide a heading.
+      "Hot <!--\n{line}\n--> and sweet <!-- --> <!--\n{line}\n-->\n"
+    }
+    :about_comments => "Type `<!--` to hide\na note --> like so, but <!-- is never closed here\n"
     :in_table(decoy) => "| {decoy.line} | 8/10 |\n"
   }
 }

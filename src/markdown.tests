@@ -35,3 +35,8 @@ test "emphasis isn't part of a value" {
       .field()?.value
     == "Poblano"
 }
+
+test "a comment that opens after text hides nothing past a heading" {
+  expect prose("a <!--\nb\n# c\n-->") == "a <!--|b|# c|-->"
+  expect prose("# a <!--\nb\n-->") == "# a <!--|b|-->"
+}
