@@ -2,7 +2,7 @@
 // without touching the text around it.
 import ./problem { Problem }
 
-// The text has no line ending, and `start` is its offset in the document, in bytes.
+// The text leaves off the line's ending, and `start` is its offset in the document, in bytes.
 pub data Line { number: Int, start: Int, text: Str }
 
 pub fn Line.end(self) -> Int { @start + @text.size }
@@ -28,37 +28,62 @@ fn all_lines(document: Str) -> List<Line> {
 // A run of lines that aren't read.
 type Block = comment | code(fence: Text)
 
-fn block_opened_by(text: Str) -> Block? {
-  if text.starts_with("<!--") and not text.contains("-->") { return :comment }
+fn block_opened_by(line: Str) -> Block? {
+  text = without_list_mark(line)
+  if text.starts_with("<!--") and leaves_comment_open(text) { return :comment }
   if text.starts_with("~~~") { return :code(text[..text.skip(0, "~")]) }
 
   ticks = text.skip(0, "`")
   if ticks >= 3 and not text[ticks..].has('`') { :code(text[..ticks]) } else { none }
 }
 
+const digits = ascii_set("0123456789")
+
+fn without_list_mark(text: Str) -> Str {
+  (mark, some(rest)) = text.cut(' ') else return text
+  is_number = mark.size > 1 and mark.bytes[mark.skip(0, digits)..] is ['.' | ')']
+  if is_number or mark.bytes is ['-' | '*' | '+'] { rest.trim_start() } else { text }
+}
+
+fn leaves_comment_open(text: [u8]) -> Bool {
+  var at = 0
+  while text[at..].find_in(openers) is some(distance) {
+    at += distance
+    size = aside_size(text[at..])
+    if size is none and text[at..].starts_with("<!--") { return true }
+    at += size else 1
+  }
+
+  false
+}
+
 fn Block.is_closed_by(self, text: Str) -> Bool {
   match self {
-    :comment => text.contains("-->")
+    :comment => text.cut_text("-->").1 is some(rest) and not leaves_comment_open(rest)
     :code(fence) => text.starts_with(fence) and text.bytes.all(byte => byte == fence[0])
   }
 }
 
 // Returns the lines outside code blocks and comments. Fails if one of those is left open, since it
-// would hide the rest of the document.
+// would hide the rest of the document. A comment that opens after text stays in that text's line,
+// even if it has line breaks.
 pub fn prose_lines(document: Str) -> List<Line> {
   claim if succeeds {
     every line in result { line.is_in(document) }
   }
 
-  var prose = List<Line>(), open: Block? = none, opened_at = 0
-  for line in all_lines(document) {
+  lines = all_lines(document)
+  var prose = List<Line>(), open: Block? = none, opened_at = 0, prose_end = 0
+  for at, line in lines {
+    if line.start < prose_end { continue }
     if open is some(block) {
       if block.is_closed_by(line.text.trim()) { open = none }
     } else if block_opened_by(line.text.trim()) is some(block) {
       open = block
       opened_at = line.number
     } else {
-      prose.push(line)
+      prose_end = lines[last_joined_to(lines, at)].end()
+      prose.push(Line { ..line, text: document[line.start..prose_end] })
     }
   }
 
@@ -67,6 +92,25 @@ pub fn prose_lines(document: Str) -> List<Line> {
   }
 
   prose
+}
+
+// Finds the line on which the comments that open in the first one have closed. An opening mark is
+// just text if a heading or another such mark comes before its end.
+fn last_joined_to(lines: [Line], first: Size) -> Size {
+  if not leaves_comment_open(lines[first].text) or lines[first].heading() is not none {
+    return first
+  }
+
+  var last = first
+  for at in first + 1..lines.size {
+    (inside, after) = lines[at].text.cut_text("-->")
+    if inside.contains("<!--") or lines[at].heading() is not none { break }
+    rest = after else continue
+    last = at
+    if not leaves_comment_open(rest) { break }
+  }
+
+  last
 }
 
 // Returns what follows the # marks, if the line is a heading.
