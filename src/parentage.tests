@@ -111,3 +111,8 @@ test "a record that's commented out or fenced off doesn't make seed self-pollina
   hidden = each("Hot. <!-- wrong pot\nFather: self\n-->", "- ```\n  Father: self\n  ```")
   expect origin_of("Mother: Güera\n{hidden}") == :unknown_father(0)
 }
+
+test "a plant's own flowers, under an underlined heading, don't make it self-pollinated" {
+  flowers = "Flowers in May\n--------------\nProtected flower: yes"
+  expect origin_of("Mother: Güera\n\n{flowers}") == :unknown_father(0)
+}
