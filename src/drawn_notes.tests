@@ -6,6 +6,14 @@ pub data Notes {
   below_records: List<Note> = [],
   is_bulleted: Bool = false,
   after_values: Unseen = :nothing,
+  sections: List<(Heading, Decoy)> = [],
+}
+
+pub table Heading | markup: Str {
+  top             | "# Flowers"
+  deep            | "  ###### Flowers ##"
+  dashes          | "\nFlowers: in May\n---"
+  equal_signs     | "**2026**\n====== "
 }
 
 // Text that a reader of the rendered page wouldn't see.
@@ -40,6 +48,8 @@ pub table Decoy | line: Str {
   reminder      | "- Rewrite packet: soon"
 }
 
+fn Decoy.without_heading_marks(self) -> Str { @line.trim_prefix("## ") }
+
 pub table Margin | markup: Str {
   flush          | ""
   indented       | "  "
@@ -50,6 +60,7 @@ pub table Margin | markup: Str {
 pub type Note =
   | blank
   | spaces
+  | dividers
   | tasting(Text)
   | quoted(Decoy)
   | fenced(Margin, Decoy)
@@ -63,13 +74,15 @@ fn Note.lines(self) -> Text {
   match self {
     :blank => "\n"
     :spaces => " \t\u{A0}\n"
+    :dividers =>
+      "\n---\n---\n- hot\n---\n- and\n  sweet\n---\n> ay\n---\nso\n```\n```\n---\nand\n-\n"
     :tasting(text) => "Taste {text.replace("\n", "\nand ")}  \n"
     :quoted(decoy) => "> {decoy.line}\n"
     :fenced(margin, decoy) => "{margin.markup}```\n{decoy.line}\n```\n"
     :commented(margin, decoy) => "{margin.markup}<!--\n{decoy.line}\n-->\n"
     :commented_twice(decoy) => "<!--\n--> <!--\n{decoy.line}\n-->\n"
     :commented_after_text(decoy) => {
-      line = decoy.line.trim_prefix("## ")  // In Markdown, such a comment can't hide a heading.
+      line = decoy.without_heading_marks()  // In Markdown, such a comment can't hide a heading.
       "Hot <!--\n{line}\n--> and sweet <!-- --> <!--\n{line}\n-->\n"
     }
     :about_comments => "Type `<!--` to hide\na note --> like so, but <!-- is never closed here\n"
@@ -86,5 +99,7 @@ pub fn Notes.bullet(self) -> Text {
 pub fn Notes.around(self, records: Str) -> Text {
   above = @above_records.map(note => note.lines()).join("")
   below = @below_records.map(note => note.lines()).join("")
-  "{above}{records}{below}"
+  sections =
+    @sections.map(((heading, decoy)) => "{heading.markup}\n{decoy.without_heading_marks()}\n")
+  "{above}{records}{below}{sections.join("")}"
 }

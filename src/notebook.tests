@@ -35,3 +35,8 @@ test "code in two lists doesn't hide the entries between them" {
   code = "- ```\n  pH 6.5\n  ```\n"
   expect parse("{code}# Packet: 25-A\n{code}").entries.size == 1
 }
+
+test "a divider below a heading or a record doesn't end the entry" {
+  above = each("", "Mother: Ancho\n", "Earlier ancestry: all Poblano?\n")
+  expect parse("# Plant: Rosa\n{above}---\nFather: Verde").strays.is_empty()
+}
