@@ -16,6 +16,7 @@
 
 ## Other rules
 - A name ends at its heading's first `[`, or where the picture, code, comment or struck-out text around that begins. It matches in any case. Accents count, but stars and underscores around it don't. A plant and a packet may share a name, but two plants or two packets may not.
+- Plain text with a row of `-` or `=` directly below it is an underlined heading, unless it's a record. It ends an entry, but can't start one.
 - A heading's label is its first pair of brackets that holds just a label, with or without a code such as `F2`. A link or a picture is never one, and nor is text that's escaped, struck out, in code or in a comment.
 - No plant can be named `self`, `unknown` or `?`. As a father or a variety, `?` means unknown.
 - Varieties match in any case, with or without accents, and are shown as first spelled. Respelling one in that way lists no packets.

@@ -19,7 +19,7 @@ In tmp/patio.md, change Rosa's `Father: Verde` to `Father: Chispa`, and run the 
 A mistake in the notebook, such as a plant that's its own ancestor, is reported with its line, changes nothing and exits with 1. A wrong command line, or a file that can't be read or saved, exits with 2.
 
 ## The notebook
-It's one Markdown file, in UTF-8. An entry starts at a heading such as `## Plant: Rosa` or `## Packet: 25-A`, and ends at the next `#` heading of any level. Entries can be in any order. These lines are read, with or without a bullet or bold type, and the rest is your notes.
+It's one Markdown file, in UTF-8. An entry starts at a heading such as `## Plant: Rosa` or `## Packet: 25-A`, and ends at the next heading of any level, even an underlined one. Entries can be in any order. These lines are read, with or without a bullet or bold type, and the rest is your notes.
 
 | Line | Meaning |
 |-|-|

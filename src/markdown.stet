@@ -124,6 +124,23 @@ pub fn Line.heading(self) -> Str? {
   }
 }
 
+// Whether this is a row of dashes or equal signs that makes a heading of the text above it.
+pub fn Line.underlines(self, above: Line) -> Bool {
+  is_rule(@text) and @start - above.end() <= "\r\n".size and above.is_plain_text()
+}
+
+fn is_rule(text: Str) -> Bool {
+  marks = text.trim()
+  marks.size > 1 and (marks.skip(0, "-") == marks.size or marks.skip(0, "=") == marks.size)
+}
+
+fn Line.is_plain_text(self) -> Bool {
+  @text.bytes.first() is not none | some(' ' | '\t' | '>' | '|' | '<')
+    and @heading() is none
+    and not is_rule(@text)
+    and without_list_mark(@text) == @text
+}
+
 // A piece of the document, and its offset there.
 pub data Span { start: Int, text: Str }
 

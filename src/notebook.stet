@@ -12,6 +12,9 @@ pub table Topic | title: Str          | is_about_parents: Bool {
   reminder      | "Rewrite packet"    | false
 }
 
+// The key of the line that keeps a remark on old shares. It's never read.
+pub const earlier_ancestry = "Earlier ancestry"
+
 pub data Record { topic: Topic, line: Line, field: Field }
 
 pub type Subject = plant | packet
@@ -36,7 +39,8 @@ pub fn parse(document: Str) -> Notebook {
   }
 
   var entries = List<Entry>(), strays = List<Record>(), is_in_entry = false
-  for line in markdown.prose_lines(document) {
+  lines = markdown.prose_lines(document)
+  for at, line in lines {
     if line.heading() is some(title) {
       entry = entry_titled(title, line)
       is_in_entry = entry is not none
@@ -47,6 +51,8 @@ pub fn parse(document: Str) -> Notebook {
       } else if record.topic.is_about_parents {
         strays.push(record)
       }
+    } else if lines.get(at + 1) is some(below) and is_underlined_title(line, below) {
+      is_in_entry = false
     }
   }
 
@@ -75,6 +81,11 @@ fn entry_titled(title: Str, heading: Line) -> Entry? {
   }
 
   Entry { subject, name, heading }
+}
+
+// The command may have put a line above a divider, which mustn't change what's read.
+fn is_underlined_title(line: Line, below: Line) -> Bool {
+  below.underlines(line) and line.field()?.key != earlier_ancestry.lower_ascii()
 }
 
 fn record_on(line: Line) -> Record? {

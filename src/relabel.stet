@@ -216,7 +216,7 @@ fn break_before_remark(record: Record, newline: Str) -> Text {
   key_at = line.bytes.find_where(byte => byte.is_letter()) else panic("a record has a key")
   closing = line[value_at + record.field.value.size..]
   after_key = line[key_at + record.topic.title.size..value_at]
-  "{closing}{newline}{line[..key_at]}Earlier ancestry{after_key}"
+  "{closing}{newline}{line[..key_at]}{notebook.earlier_ancestry}{after_key}"
 }
 
 // The reminder is saved along with the new label, so it outlasts a report that nobody read.
