@@ -40,3 +40,16 @@ test "a divider below a heading or a record doesn't end the entry" {
   above = each("", "Mother: Ancho\n", "Earlier ancestry: all Poblano?\n")
   expect parse("# Plant: Rosa\n{above}---\nFather: Verde").strays.is_empty()
 }
+
+test "a father isn't passed over in silence" {
+  seed = "# Packet: A\nMother: Ancho\nProtected flower: yes\n"
+  expect parse("{seed}Father\u{A0}: Verde").entries[0].stated(:father)?.field.value == "Verde"
+
+  message = `"Father:" is only read at the start of a line, or after "- "`
+  expect parse("{seed}- [x] Father: Verde").warnings() == [Problem { line: 4, message }]
+}
+
+test "a reminder isn't passed over in silence, when a new heading parts it from its packet" {
+  found = parse("# Packet: A\nVariety: Poblano\n## To do\nRewrite packet: it said Serrano")
+  expect found.warnings().map(warning => warning.line) == [4]
+}
