@@ -53,3 +53,38 @@ test "a reminder isn't passed over in silence, when a new heading parts it from 
   found = parse("# Packet: A\nVariety: Poblano\n## To do\nRewrite packet: it said Serrano")
   expect found.warnings().map(warning => warning.line) == [4]
 }
+
+table Mark   | text: Str {
+  space      | " "
+  hard_space | "\u{A0}"
+  no_width   | "\u{200B}"
+  hyphen     | "-"
+  dot        | "•"
+  number     | "1."
+  star       | "*"
+  question   | "?"
+  unticked   | "[ ]"
+  ticked     | "[X]"
+}
+
+test "whatever marks are around its key, a record is either read or warned of" (
+  topic: Topic,
+  before: List<Mark>,
+  after: List<Mark>,
+) {
+  key = before.map(mark => mark.text).join("") + topic.title + after.map(mark => mark.text).join("")
+  found = parse("# Plant: Rosa\n{each("", "<!-- sure --> ")}{key}: yes")
+  is_read = found.entries[0].stated(topic)?.field.value == "yes"
+  expect found.warnings().count(warning => warning.line == 2) == if is_read { 0 } else { 1 }
+}
+
+test "outside an entry, any record but a variety is warned of" {
+  topic = each(Topic.all)
+  found = parse("# Plant: Rosa\n# Notes\n{topic.title}: yes")
+  expect found.warnings().is_empty() == (topic is :variety)
+}
+
+test "a record that's plainly set aside gets no warning" {
+  note = each("> KEY: A", "- ~~KEY: A~~", "`KEY: A`", "<!-- KEY: A -->", "| KEY: A |", "My KEY: A")
+  expect parse("# Plant: Rosa\n{note.replace("KEY", "Father")}").warnings().is_empty()
+}
