@@ -1,5 +1,6 @@
 // As much Markdown as a notebook needs. Each piece keeps its position, so that it can be edited
 // without touching the text around it.
+import unicode
 import ./problem { Problem }
 
 // The text leaves off the line's ending, and `start` is its offset in the document, in bytes.
@@ -234,12 +235,22 @@ pub fn Line.field(self) -> Field? {
   value = without_padding(Span { start: @end() - rest.size, text: rest })
   Field {
     bullet: @text[..colon - key.size],
-    key: key.trim().trim_chars(emphasis).lower_ascii(),
+    key: unicode.trim_where(key, is_padding).lower_ascii(),
     value: value.text,
     after_key: @end() - rest.size,
     value_start: value.start,
   }
 }
+
+// The key without a checkbox, a number or other marks, unless those set the whole line aside.
+pub fn Field.bare_key(self) -> Text {
+  words = unpadded(@key).replace("[x]", "")
+  unicode.trim_where(words, char => {
+    not unicode.is_letter(char) and char is not '>' | '|' | '~' | '`' | '<'
+  })
+}
+
+fn is_padding(char: Char) -> Bool { char.is_space() or char is '*' | '_' }
 
 // Trims text just as a field's value is trimmed.
 pub fn unpadded(text: Str) -> Str { without_padding(Span { start: 0, text }).text }
@@ -254,7 +265,7 @@ fn without_padding(span: Span) -> Span {
       comment_end = at + size
     }
 
-    if at >= comment_end and not char.is_space() and char is not '*' | '_' {
+    if at >= comment_end and not is_padding(char) {
       if end == 0 { start = at }
       end = at + char.utf8_size()
     }

@@ -2,14 +2,14 @@
 import ./markdown { Field, Line }
 import ./problem { Problem }
 
-pub table Topic | title: Str          | is_about_parents: Bool {
-  variety       | "Variety"           | false
-  mother        | "Mother"            | true
-  father        | "Father"            | true
-  protected     | "Protected flower"  | true
-  sown_from     | "Sown from"         | true
-  ancestry      | "Expected ancestry" | false
-  reminder      | "Rewrite packet"    | false
+pub table Topic | title: Str {
+  variety       | "Variety"
+  mother        | "Mother"
+  father        | "Father"
+  protected     | "Protected flower"
+  sown_from     | "Sown from"
+  ancestry      | "Expected ancestry"
+  reminder      | "Rewrite packet"
 }
 
 // The key of the line that keeps a remark on old shares. It's never read.
@@ -23,8 +23,11 @@ pub type Subject = plant | packet
 // plant's own flowers is never taken for the record of the seed that it grew from.
 pub data Entry { subject: Subject, name: Str, heading: Line, records: List<Record> = [] }
 
-// The strays are records of parents that belong to no entry, as under a mistyped heading.
-pub data Notebook { entries: List<Entry>, strays: List<Record> }
+pub data Notebook {
+  entries: List<Entry>,
+  strays: List<Record>,       // records that belong to no entry, as under a mistyped heading
+  near_misses: List<Record>,  // an entry's lines that would be records, but for some marks
+}
 
 // Whether the heading and each record's value are where the entry says that they are.
 pub spec fn Entry.is_in(self, document: Str) -> Bool {
@@ -38,7 +41,8 @@ pub fn parse(document: Str) -> Notebook {
     every entry in result.entries { entry.is_in(document) }
   }
 
-  var entries = List<Entry>(), strays = List<Record>(), is_in_entry = false
+  var entries = List<Entry>(), strays = List<Record>(), near_misses = List<Record>()
+  var is_in_entry = false
   lines = markdown.prose_lines(document)
   for at, line in lines {
     if line.heading() is some(title) {
@@ -48,15 +52,17 @@ pub fn parse(document: Str) -> Notebook {
     } else if record_on(line) is some(record) {
       if is_in_entry {
         entries[entries.size - 1].add(record)
-      } else if record.topic.is_about_parents {
+      } else if record.topic is not :variety {
         strays.push(record)
       }
     } else if lines.get(at + 1) is some(below) and is_underlined_title(line, below) {
       is_in_entry = false
+    } else if is_in_entry and near_miss_on(line) is some(record) {
+      near_misses.push(record)
     }
   }
 
-  Notebook { entries, strays }
+  Notebook { entries, strays, near_misses }
 }
 
 // What the grower should hear of, though it needn't stop the edit.
@@ -66,9 +72,13 @@ pub fn Notebook.warnings(self) -> List<Problem> {
     return [Problem { line: 1, message: "nothing here has {headings}" }]
   }
 
-  @strays.map(stray => {
-    stray.problem("\"{stray.topic.title}:\" is only read directly under {headings}")
-  })
+  unread = @strays.map(stray => stray.only_read("directly under {headings}"))
+    + @near_misses.map(missed => missed.only_read(`at the start of a line, or after "- "`))
+  unread.sorted_by(warning => warning.line)
+}
+
+fn Record.only_read(self, place: Str) -> Problem {
+  @problem("\"{@topic.title}:\" is only read {place}")
 }
 
 // Reads a title such as "Plant: Rosa [blue pot]", whose name ends at the first bracket.
@@ -90,8 +100,16 @@ fn is_underlined_title(line: Line, below: Line) -> Bool {
 
 fn record_on(line: Line) -> Record? {
   field = try line.field()
-  topic = try Topic.all.first_where(known => known.title.equals_no_case_ascii(field.key))
-  Record { topic, line, field }
+  Record { topic: try topic_titled(field.key), line, field }
+}
+
+fn near_miss_on(line: Line) -> Record? {
+  field = try line.field()
+  Record { topic: try topic_titled(field.bare_key()), line, field }
+}
+
+fn topic_titled(key: Str) -> Topic? {
+  Topic.all.first_where(topic => topic.title.equals_no_case_ascii(key))
 }
 
 fn Entry.add(edit self, take record: Record) {
