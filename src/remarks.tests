@@ -88,3 +88,9 @@ test "a remark in a comment stays on its line, and lists no packet" {
   expect labeled(remarked.replace("Father: B", "Father: A"))
     .contains("Expected ancestry: all Poblano <!-- I doubt it -->\nRewrite packet:")
 }
+
+test "correcting a parent leaves no old shares behind, though a variety has a comma" {
+  wrong = patio.replace("Poblano", "Poblano, red")
+  after = labeled(labeled(wrong).replace("Father: B", "Father: ?"))
+  expect after.cut_text("Rewrite packet:").0 == labeled(wrong.replace("Father: B", "Father: ?"))
+}
