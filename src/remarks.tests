@@ -94,3 +94,24 @@ test "correcting a parent leaves no old shares behind, though a variety has a co
   after = labeled(labeled(wrong).replace("Father: B", "Father: ?"))
   expect after.cut_text("Rewrite packet:").0 == labeled(wrong.replace("Father: B", "Father: ?"))
 }
+
+table VarietyPiece | text: Str {
+  word             | " Serrano"
+  accent           | "í"
+  comma            | ","
+  aside            | " (red)"
+  whole            | ", all"
+  share            | ", 1/2"
+}
+
+test "whatever its varieties are called, a packet keeps no shares from before a correction" (
+  hers: List<VarietyPiece>,
+  his: List<VarietyPiece>,
+) {
+  wrong = patio
+    .replace("Serrano", "Serrano" + his.map(piece => piece.text).join(""))
+    .replace("Poblano", "Poblano" + hers.map(piece => piece.text).join(""))
+  right = "Father: {each("?", "self")}"
+  after = labeled(labeled(wrong).replace("Father: B", right))
+  expect after.cut_text("Rewrite packet:").0 == labeled(wrong.replace("Father: B", right))
+}
