@@ -6,14 +6,16 @@ import text_search
 import unicode
 import ./notebook { Entry }
 
-// The names that an earlier run may have written, folded.
-pub type Varieties { names: Set<Text> }
+// The names that an earlier run may have written, folded, and the most commas in any of them.
+pub type Varieties { names: Set<Text>, most_commas: Int }
 
 pub fn Varieties.new(entries: [Entry]) -> Varieties {
   var names = Set.of(values(entries, :variety).map(name => text_search.fold(name)))
   names.add("unknown")
-  names.add_all(former_names(values(entries, :ancestry), names))
-  Varieties { names }
+  most_commas = names.map(name => name.count(", ")).max() else 0
+  var varieties = Varieties { names, most_commas }
+  varieties.names.add_all(varieties.former_names(values(entries, :ancestry)))
+  varieties
 }
 
 fn values(entries: [Entry], topic: notebook.Topic) -> List<Str> {
@@ -21,17 +23,17 @@ fn values(entries: [Entry], topic: notebook.Topic) -> List<Str> {
 }
 
 // A name that was just corrected is still on its founder's line, and on a descendant's.
-fn former_names(lines: [Str], current: Set<Text>) -> Set<Text> {
+fn Varieties.former_names(self, lines: [Str]) -> Set<Text> {
   var mentions = Map<Text, Int>()
   for line in lines {
     if line.strip_prefix("all ") is some(name) and not is_one_word(name) { mentions[name] = 0 }
   }
 
-  mentions.retain((name, _) => is_plain(name) and not begins_with_any(name, current))
+  mentions.retain((name, _) => is_plain(name) and not begins_with_any(name, @names))
   if mentions.is_empty() { return Set() }
 
   for line in lines {
-    for name in names_in(line) else [] {
+    for name in @names_in(line) else [] {
       if mentions.has(name) { mentions[name] += 1 }
     }
   }
@@ -57,12 +59,12 @@ fn begins_with_any(name: Str, folded_names: Set<Text>) -> Bool {
 
 // Whether a line has only shares, so that replacing it loses nothing of the grower's.
 pub fn Varieties.has_only_shares(self, line: Str) -> Bool {
-  names = names_in(line) else return false
+  names = @names_in(line) else return false
   names.all(name => is_one_word(name) or @names.has(text_search.fold(name)))
 }
 
 // Returns the text after each fraction, if they sum to one. The last runs to the end of the line.
-fn names_in(line: Str) -> List<Str>? {
+fn Varieties.names_in(self, line: Str) -> List<Str>? {
   if line.strip_prefix("all ") is some(name) { return [name] }
 
   // The sum so far is count / 2^halvings.
@@ -75,10 +77,23 @@ fn names_in(line: Str) -> List<Str>? {
     halvings = common
     if count.trailing_zeros() == halvings and count.count_ones() == 1 { return names + [after] }
 
-    (name, some(others)) = after.cut_text(", ") else return none
-    names.push(name)
-    rest = others
+    end = try @comma_after_name(after)
+    names.push(after[..end])
+    rest = after[end + ", ".size..]
   }
+}
+
+// Finds the first comma that isn't part of a variety's name.
+fn Varieties.comma_after_name(self, text: Str) -> Int? {
+  var comma: Int = try text.find_bytes(", ")
+  var end = comma
+  for _ in 0..@most_commas {
+    distance = text[comma + 1..].find_bytes(", ") else break
+    comma += 1 + distance
+    if @names.has(text_search.fold(text[..comma])) { end = comma }
+  }
+
+  end
 }
 
 // Reads "3/8" as (3, 3), since a share's denominator is always a power of two.
