@@ -116,3 +116,9 @@ test "a plant's own flowers, under an underlined heading, don't make it self-pol
   flowers = "Flowers in May\n--------------\nProtected flower: yes"
   expect origin_of("Mother: Güera\n\n{flowers}") == :unknown_father(0)
 }
+
+test "an extra space doesn't make a second variety" {
+  document = "# Plant: A\nVariety: Chile de agua\n# Plant: B\nVariety: Chile de  agua"
+  origins = trace_family(notebook.parse(document).entries).origins
+  expect origins[0] == origins[1]
+}
