@@ -122,3 +122,21 @@ test "an extra space doesn't make a second variety" {
   origins = trace_family(notebook.parse(document).entries).origins
   expect origins[0] == origins[1]
 }
+
+table Gap    | text: Str {
+  space      | " "
+  tab        | "\t"
+  hard_space | "\u{A0}"
+  thin_space | "\u{2009}"
+}
+
+test "a variety is shown as first spelled, however its words are spaced" (
+  first: Gap,
+  others: List<Gap>,
+) {
+  gap = first.text + others.map(other => other.text).join("")
+  respelled = each("Chile de árbol", "CHILE DE ARBOL").replace(" ", gap)
+  document = "# Plant: A\nVariety: Chile de árbol\n# Plant: B\nVariety: {respelled}"
+  expect trace_family(notebook.parse(document).entries).origins[1]
+    == :founder(:variety("Chile de árbol"))
+}
