@@ -19,7 +19,7 @@
 - Plain text with a row of `-` or `=` directly below it is an underlined heading, unless it's a record. It ends an entry, but can't start one.
 - A heading's label is its first pair of brackets that holds just a label, with or without a code such as `F2`. A link or a picture is never one, and nor is text that's escaped, struck out, in code or in a comment.
 - No plant can be named `self`, `unknown` or `?`. As a father or a variety, `?` means unknown.
-- Varieties match in any case, with or without accents, and are shown as first spelled. Respelling one in that way lists no packets.
+- Varieties match in any case, with or without accents, however their words are spaced, and are shown as first spelled. Changing one's capitals or accents lists no packets.
 - Shares go from the largest down, with ties by name, and the unknown share last. A whole share is written `all`.
 - Old shares are dropped only if they sum to one, and each is followed by just a name. That's one word, a variety in the notebook, or a former variety: plain words that follow `all` on one line, name a share on another, and don't begin with a present variety.
 - In a cross back, any plant that's wholly of a parent's variety stands in for that parent, unless the plant that it's crossed with is itself of one variety.

@@ -1,9 +1,13 @@
 // The expected share of each founding variety in a plant, as exact fractions.
 import big { Nat }
 import text_search
+import unicode
 
 // Where a share comes from. A variety is known by its name.
 pub type Source = variety(Text) | unknown
+
+// Names that differ only in capitals, accents or spacing have the same key, and are one variety.
+pub fn variety_key(name: Str) -> Text { unicode.words(text_search.fold(name)).join(" ") }
 
 // A plant is cut into 2^halvings equal parts, and each part comes from one source. The counts are
 // big numbers because every generation of crossing doubles them.

@@ -1,7 +1,6 @@
 // Turns what the grower recorded into a pedigree, with one origin for each entry.
-import text_search
 import unicode
-import ./ancestry { Source }
+import ./ancestry { Source, variety_key }
 import ./notebook { Entry, Record, Subject, Topic }
 import ./pedigree { Origin, Pedigree }
 import ./problem { Problem }
@@ -70,8 +69,8 @@ spec fn is_source_of(source: Source, founder: Entry) -> Bool {
   record = founder.stated(:variety) else return false
   match source {
     :unknown => says_unknown(founder, :variety)
-    :variety(name) => not says_unknown(founder, :variety)
-      and text_search.fold(name) == text_search.fold(record.field.value)
+    :variety(name) =>
+      not says_unknown(founder, :variety) and variety_key(name) == variety_key(record.field.value)
   }
 }
 
@@ -154,7 +153,7 @@ type Index {
       and key.0 == @entries[position].subject
       and key.1 == unicode.name_key(@entries[position].name)
   }
-  claim every folded, spelling in @first_spellings { text_search.fold(spelling) == folded }
+  claim every key, spelling in @first_spellings { variety_key(spelling) == key }
 
 fn Index.new(entries: [Entry]) -> Index {
   claim if succeeds {
@@ -175,7 +174,7 @@ fn Index.new(entries: [Entry]) -> Index {
 
     positions[key] = position
     if entry.stated(:variety) is some(variety) {
-      _ = first_spellings.get_or_insert(text_search.fold(variety.field.value), variety.field.value)
+      _ = first_spellings.get_or_insert(variety_key(variety.field.value), variety.field.value)
     }
   }
 
@@ -229,7 +228,7 @@ fn refuse_other_records(entry: Entry, deciding: Record) {
 
 fn Index.source(self, variety: Str) -> Source {
   if means_unknown(variety) { return :unknown }
-  :variety(@first_spellings[text_search.fold(variety)])
+  :variety(@first_spellings[variety_key(variety)])
 }
 
 fn Index.father(self, entry: Entry) -> Father {

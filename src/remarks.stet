@@ -2,15 +2,15 @@
 // name is free text, and may since have been corrected, so what isn't clearly one is a remark.
 import big { Nat }
 import system
-import text_search
 import unicode
+import ./ancestry { variety_key }
 import ./notebook { Entry }
 
-// The names that an earlier run may have written, folded, and the most commas in any of them.
+// The keys of the names that an earlier run may have written, and the most commas in any of them.
 pub type Varieties { names: Set<Text>, most_commas: Int }
 
 pub fn Varieties.new(entries: [Entry]) -> Varieties {
-  var names = Set.of(values(entries, :variety).map(name => text_search.fold(name)))
+  var names = Set.of(values(entries, :variety).map(name => variety_key(name)))
   names.add("unknown")
   most_commas = names.map(name => name.count(", ")).max() else 0
   var varieties = Varieties { names, most_commas }
@@ -39,7 +39,7 @@ fn Varieties.former_names(self, lines: [Str]) -> Set<Text> {
   }
 
   mentions.retain((_, count) => count > 1)
-  Set.of(mentions.map((name, _) => text_search.fold(name)))
+  Set.of(mentions.map((name, _) => variety_key(name)))
 }
 
 fn is_plain(name: Str) -> Bool {
@@ -52,15 +52,15 @@ fn is_in_word(char: Char) -> Bool {
   not char.is_space() and not unicode.is_punctuation_or_symbol(char)
 }
 
-fn begins_with_any(name: Str, folded_names: Set<Text>) -> Bool {
-  folded = text_search.fold(name)
-  folded_names.any(known => folded.starts_with(known))
+fn begins_with_any(name: Str, keys: Set<Text>) -> Bool {
+  key = variety_key(name)
+  keys.any(known => key.starts_with(known))
 }
 
 // Whether a line has only shares, so that replacing it loses nothing of the grower's.
 pub fn Varieties.has_only_shares(self, line: Str) -> Bool {
   names = @names_in(line) else return false
-  names.all(name => is_one_word(name) or @names.has(text_search.fold(name)))
+  names.all(name => is_one_word(name) or @names.has(variety_key(name)))
 }
 
 // Returns the text after each fraction, if they sum to one. The last runs to the end of the line.
@@ -90,7 +90,7 @@ fn Varieties.comma_after_name(self, text: Str) -> Int? {
   for _ in 0..@most_commas {
     distance = text[comma + 1..].find_bytes(", ") else break
     comma += 1 + distance
-    if @names.has(text_search.fold(text[..comma])) { end = comma }
+    if @names.has(variety_key(text[..comma])) { end = comma }
   }
 
   end
