@@ -14,9 +14,12 @@ data Options {
 
 Options is cli.Cli { notebook as "NOTEBOOK", dry_run as "-n --dry-run" }
 
+claim never uses files except [relabel_file]
+
 fn relabel_file(path: Path, is_dry_run: Bool) -> Outcome {
   claim never uses files except [io.read_text, io.update]
   claim if is_dry_run { io.update never called }
+  claim if succeeds and not is_dry_run { io.update returned _ }
 
   if is_dry_run { return relabel.run(io.read_text(path)) }
 
@@ -44,6 +47,11 @@ fn complain(exit_code: u8, message: Str) -> u8 {
 }
 
 fn main() -> u8 {
+  // A run is dry exactly when the grower asked for that.
+  claim before relabel_file(_, is_dry_run) {
+    any cli.read<Options>(_, _, _, _, _) returned asked { is_dry_run == asked.dry_run }
+  }
+
   options = cli.read<Options>("chili-labels") catch e { return cli.report(e) }
   file = options.notebook.text()
   outcome = relabel_file(options.notebook.path(), options.dry_run) catch failure {
