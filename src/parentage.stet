@@ -116,6 +116,17 @@ pub fn trace_family(entries: [Entry]) -> Pedigree {
     }
   }
 
+  // No variety's share is split between two spellings.
+  claim if succeeds {
+    every one in result.origins {
+      every other in result.origins {
+        if one is :founder(:variety(a)) and other is :founder(:variety(b)) {
+          (a == b) == (variety_key(a) == variety_key(b))
+        }
+      }
+    }
+  }
+
   index = Index(entries)
   Pedigree(entries.map(entry => index.origin(entry))) catch pedigree.Cycle(cycle) {
     fail cycle_problem(entries, cycle.plants)
@@ -183,6 +194,10 @@ fn Index.new(entries: [Entry]) -> Index {
 
 fn Index.origin(self, entry: Entry) -> Origin {
   claim if succeeds { is_origin_of(result, entry, @entries) }
+  claim if succeeds and result is :founder(:variety(name)) {
+    @first_spellings.get(variety_key(name)) == name
+  }
+
   claim if succeeds and entry.subject is :packet { entry.stated(:sown_from) is none }
 
   sown = entry.stated(:sown_from) else return @recorded_origin(entry)
