@@ -140,3 +140,8 @@ test "a variety is shown as first spelled, however its words are spaced" (
   expect trace_family(notebook.parse(document).entries).origins[1]
     == :founder(:variety("Chile de árbol"))
 }
+
+test "a variety can't end a comment, since its name is copied to other lines" {
+  expect refusal("Variety: Poblano --> Ancho")
+    == `6: a variety's name can't have "<!--" or "-->" in it`
+}
