@@ -236,6 +236,17 @@ test "a slip of the keyboard is refused, or is labeled once and for all" {
   }
 }
 
+test "wherever a comment's marks are typed, a run doesn't change what the next one reads" {
+  document = "# Plant: A\nVariety: B\n# Packet: C\nHot\nMother: A\nFather: self\n"
+  for first in 0..=document.size {
+    opened = document[..first] + "<!--" + document[first..]
+    for at in 0..=opened.size {
+      labeled = relabel.run(opened[..at] + "-->" + opened[at..]) catch Problem(_) { continue }
+      expect relabel.run(labeled.document).document == labeled.document
+    }
+  }
+}
+
 test "no remark on a line of shares is lost, wherever it's typed" (
   plantings: Plantings,
   position: u8,
