@@ -27,5 +27,5 @@
 - A blank record counts as missing. A record that's given twice stops the edit, as does a name with no entry, or another record of the seed beside `Variety` or `Sown from`. Only the first mistake is reported.
 - A record outside any entry gets a warning, unless it's a `Variety`. So does a notebook with no entries, and a record that isn't read because of the marks around its key, such as a number, a checkbox or a bullet other than `-`, `*` and `+`. None of these stops the edit.
 - Lines that start with `>`, fenced code and comments aren't read. A fence or a comment that starts a line or a list item, and is left open, stops the edit. A `<!--` after other text is a comment only if it's closed before the next heading or `<!--`.
-- A comment before or after a name or a value isn't part of it, and stays where it is. One inside a variety's name stops the edit.
+- A comment before or after a name or a value isn't part of it, and stays where it is. A `<!--` or `-->` inside a variety's name stops the edit.
 - A packet's first label is reported, but isn't listed as one to rewrite. A reminder stays even if the correction is undone, since the paper may have been rewritten meanwhile.

@@ -212,8 +212,8 @@ fn Index.recorded_origin(self, entry: Entry) -> Origin {
 
   if entry.stated(:variety) is some(variety) {
     refuse_other_records(entry, variety)
-    if variety.field.value.contains("<!--") {
-      fail variety.problem("a variety's name can't have a comment inside it")
+    if variety.field.value.contains("<!--") or variety.field.value.contains("-->") {
+      fail variety.problem(`a variety's name can't have "<!--" or "-->" in it`)
     }
 
     return :founder(@source(variety.field.value))

@@ -104,7 +104,7 @@ test "a plant with a picture in its heading can be a parent" {
 test "a comment isn't part of a variety's name" {
   expect origin_of("Variety: Habanero <!-- from the market -->") == :founder(:variety("Habanero"))
   expect refusal("Variety: Habanero <!-- {each("or not", "pale --> orange")}")
-    == "6: a variety's name can't have a comment inside it"
+    == `6: a variety's name can't have "<!--" or "-->" in it`
 }
 
 test "a record that's commented out or fenced off doesn't make seed self-pollinated" {
