@@ -101,5 +101,9 @@ pub fn Notes.around(self, records: Str) -> Text {
   below = @below_records.map(note => note.lines()).join("")
   sections =
     @sections.map(((heading, decoy)) => "{heading.markup}\n{decoy.without_heading_marks()}\n")
-  "{above}{records}{below}{sections.join("")}"
+
+  // A "<!--" above the records and a "-->" below them would comment them out.
+  has_closing = @below_records.any(note => note is :tasting(text) and text.contains("-->"))
+  closing = if has_closing { "Hot -->\n" } else { "" }
+  "{above}{closing}{records}{below}{sections.join("")}"
 }

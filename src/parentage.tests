@@ -145,3 +145,8 @@ test "a variety can't end a comment, since its name is copied to other lines" {
   expect refusal("Variety: Poblano --> Ancho")
     == `6: a variety's name can't have "<!--" or "-->" in it`
 }
+
+test "an entry whose records are all commented out is refused" {
+  expect refusal("Hot <!-- or not\nMother: Fuego\nTaste -->")
+    == `5: Rosa needs a "Mother:" line, or "Variety:" if it's a founder`
+}
