@@ -16,7 +16,7 @@ In tmp/patio.md, change Rosa's `Father: Verde` to `Father: Chispa`, and run the 
       26-A: BC1 cross back to a parent; 3/4 Poblano, 1/4 Chiltepín
     When one is done, delete its "Rewrite packet:" line from the notebook.
 
-A mistake in the notebook, such as a plant that's its own ancestor, is reported with its line, changes nothing and exits with 1. A wrong command line, or a file that can't be read or saved, exits with 2.
+A mistake in the notebook, such as a plant that's its own ancestor, is reported with its line, changes nothing and exits with 1. A wrong command line, or a file that can't be read or saved, exits with 2. If the report can't be printed, as on a full disk, it exits with 101, and the notebook has already been updated.
 
 ## The notebook
 It's one Markdown file, in UTF-8. An entry starts at a heading such as `## Plant: Rosa` or `## Packet: 25-A`, and ends at the next heading of any level, even an underlined one. Entries can be in any order. These lines are read, with or without a bullet or bold type, and the rest is your notes.
@@ -31,7 +31,7 @@ It's one Markdown file, in UTF-8. An entry starts at a heading such as `## Plant
 
 Each entry needs one of `Variety`, `Mother` and `Sown from`. With no `Father`, seed from a protected flower is self-pollinated, and any other has an unknown father.
 
-The command writes the label in brackets and the `Expected ancestry` line, and replaces them when they're out of date. If you've written on that line, all that it said moves to an `Earlier ancestry` line below, which is yours.
+The command writes the label in brackets and the `Expected ancestry` line, and replaces them when they're out of date. If you've written on that line, all that it said moves to an `Earlier ancestry` line below, which is yours. A `<!-- comment -->` after the shares stays where it is.
 
     ## Plant: Rosa [blue pot] [F1 first cross]
     - Mother: Ancho
@@ -57,13 +57,13 @@ The proofs are about runs that accept the notebook. They start from the headings
 | An entry's parents or variety are those in its records, or in the records of the packet that it was sown from. | Finding the headings and records in the Markdown, and which entry a record belongs to. |
 | The label that's written in an entry's heading is that entry's. It ends in `self-pollinated` exactly when the father is given as `self` or as the mother, or no father is given and the flower was protected. It's then one generation after the mother. | Finding the heading's old label. Spelling the other labels, and codes such as `F2`. |
 | A cross is a sibling cross exactly when the two plants have the same known parents, and is then one generation on. Any other cross with a plant's own mother or father is a cross back. | Crosses back to an earlier generation or to a plant that stands in, and the numbers of first crosses and crosses back. |
-| Shares are exact and sum to one, including any unknown share. Each parent gives half. The fractions that are written for an entry are that entry's, with none left out or repeated. | Their order, that they're in lowest terms, and the layout of the line around them. |
-| Nothing is taken out of the notebook but text that reads as a label, or as only shares. Every other byte stays, in order. | Which text reads that way, and telling a label from a link. NOTES.md has those rules. A note of yours that meets them, such as a heading's `[first cross]`, is replaced. |
+| Shares are exact and sum to one, including any unknown share. Each parent gives half. The fractions that are written for an entry are that entry's, with none left out or repeated. Varieties whose names match have one share between them. | Which names match. The shares' order, that they're in lowest terms, and the layout of the line around them. |
+| Nothing is taken out of the notebook but text that reads as a label, or as only shares. Every other byte stays, in order. | Which text reads that way, and telling a label from a link. NOTES.md has those rules. A note of yours that meets them, such as a heading's `[first cross]`, is replaced. That only the entry's own label and shares are taken out, and that nothing else is added. |
 | A packet is listed if it has a reminder, or if its written label or shares change by more than capitals and accents. It then gets a reminder. | Reading what was written, that no other packet is listed, and printing the list. |
-| A dry run saves nothing. Any other run hands over the relabeled notebook, or nothing if it found a mistake. | That a crash, a power cut or a failing disk leaves the old notebook or the new one, and that two runs can overlap. |
+| With `--dry-run`, nothing is saved. Without it, relabeling the file succeeds only by saving the relabeled notebook, and saves nothing if it finds a mistake. | That a crash, a power cut or a failing disk leaves the old notebook or the new one, and that two runs can overlap. |
 
 Checked on every run: that the edits don't overlap, and that the plants are put in an order with parents first. It's proved that no plant in such an order is its own ancestor.
 
-Also only tested: that a sound notebook is accepted, the messages for mistakes, and that a second run changes nothing.
+Also only tested: that a sound notebook is accepted, the warnings, the messages and exit codes for mistakes, and that a second run changes nothing.
 
 The tests in src/drawn.tests draw whole notebooks, with every kind of record and with notes that look like the command's own writing. They compare the text, before and after a correction, and the list of packets with those of a slow model in src/model.tests.
