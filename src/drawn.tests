@@ -253,8 +253,10 @@ test "no remark on a line of shares is lost, wherever it's typed" (
   column: u8,
   words: Text,
 ) {
-  patio = grow(plantings, plant => plant)
+  var patio = grow(plantings, plant => plant)
   plant = Int(position) % plantings.size
+  if words.contains("<!--") or words.contains("-->") { patio.notes[plant].leave_no_marks_to_pair() }
+
   bullet = patio.notes[plant].bullet()
   above = "{patio.body("Plant", plant)}{bullet}Expected ancestry: "
   shares = model.shares_text(patio.seeds, plant)

@@ -96,6 +96,12 @@ pub fn Notes.bullet(self) -> Text {
   if @is_bulleted { "- " } else { "" }
 }
 
+// Keeps a "<!--" or a "-->" among the records from making a comment with one in these notes.
+pub fn Notes.leave_no_marks_to_pair(edit self) {
+  @above_records.push(:tasting("<!-- -->"))
+  @below_records.insert(0, :tasting("<!-- -->"))
+}
+
 pub fn Notes.around(self, records: Str) -> Text {
   above = @above_records.map(note => note.lines()).join("")
   below = @below_records.map(note => note.lines()).join("")
