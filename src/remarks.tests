@@ -115,3 +115,9 @@ test "whatever its varieties are called, a packet keeps no shares from before a 
   after = labeled(labeled(wrong).replace("Father: B", right))
   expect after.cut_text("Rewrite packet:").0 == labeled(wrong.replace("Father: B", right))
 }
+
+test "a comment beside a remark isn't copied" {
+  top = "# Plant: A [founder]\nVariety: Poblano\nExpected ancestry: <!-- May --> "
+  expect labeled("{top}ask Abuela<!-- or Luz -->")
+    == "{top}all Poblano\nEarlier ancestry: ask Abuela<!-- or Luz -->"
+}
