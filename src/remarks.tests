@@ -121,3 +121,11 @@ test "a comment beside a remark isn't copied" {
   expect labeled("{top}ask Abuela<!-- or Luz -->")
     == "{top}all Poblano\nEarlier ancestry: ask Abuela<!-- or Luz -->"
 }
+
+test "wherever a comment is on a line of shares, the notebook still has it just once" {
+  line = " {each("all Poblano", "*all Serrano*", "**ask Abuela** ")}"
+  for at in 0..=line.size {
+    document = "# Plant: A\nVariety: Poblano\nExpected ancestry:{line[..at]}<!-- ñ -->{line[at..]}"
+    expect labeled(document).count("<!-- ñ -->") == 1
+  }
+}
