@@ -214,8 +214,10 @@ fn shares_edit(entry: Entry, shares: Str, varieties: Varieties, newline: Str) ->
 fn break_before_remark(record: Record, newline: Str) -> Text {
   (line, value_at) = (record.line.text, record.field.value_start - record.line.start)
   key_at = line.bytes.find_where(byte => byte.is_letter()) else panic("a record has a key")
-  closing = line[value_at + record.field.value.size..]
-  after_key = line[key_at + record.topic.title.size..value_at]
+
+  // The marks around the value are copied, but not a comment.
+  closing = line[value_at + record.field.value.size..].cut('<').0
+  after_key = line[key_at + record.topic.title.size..value_at].cut('<').0
   "{closing}{newline}{line[..key_at]}{notebook.earlier_ancestry}{after_key}"
 }
 
