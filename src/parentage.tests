@@ -150,3 +150,16 @@ test "an entry whose records are all commented out is refused" {
   expect refusal("Hot <!-- or not\nMother: Fuego\nTaste -->")
     == `5: Rosa needs a "Mother:" line, or "Variety:" if it's a founder`
 }
+
+const add_father = `Add "Father:" with a name, "self" or "unknown"`
+
+test "a plant's own flowers, under a bold line, don't make it self-pollinated" {
+  expect refusal("Mother: Güera\n\n**Flowers in May**\n- Protected flower: yes")
+    == "9: Rosa has a protected flower, but no father. {add_father}"
+}
+
+test "a packet whose father can't be read isn't taken for self-pollinated" {
+  father = each("- [x] Father: Fuego", "- Father:\n  Fuego", "Father: <!-- Fuego -->")
+  expect refusal("Sown from: A\n# Packet: A\nMother: Güera\nProtected flower: yes\n{father}")
+    == "9: A has a protected flower, but no father is read on line 10. {add_father} in its place"
+}
