@@ -1,3 +1,5 @@
+import ./relabel
+
 test "records are found among tasting notes" {
   [rosa, packet] = parse("""
     # Plant care
@@ -76,6 +78,28 @@ test "whatever marks are around its key, a record is either read or warned of" (
   found = parse("# Plant: Rosa\n{each("", "<!-- sure --> ")}{key}: yes")
   is_read = found.entries[0].stated(topic)?.field.value == "yes"
   expect found.warnings().count(warning => warning.line == 2) == if is_read { 0 } else { 1 }
+}
+
+test "however a protected packet's father is written, he's read or the edit stops" (
+  before: List<Mark>,
+  after: List<Mark>,
+) {
+  key = before.map(mark => mark.text).join("") + "Father" + after.map(mark => mark.text).join("")
+  father = "{key}:{each(" B", "", "\n  B")}\n"
+  (above, below) = each((father, ""), ("", father))
+  top = "# Packet: C\n{above}Mother: A\nProtected flower: yes\n"
+  parents = "# Plant: A\nVariety: Poblano\n# Plant: B\nVariety: Serrano\n"
+  document = top + below + parents
+  if parse(document).entries[0].stated(:father) is not none {
+    expect relabel.run(document).changes[0].after == "F1 first cross; 1/2 Poblano, 1/2 Serrano"
+  } else {
+    _ = relabel.run(document) catch mistake {
+      expect mistake.line == top.count("\n")
+      return
+    }
+
+    panic("the packet was labeled without its father")
+  }
 }
 
 test "outside an entry, any record but a variety is warned of" {

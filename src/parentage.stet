@@ -116,6 +116,15 @@ pub fn trace_family(entries: [Entry]) -> Pedigree {
     }
   }
 
+  // A plant is self-pollinated only by its own "Father" line, or by its packet.
+  claim if succeeds {
+    every position, entry in entries {
+      if entry.subject is :plant and result.origins[position] is :selfed(_) {
+        entry.stated(:father) is not none or entry.stated(:sown_from) is not none
+      }
+    }
+  }
+
   // No variety's share is split between two spellings.
   claim if succeeds {
     every one in result.origins {
