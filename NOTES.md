@@ -6,13 +6,12 @@
 - If the grower names a father for an unprotected flower, that's believed, though a bee may have come first. Should it count as an unknown father?
 - A remark on an `Expected ancestry` line can look just like a variety that's since been corrected, as `all Habanero (red)` does. To be safe both ways, the text is kept on a line below, and a packet is listed, though its shares may be the same. Correcting such a variety can likewise leave a needless `Earlier ancestry` line. Would the grower always put remarks in comments, which stay on the line?
 - A note that reads just like the command's own writing is replaced, which breaks rule 6. Examples are a heading's `[first cross]`, and `all guesswork` or `1/2 sprouted, 1/2 rotted` as the shares. The other way round, an old label stays beside the new one if it follows such a note, or if it touches other brackets and so reads as a link, as in `[blue pot][F1 first cross]`. That breaks rule 4. May the command put a mark of its own on what it writes, which would end both?
-- A record is read anywhere in its entry: also when it's indented, under a bullet or a bold line such as "Flowers in May", or just below a quotation. So a `Protected flower: yes` that's meant for a plant's own flowers can make that plant self-pollinated. And for a protected flower, a father is missed without a warning if his key is misspelled or his name is on the next line. Should only `Father: self` make seed self-pollinated?
 - A packet isn't listed if its label and shares stay the same, as when its father is corrected to another plant of that variety. Does the paper name the parents too?
 - A new `Expected ancestry` line goes directly below the last record, so a note that's indented under that record ends up under the new line. Should it go below such notes?
 
 ## Rules that always hold
 1. A plant's or a packet's shares are exact fractions that sum to one, including any unknown share. Each parent gives half.
-2. Seed from an unprotected flower is never labeled self-pollinated unless I say so.
+2. Seed from an unprotected flower is never labeled self-pollinated unless I say so. A plant is self-pollinated only by its `Father` line or its packet.
 3. If a plant is listed as its own ancestor, my notebook isn't changed.
 4. When I correct a parent, no descendant keeps an old label or old shares.
 5. I'm told of every packet whose label or shares changed, until I say that it's rewritten.
@@ -20,6 +19,7 @@
 
 ## Other rules
 - A name ends at its heading's first `[`, or where the picture, code, comment or struck-out text around that begins. It matches in any case. Accents count, as do any closing `#` marks, but stars and underscores around it don't. A plant and a packet may share a name, but two plants or two packets may not.
+- A record is read anywhere in its entry: also when it's indented, under a bullet or a bold line such as "Flowers in May", or just below a quotation.
 - Plain text with a row of `-` or `=` directly below it is an underlined heading, unless it's a record. It ends an entry, but can't start one.
 - A heading's label is its first pair of brackets that holds just a label, with or without a code such as `F2`. A link or a picture is never one, and nor is text that's escaped, struck out, in code or in a comment.
 - No plant can be named `self`, `unknown` or `?`. As a father or a variety, `?` means unknown.
@@ -29,7 +29,7 @@
 - In a cross back, any plant that's wholly of a parent's variety stands in for that parent, unless the plant that it's crossed with is itself of one variety.
 - `Father: unknown` holds even for a protected flower. An unknown mother needs her own entry, with `Variety: unknown`.
 - A blank record counts as missing. A record that's given twice stops the edit, as does a name with no entry, or another record of the seed beside `Variety` or `Sown from`. Only the first mistake is reported.
-- A record outside any entry gets a warning, unless it's a `Variety`. So does a notebook with no entries, and a record that isn't read because of the marks around its key, such as a number, a checkbox or a bullet other than `-`, `*` and `+`. None of these stops the edit.
+- A record outside any entry gets a warning, unless it's a `Variety`. So does a notebook with no entries, and a record that isn't read because of the marks around its key, such as a number, a checkbox or a bullet other than `-`, `*` and `+`. None of these stops the edit, unless such marks leave a protected flower with no father.
 - Lines that start with `>`, fenced code and comments aren't read. A fence or a comment that starts a line or a list item, and is left open, stops the edit. A `<!--` after other text is a comment only if it's closed before the next heading or `<!--`.
 - A comment before or after a name or a value isn't part of it, and stays where it is. A `<!--` or `-->` inside a variety's name stops the edit.
 - A packet's first label is reported, but isn't listed as one to rewrite. A reminder stays even if the correction is undone, since the paper may have been rewritten meanwhile.

@@ -29,7 +29,11 @@ It's one Markdown file, in UTF-8. An entry starts at a heading such as `## Plant
 | `Protected flower: yes` | The flower that made the seed was bagged, or otherwise kept from insects. |
 | `Sown from: 25-A` | The plant has that packet's parents. |
 
-Each entry needs one of `Variety`, `Mother` and `Sown from`. With no `Father`, seed from a protected flower is self-pollinated, and any other has an unknown father.
+Each entry needs one of `Variety`, `Mother` and `Sown from`. With no `Father`, seed has an unknown father, unless it has `Protected flower: yes`. Then:
+
+- A plant stops the edit, since that line may be about its own flowers. Add `Father:` with a name, `self` or `unknown`.
+- So does a packet whose `Father` line is blank, or isn't read because of the marks around its key, as in `- [x] Father: Verde`.
+- Any other packet is self-pollinated, as are the plants sown from it. A misspelled key can't be told from a note, so that includes a packet with `Fathr: Verde`.
 
 The command writes the label in brackets and the `Expected ancestry` line, and replaces them when they're out of date. If you've written on that line, all that it said moves to an `Earlier ancestry` line below, which is yours. A `<!-- comment -->` after the shares stays where it is.
 

@@ -49,7 +49,8 @@ fn grow(plantings: [Planting], choices: fn(Int) -> Int) -> Patio {
 
     patio.seeds.push(seed)
     patio.notes.push(planting.notes)
-    patio.sown_from.push(if planting.is_sown { packet } else { none })
+    is_sown = planting.is_sown or model.is_only_for_packets(seed)
+    patio.sown_from.push(if is_sown { packet } else { none })
   }
 
   patio
@@ -221,6 +222,28 @@ test "a notebook is refused exactly when a plant is its own ancestor" (plantings
   }
 
   for plant in 0..plantings.size { expect not model.is_own_ancestor(patio.seeds, plant) }
+}
+
+test "a plant may copy its packet's records, unless they have a protected flower and no father" (
+  plantings: Plantings,
+) {
+  patio = grow(plantings, plant => plant)
+  for plant, seed in patio.seeds {
+    var copied = copy patio
+    copied.sown_from[plant] = none
+    document = copied.notebook()
+    if model.is_only_for_packets(seed) {
+      flower_line = document.cut_text(copied.body("Plant", plant)).0.count("\n") + 2
+      expect refused_line(document) == flower_line
+    } else {
+      expect relabel.run(document).document == copied.labeled()
+    }
+  }
+}
+
+pub fn refused_line(document: Str) -> Int? {
+  _ = relabel.run(document) catch mistake { return mistake.line }
+  none
 }
 
 test "a slip of the keyboard is refused, or is labeled once and for all" {

@@ -19,6 +19,9 @@ fn parents(seed: Seed) -> List<u8> {
   }
 }
 
+// A plant's own entry has to give the father of a protected flower's seed.
+pub fn is_only_for_packets(seed: Seed) -> Bool { seed is :bred(_, :unstated, :bagged) }
+
 pub fn is_own_ancestor(seeds: [Seed], plant: Int) -> Bool {
   var ancestors = Set.of(parents(seeds[plant]))
   for _ in seeds {

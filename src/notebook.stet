@@ -21,12 +21,17 @@ pub type Subject = plant | packet
 
 // An entry runs from its heading to the next heading of any level, so that a section about a
 // plant's own flowers is never taken for the record of the seed that it grew from.
-pub data Entry { subject: Subject, name: Str, heading: Line, records: List<Record> = [] }
+pub data Entry {
+  subject: Subject,
+  name: Str,
+  heading: Line,
+  records: List<Record> = [],
+  near_misses: List<Record> = [],  // lines that would be records, but for some marks
+}
 
 pub data Notebook {
   entries: List<Entry>,
-  strays: List<Record>,       // records that belong to no entry, as under a mistyped heading
-  near_misses: List<Record>,  // an entry's lines that would be records, but for some marks
+  strays: List<Record>,  // records that belong to no entry, as under a mistyped heading
 }
 
 // Whether the heading and each record's value are where the entry says that they are.
@@ -41,8 +46,7 @@ pub fn parse(document: Str) -> Notebook {
     every entry in result.entries { entry.is_in(document) }
   }
 
-  var entries = List<Entry>(), strays = List<Record>(), near_misses = List<Record>()
-  var is_in_entry = false
+  var entries = List<Entry>(), strays = List<Record>(), is_in_entry = false
   lines = markdown.prose_lines(document)
   for at, line in lines {
     if line.heading() is some(title) {
@@ -58,11 +62,11 @@ pub fn parse(document: Str) -> Notebook {
     } else if lines.get(at + 1) is some(below) and is_underlined_title(line, below) {
       is_in_entry = false
     } else if is_in_entry and near_miss_on(line) is some(record) {
-      near_misses.push(record)
+      entries[entries.size - 1].near_misses.push(record)
     }
   }
 
-  Notebook { entries, strays, near_misses }
+  Notebook { entries, strays }
 }
 
 // What the grower should hear of, though it needn't stop the edit.
@@ -72,8 +76,9 @@ pub fn Notebook.warnings(self) -> List<Problem> {
     return [Problem { line: 1, message: "nothing here has {headings}" }]
   }
 
+  near_misses = @entries.flat_map(entry => entry.near_misses)
   unread = @strays.map(stray => stray.only_read("directly under {headings}"))
-    + @near_misses.map(missed => missed.only_read(`at the start of a line, or after "- "`))
+    + near_misses.map(missed => missed.only_read(`at the start of a line, or after "- "`))
   unread.sorted_by(warning => warning.line)
 }
 

@@ -1,3 +1,4 @@
+import ./drawn { refused_line }
 import ./relabel
 
 test "records are found among tasting notes" {
@@ -93,12 +94,7 @@ test "however a protected packet's father is written, he's read or the edit stop
   if parse(document).entries[0].stated(:father) is not none {
     expect relabel.run(document).changes[0].after == "F1 first cross; 1/2 Poblano, 1/2 Serrano"
   } else {
-    _ = relabel.run(document) catch mistake {
-      expect mistake.line == top.count("\n")
-      return
-    }
-
-    panic("the packet was labeled without its father")
+    expect refused_line(document) == top.count("\n")
   }
 }
 

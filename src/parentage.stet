@@ -53,6 +53,14 @@ spec fn is_recorded_selfed(seed: Entry) -> Bool {
       and unicode.name_key(father.field.value) == unicode.name_key(mother.field.value))
 }
 
+spec fn is_father_in_doubt(entry: Entry) -> Bool {
+  has_father_line = entry.record(:father) is not none
+    or any missed in entry.near_misses { missed.topic is :father }
+  says(entry, :protected, "yes")
+    and entry.stated(:father) is none
+    and (entry.subject is :plant or has_father_line)
+}
+
 // Whether an origin is what the records of a seed say.
 spec fn is_recorded_in(origin: Origin, seed: Entry, entries: [Entry]) -> Bool {
   (origin is :selfed(_)) == is_recorded_selfed(seed) and match origin {
@@ -123,6 +131,11 @@ pub fn trace_family(entries: [Entry]) -> Pedigree {
         entry.stated(:father) is not none or entry.stated(:sown_from) is not none
       }
     }
+  }
+
+  // A protected flower with no father stops the edit, except in a packet with no "Father" line.
+  claim if succeeds {
+    every entry in entries { not is_father_in_doubt(entry) }
   }
 
   // No variety's share is split between two spellings.
@@ -236,7 +249,25 @@ fn Index.recorded_origin(self, entry: Entry) -> Origin {
     fail mother.problem("give an unknown mother her own entry, with \"Variety: unknown\"")
   }
 
-  seed_origin(@find(:plant, mother), @father(entry), was_protected(entry))
+  origin = seed_origin(@find(:plant, mother), @father(entry), was_protected(entry))
+  refuse_doubtful_selfing(entry)
+  origin
+}
+
+// A protected flower stands in for a father only in a packet that shows no sign of having one. In
+// a plant's entry, it may be a note about that plant's own flowers.
+fn refuse_doubtful_selfing(entry: Entry) {
+  flower = entry.stated(:protected) else return
+  if not was_protected(entry) or entry.stated(:father) is not none { return }
+
+  lack = "{entry.name} has a protected flower, but no father"
+  advice = `Add "Father:" with a name, "self" or "unknown"`
+  unread = entry.record(:father) else entry.near_misses.first_where(miss => miss.topic is :father)
+  if unread is some(father) {
+    fail flower.problem("{lack} is read on line {father.line.number}. {advice} in its place")
+  }
+
+  if entry.subject is :plant { fail flower.problem("{lack}. {advice}") }
 }
 
 // A variety or a packet settles an origin by itself, so any other record would be ignored.

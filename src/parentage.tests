@@ -11,10 +11,13 @@ fn refusal(records: Str) -> Text {
   "accepted"
 }
 
-test "with no father, seed is self-pollinated only if the flower was protected" {
+test "with no father, seed is self-pollinated only if its packet's flower was protected" {
   unprotected = each("", "Protected flower: no", "Protected flower:", "Father:", "It selfed?")
   expect origin_of("Mother: Güera\n{unprotected}") == :unknown_father(0)
-  expect origin_of("Mother: Güera\nProtected flower: Yes") == :selfed(0)
+
+  packet = "Sown from: A\n# Packet: A\nMother: Güera"
+  expect origin_of("{packet}\n{unprotected}") == :unknown_father(0)
+  expect origin_of("{packet}\nProtected flower: Yes") == :selfed(0)
 }
 
 test "what the grower says of the father is believed" {
@@ -162,4 +165,18 @@ test "a packet whose father can't be read isn't taken for self-pollinated" {
   father = each("- [x] Father: Fuego", "- Father:\n  Fuego", "Father: <!-- Fuego -->")
   expect refusal("Sown from: A\n# Packet: A\nMother: Güera\nProtected flower: yes\n{father}")
     == "9: A has a protected flower, but no father is read on line 10. {add_father} in its place"
+}
+
+test "a protected packet is self-pollinated, beside a line that isn't its own unread father" {
+  other = each(
+    "Fathr: Fuego",
+    "> Father: Fuego",
+    "- ~~Father: Fuego~~",
+    "- [x] Mother: Fuego",
+    "- [x] Father: Fuego\nFather: self",
+    "# Notes\nFather:",
+    "# Packet: B\nMother: Güera\n- [x] Father: Fuego",
+  )
+  expect origin_of("Sown from: A\n# Packet: A\nMother: Güera\nProtected flower: yes\n{other}")
+    == :selfed(0)
 }
