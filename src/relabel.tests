@@ -26,6 +26,11 @@ test "the grower's own brackets are kept, and a blank line of shares is filled i
     == "# Plant: A [my first cross] [founder]\nExpected ancestry: all unknown\nVariety: ?"
 }
 
+test "a note with a label's words, but no code, isn't overwritten" {
+  expect run("## Plant: Luz [first cross]\nVariety: ?").document.lines()[0]
+    == "## Plant: Luz [first cross] [founder]"
+}
+
 test "a link or an aside in a heading is kept, even with a label's words" {
   note = each(
     "[first cross](photo.jpg)",
