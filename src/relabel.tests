@@ -31,6 +31,27 @@ test "a note with a label's words, but no code, isn't overwritten" {
     == "## Plant: Luz [first cross] [founder]"
 }
 
+test "with any code and wording, brackets are replaced only if they're in a label's form" {
+  (words, takes_code) = each(
+    ("founder", false),
+    ("unknown father", false),
+    ("first cross", true),
+    ("self-pollinated", true),
+    ("sibling cross", true),
+    ("cross back to a parent", true),
+  )
+  codes = ["F1 ", "F12 ", "S2 ", "BC1 ", "BC2F10 "]
+  others = ["F ", "f2 ", "F2", "F2  ", "BC ", "BCF2 ", "F1 F2 ", "2025 ", " "]
+  prefix = each(each(codes), each(others), "")
+  note = "[{prefix}{words}]"
+  is_label = if takes_code { codes.has(prefix) } else { prefix.is_empty() }
+
+  outcome = run("# Packet: A {note}\nVariety: ?")
+  expect outcome.document.lines()[0]
+    == if is_label { "# Packet: A [founder]" } else { "# Packet: A {note} [founder]" }
+  expect outcome.rewrites.is_empty() == not is_label
+}
+
 test "a link or an aside in a heading is kept, even with a label's words" {
   note = each(
     "[first cross](photo.jpg)",
