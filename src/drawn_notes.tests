@@ -28,13 +28,15 @@ pub table Unseen | markup: Str {
 pub table Aside | markup: Str {
   pot           | "[blue pot]"
   dated         | "[2025 first cross]"
-  link          | "[first cross](photo.jpg)"
+  no_code       | "[first cross]"
+  extra_code    | "[F1 founder]"
+  link          | "[F1 first cross](photo.jpg)"
   reference     | "[founder][unknown father]"
   wiki_link     | "[[F2 self-pollinated]]"
   struck        | "~~not [F1 first cross]~~ [ñ]"
   code          | "`[founder]` []"
   comment       | "<!-- [founder] --> [🌶]"
-  picture       | "![first cross](photo.jpg)"
+  picture       | "![F1 first cross](photo.jpg)"
   escaped       | "\\[founder]"
   bold          | "**[blue pot]**"
   unclosed      | "[died: in May"

@@ -54,15 +54,15 @@ test "with any code and wording, brackets are replaced only if they're in a labe
 
 test "a link or an aside in a heading is kept, even with a label's words" {
   note = each(
-    "[first cross](photo.jpg)",
-    "[first cross][photo]",
-    "[photo][first cross]",
-    "[[first cross]]",
+    "[F1 first cross](photo.jpg)",
+    "[F1 first cross][photo]",
+    "[photo][F1 first cross]",
+    "[[F1 first cross]]",
     "[2025 first cross]",
-    "[pot] ![first cross]",
-    "[pot] \\[first cross]",
+    "[pot] ![F1 first cross]",
+    "[pot] \\[F1 first cross]",
     "[pot] ~~not [F1 first cross]~~",
-    "[pot] `[first cross]` ``[founder]``",
+    "[pot] `[F1 first cross]` ``[founder]``",
     "[pot] <!-- was [F1 first cross] -->",
     "[pot] ` ~~ <!--",
   )
@@ -78,7 +78,8 @@ test "a label is still replaced when the grower's text touches it" {
 }
 
 test "only a heading's first label is the entry's" {
-  expect run("# Plant: A [first cross] next to B [unknown father]\nVariety: ?").document.lines()[0]
+  expect run("# Plant: A [F1 first cross] next to B [unknown father]\nVariety: ?").document
+      .lines()[0]
     == "# Plant: A [founder] next to B [unknown father]"
 }
 
