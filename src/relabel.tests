@@ -83,6 +83,22 @@ test "only a heading's first label is the entry's" {
     == "# Plant: A [founder] next to B [unknown father]"
 }
 
+test "a label that touches other brackets stops the edit" {
+  heading = each("[blue pot][F1 first cross]", "[F1 first cross][photo]")
+  message = `the label "[F1 first cross]" touches other square brackets. Put a space between them`
+  expect run("\n# Plant: Luz {heading}\nVariety: ?") fails Problem { line: 2, message }
+}
+
+test "a second label stops the edit" {
+  heading = each(
+    "[F1 first cross] next to B [unknown father]",
+    "[blue pot][F1 first cross] [unknown father]",
+  )
+  message = `this heading has the label "[F1 first cross]", and also "[unknown father]". `
+    + "Delete all but one label"
+  expect run("\n# Plant: Luz {heading}\nVariety: ?") fails Problem { line: 2, message }
+}
+
 test "the marks around the shares are kept" {
   line = each("**Expected ancestry: all Serrano**", "Expected ancestry:  _all Serrano_ *")
   expect run("# Plant: A\nVariety: Poblano\n{line}").document.lines()[2..]
