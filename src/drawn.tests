@@ -1,5 +1,5 @@
 // Draws whole notebooks, and runs them against the slow model.
-import ./drawn_notes { Notes }
+import ./drawn_notes { Aside, Notes }
 import ./model { Flower, Pollen, Seed, Variety }
 import ./problem { Problem }
 import ./relabel
@@ -244,6 +244,38 @@ test "a plant may copy its packet's records, unless they have a protected flower
 pub fn refused_line(document: Str) -> Int? {
   _ = relabel.run(document) catch mistake { return mistake.line }
   none
+}
+
+type HeadingPart = old_label | space | own(Aside)
+
+fn heading_with(parts: [HeadingPart], label: Str) -> Text {
+  markup = parts.map(part => match part {
+    :old_label => label
+    :space => " "
+    :own(aside) => aside.markup
+  })
+
+  "# Plant: A{markup.join("")}"
+}
+
+test "a heading ends up with just the right label and all my brackets, or stops the edit" (
+  before: List<HeadingPart>,
+  after: List<HeadingPart>,
+) {
+  parts = before + [each(HeadingPart.old_label, :space)] + after
+  document = "{heading_with(parts, "[F2 sibling cross]")}\nVariety: ?"
+
+  // Each @ is a label, and a bracket that's never closed is no pair.
+  outline = heading_with(parts, "@").replace(Aside.unclosed.markup, "died")
+  if outline.count("@") > 1 or outline.contains("]@") or outline.contains("@[") {
+    expect refused_line(document) == 1
+    return
+  }
+
+  labeled = relabel.run(document).document
+  added = if outline.has('@') { "" } else { " [founder]" }
+  expect labeled.lines()[0] == heading_with(parts, "[founder]") + added
+  expect relabel.run(labeled).document == labeled
 }
 
 test "a slip of the keyboard is refused, or is labeled once and for all" {

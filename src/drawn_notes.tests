@@ -31,7 +31,9 @@ pub table Aside | markup: Str {
   no_code       | "[first cross]"
   extra_code    | "[F1 founder]"
   link          | "[F1 first cross](photo.jpg)"
-  reference     | "[founder][unknown father]"
+  reference     | "[first cross][photo]"
+  inside_link   | "[my [founder] in May](photos/[founder].jpg)"
+  inside_wiki   | "[[see [founder] list]]"
   wiki_link     | "[[F2 self-pollinated]]"
   struck        | "~~not [F1 first cross]~~ [ñ]"
   code          | "`[founder]` []"
