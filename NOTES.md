@@ -5,7 +5,7 @@
 - None of the spec's four labels fits a bought plant, or a cross of two siblings. They get `founder` and `sibling cross`. Any other cross that isn't back to a parent is a first cross, even between cousins, two plants of one variety, or a BC1 and the other founder of its line. Is that what the grower would write?
 - If the grower names a father for an unprotected flower, that's believed, though a bee may have come first. Should it count as an unknown father?
 - A remark on an `Expected ancestry` line can look just like a variety that's since been corrected, as `all Habanero (red)` does. To be safe both ways, the text is kept on a line below, and a packet is listed, though its shares may be the same. Correcting such a variety can likewise leave a needless `Earlier ancestry` line. Would the grower always put remarks in comments, which stay on the line?
-- A note that reads just like the command's own writing is replaced, which breaks rule 6. Examples are `all guesswork` or `1/2 sprouted, 1/2 rotted` as the shares. The other way round, an old label stays beside the new one if it follows such a note, or if it touches other brackets and so reads as a link, as in `[blue pot][F1 first cross]`. That breaks rule 4. May the command put a mark of its own on what it writes, which would end both?
+- A note that reads just like the command's own writing is replaced, which breaks rule 6. Examples are `all guesswork` or `1/2 sprouted, 1/2 rotted` as the shares. May the command put a mark of its own on what it writes?
 - A packet isn't listed if its label and shares stay the same, as when its father is corrected to another plant of that variety. Does the paper name the parents too?
 - A new `Expected ancestry` line goes directly below the last record, so a note that's indented under that record ends up under the new line. Should it go below such notes?
 
@@ -21,7 +21,7 @@
 - A name ends at its heading's first `[`, or where the picture, code, comment or struck-out text around that begins. It matches in any case. Accents count, as do any closing `#` marks, but stars and underscores around it don't. A plant and a packet may share a name, but two plants or two packets may not.
 - A record is read anywhere in its entry: also when it's indented, under a bullet or a bold line such as "Flowers in May", or just below a quotation.
 - Plain text with a row of `-` or `=` directly below it is an underlined heading, unless it's a record. It ends an entry, but can't start one.
-- A heading's label is its first pair of brackets that holds just a label. A link or a picture is never one, and nor is text that's escaped, struck out, in code or in a comment.
+- Brackets inside a pair of my own, as in `[sister of Rosa [F1 first cross]]`, are part of my note, and never a label. A lone `[` or `]` isn't a pair, so a label may touch one.
 - No plant can be named `self`, `unknown` or `?`. As a father or a variety, `?` means unknown.
 - Varieties match in any case, with or without accents, however their words are spaced, and are shown as first spelled. Changing one's capitals or accents lists no packets.
 - Shares go from the largest down, with ties by name, and the unknown share last. A whole share is written `all`.

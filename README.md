@@ -55,6 +55,8 @@ When a packet's label or shares change, it also gets a `Rewrite packet` line, an
 
 A label is only `founder` or `unknown father` with no code, or one of the other four wordings after a code such as `F2`. Anything else in brackets, such as `[first cross]`, is yours, and stays.
 
+An entry's heading stops the edit if it has two labels, or a label that touches another pair of square brackets, as in `[blue pot][F1 first cross]`. Delete one label, or add a space. Other links, pictures, `[[double brackets]]`, and text that's escaped, struck out, in code or in a comment are never labels. So if you turn a label into one of those, as in `[F1 first cross](died)`, it's no longer corrected, and the heading gets a new label.
+
 ## What's proved and what's tested
 The proofs are about runs that accept the notebook. They start from the headings and records that were found in it, and end at the text that's handed over to be saved.
 

@@ -274,7 +274,9 @@ test "a heading ends up with just the right label and all my brackets, or stops 
 
   labeled = relabel.run(document).document
   added = if outline.has('@') { "" } else { " [founder]" }
-  expect labeled.lines()[0] == heading_with(parts, "[founder]") + added
+  heading = heading_with(parts, "[founder]")
+  end = heading.trim_end().size
+  expect labeled.lines()[0] == heading[..end] + added + heading[end..]
   expect relabel.run(labeled).document == labeled
 }
 

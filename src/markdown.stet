@@ -158,22 +158,49 @@ pub spec fn Line.holds_in_brackets(self, span: Span) -> Bool {
     and @text[at + span.text.size] == ']'
 }
 
-// Returns what stands in plain brackets. That leaves out links and pictures, and whatever is
+// Returns what stands in plain brackets. That leaves out inline links and pictures, and whatever is
 // escaped, struck out, in code or in a comment.
 pub fn Line.bracketed(self) -> List<Span> {
   claim every span in result { @holds_in_brackets(span) }
 
-  var found = List<Span>(), at = 0
-  while @text.bytes[at..].find_in(openers) is some(distance) {
-    at += distance
-    if plain_brackets_end(@text, at) is some(end) {
-      found.push(Span { start: @start + at + 1, text: @text[at + 1..end] })
-    }
-
-    at += aside_size(@text.bytes[at..]) else 1
+  var found = List<Span>()
+  for pair in outer_pairs(@text) {
+    if @text.get(pair.open - 1) is some('!' | '\\') or @text.get(pair.close + 1) == '(' { continue }
+    found.push(Span { start: @start + pair.open + 1, text: @text[pair.open + 1..pair.close] })
   }
 
   found
+}
+
+// Whether another pair of brackets is directly before or after the pair around `span`.
+pub fn Line.has_brackets_touching(self, span: Span) -> Bool {
+  open = span.start - @start - 1
+  close = open + 1 + span.text.size
+  outer_pairs(@text).any(other => other.close == open - 1 or other.open == close + 1)
+}
+
+data Pair { open: Size, close: Size }
+
+// Finds the pairs of square brackets that aren't inside another pair, an aside or a link's address.
+fn outer_pairs(text: [u8]) -> List<Pair> {
+  claim every pair in result {
+    pair.open < pair.close < text.size and text[pair.open] == '[' and text[pair.close] == ']'
+  }
+
+  var pairs = List<Pair>(), unclosed = List<Size>(), at = 0
+  while at < text.size {
+    if text[at] == '[' {
+      unclosed.push(at)
+    } else if text[at] == ']' and unclosed.pop() is some(open) {
+      while pairs.last() is some(inner) and inner.open > open { _ = pairs.pop() }
+      pairs.push(Pair { open, close: at })
+      if text.get(at + 1) == '(' and text[at..].find(')') is some(distance) { at += distance }
+    }
+
+    at += aside_size(text[at..]) else 1
+  }
+
+  pairs
 }
 
 // Returns what's before the first bracket, or before the picture or the aside that it's part of.
@@ -189,16 +216,7 @@ pub fn before_brackets(text: Str) -> Str {
   text[..bracket].trim_suffix("!").trim_suffix("\\")
 }
 
-const openers = ascii_set("[`~<")
-const brackets = ascii_set("[]")
-
-// If plain brackets open at `at`, returns where they close.
-fn plain_brackets_end(text: [u8], at: Int) -> Int? {
-  if text[at] != '[' or text.get(at - 1) is some('!' | '\\' | '[' | ']') { return none }
-  end = at + 1 + (try text[at + 1..].find_in(brackets))
-  if text[end] == ']' and text.get(end + 1) is not some('(' | '[') { end } else { none }
-}
-
+const openers = ascii_set("`~<")
 const aside_marks: List<(Text, Text)> = [("``", "``"), ("`", "`"), ("~~", "~~"), ("<!--", "-->")]
 
 // The size of the code, the struck-out text or the comment that `text` begins with.
@@ -278,6 +296,8 @@ fn without_padding(span: Span) -> Span {
 
 // The line ending for any line that's added to this document.
 pub fn line_ending(document: Str) -> Text {
+  claim result.has('\n')
+
   if document.cut('\n').0.ends_with("\r") { "\r\n" } else { "\n" }
 }
 

@@ -46,6 +46,12 @@ pub fn run(document: Str) -> Outcome {
       }
   }
 
+  // No heading has a second label, which would be left stale, or one that touches other brackets.
+  claim if succeeds {
+    notebook.parse(document) returns book
+      and every entry in book.entries { has_clear_label(entry.heading) }
+  }
+
   // A packet that's out of date is listed, and has a reminder that keeps it so.
   claim if succeeds {
     notebook.parse(document) returns book
@@ -64,7 +70,9 @@ pub fn run(document: Str) -> Outcome {
   for position, entry in book.entries {
     invariant every change in edits { keeps_notes(change, document, varieties) }
     invariant every done in 0..position { write_caption(edits, book.entries[done], fresh[done]) }
+    invariant every done in 0..position { has_clear_label(book.entries[done].heading) }
 
+    refuse_unclear_label(entry)
     Caption { label: generation, shares } = fresh[position]
     edits.push(label_edit(entry.heading, generation))
     edits.push(shares_edit(entry, shares, varieties, newline))
@@ -106,6 +114,14 @@ spec fn keeps_notes(change: Edit, document: Str, varieties: Varieties) -> Bool {
 spec fn write_caption(edits: [Edit], entry: Entry, own: Caption) -> Bool {
   (any change in edits { writes_label(change, entry.heading, own.label) })
     and any change in edits { writes_shares(change, entry, own.shares) }
+}
+
+spec fn has_clear_label(heading: Line) -> Bool {
+  every span in heading.bracketed() {
+    if label.is_label(span.text) {
+      find_label(heading) == span and not heading.has_brackets_touching(span)
+    }
+  }
 }
 
 // The label takes the old one's place, or else goes at the end of the heading.
@@ -176,6 +192,25 @@ fn written_caption(entry: Entry) -> Text? {
 
 fn find_label(heading: Line) -> Span? {
   heading.bracketed().first_where(span => label.is_label(span.text))
+}
+
+// A label that touches other brackets may be part of a link, and of two, one may be a note.
+fn refuse_unclear_label(entry: Entry) {
+  claim if succeeds { has_clear_label(entry.heading) }
+
+  first = find_label(entry.heading) else return
+  quoted = "the label \"[{first.text}]\""
+  for other in entry.heading.bracketed() {
+    if other != first and label.is_label(other.text) {
+      fail entry.problem(
+        "this heading has {quoted}, and also \"[{other.text}]\". Delete all but one label"
+      )
+    }
+  }
+
+  if entry.heading.has_brackets_touching(first) {
+    fail entry.problem("{quoted} touches other square brackets. Put a space between them")
+  }
 }
 
 fn label_edit(heading: Line, generation: Str) -> Edit {

@@ -55,8 +55,11 @@ test "with any code and wording, brackets are replaced only if they're in a labe
 test "a link or an aside in a heading is kept, even with a label's words" {
   note = each(
     "[F1 first cross](photo.jpg)",
-    "[F1 first cross][photo]",
-    "[photo][F1 first cross]",
+    "[first cross][photo]",
+    "[photo][first cross]",
+    "[pot][F1 first cross](photo.jpg)",
+    "![F1 first cross][photo]",
+    "[sister of Rosa [F1 first cross]]",
     "[[F1 first cross]]",
     "[2025 first cross]",
     "[pot] ![F1 first cross]",
@@ -72,19 +75,25 @@ test "a link or an aside in a heading is kept, even with a label's words" {
 }
 
 test "a label is still replaced when the grower's text touches it" {
-  (before, after) = each(("", ""), (" ", ", died"), (" ", " (died)"), (" [pot] **", "**"))
+  (before, after) = each(
+    ("", ""),
+    (" ", ", died"),
+    (" ", " (died)"),
+    (" [pot] **", "**"),
+    (" ", "[died"),
+    (" 3]", ""),
+  )
   expect run("# Plant: A{before}[F1 first cross]{after}\nVariety: ?").document.lines()[0]
     == "# Plant: A{before}[founder]{after}"
 }
 
-test "only a heading's first label is the entry's" {
-  expect run("# Plant: A [F1 first cross] next to B [unknown father]\nVariety: ?").document
-      .lines()[0]
-    == "# Plant: A [founder] next to B [unknown father]"
-}
-
 test "a label that touches other brackets stops the edit" {
-  heading = each("[blue pot][F1 first cross]", "[F1 first cross][photo]")
+  heading = each(
+    "[blue pot][F1 first cross]",
+    "[F1 first cross][photo]",
+    "[[pot]][F1 first cross]",
+    "[F1 first cross][photo](luz.jpg)",
+  )
   message = `the label "[F1 first cross]" touches other square brackets. Put a space between them`
   expect run("\n# Plant: Luz {heading}\nVariety: ?") fails Problem { line: 2, message }
 }
