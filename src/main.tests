@@ -72,6 +72,66 @@ test "a correction relabels the descendants, and lists their packets" with scena
   })
 }
 
+const labeled_founders = """
+  ## Plant: Ancho [founder]
+  - Variety: Poblano
+  - Expected ancestry: all Poblano
+
+  ## Plant: Verde [founder]
+  - Variety: Serrano
+  - Expected ancestry: all Serrano
+
+
+  """
+
+test "a new line doesn't come between a record and the note under it" with scenarios {
+  packets = """
+    ## Packet: 25-A
+    - Mother: Ancho
+    - Father: Verde
+      - not sure of this, check the tag
+
+    ## Packet: 25-B [F1 first cross]
+    - Mother: Ancho
+    - Expected ancestry: 1/2 Poblano, 1/2 Serrano
+      - the seeds look pale
+
+    """
+  labeled = """
+    ## Packet: 25-A [F1 first cross]
+    - Mother: Ancho
+    - Father: Verde
+      - not sure of this, check the tag
+    - Expected ancestry: 1/2 Poblano, 1/2 Serrano
+
+    ## Packet: 25-B [unknown father]
+    - Mother: Ancho
+    - Expected ancestry: 1/2 Poblano, 1/2 unknown
+      - the seeds look pale
+    - Rewrite packet: it said "F1 first cross; 1/2 Poblano, 1/2 Serrano". Delete this line when done.
+
+    """
+  changes = """
+    packet 25-A: F1 first cross; 1/2 Poblano, 1/2 Serrano
+    packet 25-B: unknown father; 1/2 Poblano, 1/2 unknown
+      was: F1 first cross; 1/2 Poblano, 1/2 Serrano
+    Updated 2 entries.
+    """
+  list = """
+    Packets to rewrite:
+      25-B: unknown father; 1/2 Poblano, 1/2 unknown
+    When one is done, delete its "Rewrite packet:" line from the notebook.
+    """
+
+  with_notebook(() => {
+    write_file("patio.md", labeled_founders + packets)
+    for summary in [changes, "Every label in the notebook is up to date."] {
+      expect run_command("patio.md") == CommandResult { stdout: "{summary}\n\n{list}\n" }
+      expect saved_text() == labeled_founders + labeled
+    }
+  })
+}
+
 test "a dry run saves nothing" with scenarios {
   with_notebook(() => {
     expect run_command("--dry-run patio.md").stdout
