@@ -1,5 +1,5 @@
 // Draws whole notebooks, and runs them against the slow model.
-import ./drawn_notes { Aside, Notes }
+import ./drawn_notes { Aside, Notes, Subnote, subnote_lines }
 import ./model { Flower, Pollen, Seed, Variety }
 import ./problem { Problem }
 import ./relabel
@@ -134,7 +134,7 @@ fn Patio.labeled(self) -> Text {
     notes = @notes[plant]
     for subject in subjects {
       text.add("## {subject}: {plant}{notes.asides()} [{label}]\n")
-      text.add(notes.around("{@body(subject, plant)}{notes.bullet()}Expected ancestry: {shares}\n"))
+      text.add(notes.around(@body(subject, plant), "{notes.bullet()}Expected ancestry: {shares}\n"))
     }
   }
 
@@ -280,6 +280,33 @@ test "a heading ends up with just the right label and all my brackets, or stops 
   expect relabel.run(labeled).document == labeled
 }
 
+test "whichever lines are added, the notes under a record stay there" (notes: List<Subnote>) {
+  shares = "Expected ancestry: all Poblano"
+  reminder = `Rewrite packet: it said "OLD". Delete this line when done.`
+  (last, updated, added): (Str, Str, List<Text>) = each(
+    ("Mother:", "Mother:", [shares, reminder.replace("OLD", "founder")]),
+    ("Expected ancestry:", shares, [reminder.replace("OLD", "founder")]),
+    ("Expected ancestry: all Ancho", shares, [reminder.replace("OLD", "founder; all Ancho")]),
+  )
+  (indent, bullet) = each(("", ""), ("", "- "), ("  ", "* "), ("\t", "- "))
+  below = each(
+    "",
+    "\n",
+    "\n\n{indent}- Hot\n{indent}  - very\n",
+    "\n{indent}  # Notes\n  Hot",
+    "\n```\n  pH\n  ```",
+  )
+  newline = each("\n", "\r\n")
+
+  top = "# Packet: A [founder]\nVariety: Poblano\n{indent}{bullet}"
+  under = "\n{subnote_lines(notes, indent)}"
+  new_lines = added.map(line => "{indent}{bullet}{line}").join("\n")
+  document = "{top}{last}{under.trim_suffix("\n")}{below}"
+  labeled = relabel.run(document.replace("\n", newline)).document
+  expect labeled == "{top}{updated}{under}{new_lines}{below}".replace("\n", newline)
+  expect relabel.run(labeled).document == labeled
+}
+
 test "a slip of the keyboard is refused, or is labeled once and for all" {
   patio = Patio.of([:bought(:poblano), :bred(0, :unstated, :unstated)])
 
@@ -315,7 +342,8 @@ test "no remark on a line of shares is lost, wherever it's typed" (
   if words.contains("<!--") or words.contains("-->") { patio.notes[plant].leave_no_marks_to_pair() }
 
   bullet = patio.notes[plant].bullet()
-  above = "{patio.body("Plant", plant)}{bullet}Expected ancestry: "
+  records = patio.body("Plant", plant) + patio.notes[plant].under_records()
+  above = "{records}{bullet}Expected ancestry: "
   shares = model.shares_text(patio.seeds, plant)
   at = shares.size - Int(column) % (shares.size + 1)
   remarked = "{shares[..at]}({words.replace("\n", " ")}){shares[at..]}"

@@ -61,6 +61,25 @@ pub table Margin | markup: Str {
   numbered       | "12. "
 }
 
+// A note that's indented under the line above it, though some of its own lines aren't.
+pub table Subnote | markup: Str {
+  item            | "  - check the tag"
+  deeper          | "      1. twice"
+  one_space       | " and so on"
+  tabbed          | "\t\t- pale seeds"
+  after_blanks    | "\n \t\n  So I think."
+  quoted          | "  > Father: self"
+  fenced          | "  ```\n\nFather: self\n# pH\n```"
+  listed_fence    | "  - ~~~\n    pH 6.5\n    ~~~"
+  commented       | "  <!--\nFather: self\n# Old\n\n--> or so"
+  long_comment    | "  - hot <!-- or\n\nmild -->"
+}
+
+// Writes the notes under a line that has this indent.
+pub fn subnote_lines(notes: [Subnote], indent: Str) -> Text {
+  notes.flat_map(note => note.markup.split('\n').map(line => "{indent}{line}\n")).join("")
+}
+
 pub type Note =
   | blank
   | spaces
@@ -73,6 +92,7 @@ pub type Note =
   | commented_after_text(Decoy)
   | about_comments
   | in_table(Decoy)
+  | indented(Subnote)
 
 fn Note.lines(self) -> Text {
   match self {
@@ -91,6 +111,7 @@ fn Note.lines(self) -> Text {
     }
     :about_comments => "Type `<!--` to hide\na note --> like so, but <!-- is never closed here\n"
     :in_table(decoy) => "| {decoy.line} | 8/10 |\n"
+    :indented(note) => subnote_lines([note], "")
   }
 }
 
@@ -106,14 +127,33 @@ pub fn Notes.leave_no_marks_to_pair(edit self) {
   @below_records.insert(0, :tasting("<!-- -->"))
 }
 
-pub fn Notes.around(self, records: Str) -> Text {
+// How many of the notes below the records are indented under the last one.
+fn Notes.count_under_records(self) -> Int {
+  var count = 0
+  for at, note in @below_records {
+    if note is :indented(_) | :fenced(:indented, _) | :commented(:indented, _) {
+      count = at + 1
+    } else if note is not :blank | :spaces {
+      break
+    }
+  }
+
+  count
+}
+
+pub fn Notes.under_records(self) -> Text {
+  @below_records[..@count_under_records()].map(note => note.lines()).join("")
+}
+
+// Puts the notes around the grower's records, and any lines that the command adds to those.
+pub fn Notes.around(self, records: Str, added: Str = "") -> Text {
   above = @above_records.map(note => note.lines()).join("")
-  below = @below_records.map(note => note.lines()).join("")
+  below = @below_records[@count_under_records()..].map(note => note.lines()).join("")
   sections =
     @sections.map(((heading, decoy)) => "{heading.markup}\n{decoy.without_heading_marks()}\n")
 
   // A "<!--" above the records and a "-->" below them would comment them out.
   has_closing = @below_records.any(note => note is :tasting(text) and text.contains("-->"))
   closing = if has_closing { "Hot -->\n" } else { "" }
-  "{above}{closing}{records}{below}{sections.join("")}"
+  "{above}{closing}{records}{@under_records()}{added}{below}{sections.join("")}"
 }

@@ -124,6 +124,14 @@ test "a byte-order mark, CR LF and a missing last newline are kept" {
     == "\u{FEFF}# Plant: A [founder]\r\nVariety: Pequín\r\nExpected ancestry: all Pequín"
 }
 
+test "a new line doesn't turn a divider into a heading's underline" {
+  (under, below) = each(("  ---\n", ""), ("  hot\n", "---\n"))
+  labeled = run("# Plant: A\nVariety: ?\n{under}{below}").document
+  expect labeled
+    == "# Plant: A [founder]\nVariety: ?\n{under}Expected ancestry: all unknown\n{below}"
+  expect run(labeled).document == labeled
+}
+
 const packet = "# Packet: A [founder]\nExpected ancestry: all Poblano\n"
 
 test "a packet stays listed until its reminder is deleted" {
