@@ -7,7 +7,6 @@
 - A remark on an `Expected ancestry` line can look just like a variety that's since been corrected, as `all Habanero (red)` does. To be safe both ways, the text is kept on a line below, and a packet is listed, though its shares may be the same. Correcting such a variety can likewise leave a needless `Earlier ancestry` line. Would the grower always put remarks in comments, which stay on the line?
 - A note that reads just like the command's own writing is replaced, which breaks rule 6. Examples are `all guesswork` or `1/2 sprouted, 1/2 rotted` as the shares. May the command put a mark of its own on what it writes?
 - A packet isn't listed if its label and shares stay the same, as when its father is corrected to another plant of that variety. Does the paper name the parents too?
-- A new `Expected ancestry` line goes directly below the last record, so a note that's indented under that record ends up under the new line. Should it go below such notes?
 
 ## Rules that always hold
 1. A plant's or a packet's shares are exact fractions that sum to one, including any unknown share. Each parent gives half.
@@ -16,6 +15,8 @@
 4. When I correct a parent, no descendant keeps an old label or old shares.
 5. I'm told of every packet whose label or shares changed, until I say that it's rewritten.
 6. My own notes are never changed or lost, even if the power fails.
+7. After a run that succeeds, each entry's heading has exactly one label, the right one, and all my own brackets.
+8. An indented note stays under the line that I put it under, and a second run changes nothing.
 
 ## Other rules
 - A name ends at its heading's first `[`, or where the picture, code, comment or struck-out text around that begins. It matches in any case. Accents count, as do any closing `#` marks, but stars and underscores around it don't. A plant and a packet may share a name, but two plants or two packets may not.
@@ -31,5 +32,6 @@
 - A blank record counts as missing. A record that's given twice stops the edit, as does a name with no entry, or another record of the seed beside `Variety` or `Sown from`. Only the first mistake is reported.
 - A record outside any entry gets a warning, unless it's a `Variety`. So does a notebook with no entries, and a record that isn't read because of the marks around its key, such as a number, a checkbox or a bullet other than `-`, `*` and `+`. None of these stops the edit, unless such marks leave a protected flower with no father.
 - Lines that start with `>`, fenced code and comments aren't read. A fence or a comment that starts a line or a list item, and is left open, stops the edit. A `<!--` after other text is a comment only if it's closed before the next heading or `<!--`.
+- Only spaces and tabs indent a line, and a tab goes to the next fourth column. A block of code or a comment is indented as far as its first line.
 - A comment before or after a name or a value isn't part of it, and stays where it is. A `<!--` or `-->` inside a variety's name stops the edit.
 - A packet's first label is reported, but isn't listed as one to rewrite. A reminder stays even if the correction is undone, since the paper may have been rewritten meanwhile.

@@ -44,6 +44,8 @@ The command writes the label in brackets and the `Expected ancestry` line, and r
 
 When a packet's label or shares change, it also gets a `Rewrite packet` line, and is listed on every run until you delete that.
 
+A new `Expected ancestry` line follows the entry's last record, and a `Rewrite packet` line follows the shares. It has that line's bullet and indent, and goes below any notes that are indented further, even past blank lines among them. It never lands inside code or a comment, and lines that are already there don't move.
+
 | Label | For |
 |-|-|
 | `founder` | An entry with a `Variety`. |

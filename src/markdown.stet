@@ -3,8 +3,9 @@
 import unicode
 import ./problem { Problem }
 
-// The text leaves off the line's ending, and `start` is its offset in the document, in bytes.
-pub data Line { number: Int, start: Int, text: Str }
+// The text leaves off the line's ending, and `start` is its offset in the document, in bytes. A
+// block of code or a comment is one Line, however long, so that nothing is put inside it.
+pub data Line { number: Int, start: Int, text: Str, is_prose: Bool = true }
 
 pub fn Line.end(self) -> Int { @start + @text.size }
 
@@ -65,34 +66,32 @@ fn Block.is_closed_by(self, text: Str) -> Bool {
   }
 }
 
-// Returns the lines outside code blocks and comments. Fails if one of those is left open, since it
-// would hide the rest of the document. A comment that opens after text stays in that text's line,
-// even if it has line breaks.
-pub fn prose_lines(document: Str) -> List<Line> {
+// Fails if a code block or a comment is left open, since it would hide the rest of the document. A
+// comment that opens after text stays in that text's line, even if it has line breaks.
+pub fn joined_lines(document: Str) -> List<Line> {
   claim if succeeds {
     every line in result { line.is_in(document) }
   }
 
   lines = all_lines(document)
-  var prose = List<Line>(), open: Block? = none, opened_at = 0, prose_end = 0
+  var joined = List<Line>(), end = 0
   for at, line in lines {
-    if line.start < prose_end { continue }
-    if open is some(block) {
-      if block.is_closed_by(line.text.trim()) { open = none }
-    } else if block_opened_by(line.text.trim()) is some(block) {
-      open = block
-      opened_at = line.number
-    } else {
-      prose_end = lines[last_joined_to(lines, at)].end()
-      prose.push(Line { ..line, text: document[line.start..prose_end] })
-    }
+    if line.start < end { continue }
+    block = block_opened_by(line.text.trim())
+    last = if block is some(open) { open.last_line(lines, at) } else { last_joined_to(lines, at) }
+    end = lines[last].end()
+    joined.push(Line { ..line, text: document[line.start..end], is_prose: block is none })
   }
 
-  if open is not none {
-    fail Problem { line: opened_at, message: "this code block or comment is never closed" }
+  joined
+}
+
+fn Block.last_line(self, lines: [Line], first: Size) -> Size {
+  for at in first + 1..lines.size {
+    if @is_closed_by(lines[at].text.trim()) { return at }
   }
 
-  prose
+  fail Problem { line: lines[first].number, message: "this code block or comment is never closed" }
 }
 
 // Finds the line on which the comments that open in the first one have closed. An opening mark is
@@ -140,6 +139,46 @@ fn Line.is_plain_text(self) -> Bool {
     and @heading() is none
     and not is_rule(@text)
     and without_list_mark(@text) == @text
+}
+
+// Counts the lines from the top of `below` that are indented under this one.
+pub fn Line.count_under(self, below: [Line]) -> Size {
+  claim result <= below.size
+  claim every at in 0..result { below[at].is_blank() or below[at].indent() > @indent() }
+  claim result == 0 or not below[result - 1].is_blank()
+
+  // A line with this indent, put after those, would have no note under it.
+  claim every next in result..below.size {
+    if not below[next].is_blank() and (every at in result..next { below[at].is_blank() }) {
+      below[next].indent() <= @indent()
+    }
+  }
+
+  var count = 0
+  for at, line in below {
+    if line.is_blank() { continue }
+    if line.indent() <= @indent() { break }
+    count = at + 1
+  }
+
+  count
+}
+
+fn Line.is_blank(self) -> Bool { unicode.trim(@text).is_empty() }
+
+const tab_width = 4
+
+fn Line.indent(self) -> Int {
+  var column = 0
+  for byte in @text.bytes {
+    match byte {
+      ' ' => column += 1
+      '\t' => column += tab_width - column % tab_width
+      else => break
+    }
+  }
+
+  column
 }
 
 // A piece of the document, and its offset there.

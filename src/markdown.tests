@@ -1,9 +1,11 @@
 fn line(text: Str) -> Line { Line { number: 1, start: 0, text } }
 
-fn prose(document: Str) -> Text { prose_lines(document).map(found => found.text).join("|") }
+fn prose(document: Str) -> Text {
+  joined_lines(document).filter(found => found.is_prose).map(found => found.text).join("|")
+}
 
 test "lines know where they start, past a byte-order mark and CR LF" {
-  expect prose_lines("\u{FEFF}a\r\nb")
+  expect joined_lines("\u{FEFF}a\r\nb")
     == [Line { number: 1, start: 3, text: "a" }, Line { number: 2, start: 6, text: "b" }]
 }
 
@@ -39,4 +41,10 @@ test "emphasis isn't part of a value" {
 test "a comment that opens after text hides nothing past a heading" {
   expect prose("a <!--\nb\n# c\n-->") == "a <!--|b|# c|-->"
   expect prose("# a <!--\nb\n-->") == "# a <!--|b|-->"
+}
+
+test "a tab indents to the next fourth column" {
+  four = each("\t", "  \t", "    ")
+  expect line("{four}a").count_under([line("     b"), line("\t c"), line("   \td")]) == 2
+  expect line("   a").count_under([line("{four}b")]) == 1
 }

@@ -25,6 +25,7 @@ pub data Entry {
   subject: Subject,
   name: Str,
   heading: Line,
+  body: List<Line> = [],
   records: List<Record> = [],
   near_misses: List<Record> = [],  // lines that would be records, but for some marks
 }
@@ -47,12 +48,15 @@ pub fn parse(document: Str) -> Notebook {
   }
 
   var entries = List<Entry>(), strays = List<Record>(), is_in_entry = false
-  lines = markdown.prose_lines(document)
+  lines = markdown.joined_lines(document)
   for at, line in lines {
-    if line.heading() is some(title) {
+    if not line.is_prose {
+      // Code and comments aren't read.
+    } else if line.heading() is some(title) {
       entry = entry_titled(title, line)
       is_in_entry = entry is not none
       if entry is some(opened) { entries.push(opened) }
+      continue
     } else if record_on(line) is some(record) {
       if is_in_entry {
         entries[entries.size - 1].add(record)
@@ -64,6 +68,8 @@ pub fn parse(document: Str) -> Notebook {
     } else if is_in_entry and near_miss_on(line) is some(record) {
       entries[entries.size - 1].near_misses.push(record)
     }
+
+    if is_in_entry { entries[entries.size - 1].body.push(line) }
   }
 
   Notebook { entries, strays }
@@ -145,6 +151,13 @@ pub fn Entry.stated(self, topic: Topic) -> Record? {
 
   record = try @record(topic)
   if record.field.value.is_empty() { none } else { record }
+}
+
+// Where a record and the notes that are indented under it end, which is where a new line goes.
+pub fn Entry.end_of_notes(self, record: Record) -> Int {
+  below = @body[@body.partition_point(line => line.number <= record.line.number)..]
+  last = below[..record.line.count_under(below)].last() else record.line
+  last.end()
 }
 
 pub fn Entry.problem(self, message: Str) -> Problem { Problem { line: @heading.number, message } }

@@ -71,6 +71,9 @@ pub fn run(document: Str) -> Outcome {
     invariant every change in edits { keeps_notes(change, document, varieties) }
     invariant every done in 0..position { write_caption(edits, book.entries[done], fresh[done]) }
     invariant every done in 0..position { has_clear_label(book.entries[done].heading) }
+    invariant every done in 0..position {
+      is_listed_if_due(book.entries[done], fresh[done], rewrites, edits)
+    }
 
     refuse_unclear_label(entry)
     Caption { label: generation, shares } = fresh[position]
@@ -140,7 +143,7 @@ spec fn writes_label(change: Edit, heading: Line, generation: Str) -> Bool {
 spec fn writes_shares(change: Edit, entry: Entry, shares: Str) -> Bool {
   record = entry.record(:ancestry)
     else return entry.records.last() is some(last)
-      and change.start == last.line.start + last.line.text.size
+      and change.start == entry.end_of_notes(last)
       and change.text.ends_with("Expected ancestry: ".bytes + shares)
 
   field = record.field
@@ -169,7 +172,7 @@ spec fn is_listed_if_due(entry: Entry, own: Caption, rewrites: [Rewrite], edits:
 }
 
 spec fn writes_reminder(change: Edit, packet: Entry, outdated: Str) -> Bool {
-  (any record in packet.records { change.start == record.line.start + record.line.text.size })
+  (any record in packet.records { change.start == packet.end_of_notes(record) })
     and change.text.ends_with(
       "Rewrite packet: it said \"".bytes + outdated + "\". Delete this line when done."
     )
@@ -263,9 +266,10 @@ fn reminder_edit(packet: Entry, outdated: Str, newline: Str) -> Edit {
   new_record(packet, :reminder, "it said \"{outdated}\". Delete this line when done.", newline)
 }
 
-// Adds a line below the entry's shares, or else below its last record, with the same bullet.
+// Adds a line below the entry's shares, or else below its last record, and past that one's notes.
+// It has the same bullet and indent.
 fn new_record(entry: Entry, topic: Topic, value: Str, newline: Str) -> Edit {
   last = entry.records.last() else panic("an entry with no records has no origin")
   above = entry.record(:ancestry) else last
-  Edit.insertion(above.line.end(), "{newline}{above.field.bullet}{topic.title}: {value}")
+  Edit.insertion(entry.end_of_notes(above), "{newline}{above.field.bullet}{topic.title}: {value}")
 }
