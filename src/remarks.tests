@@ -129,3 +129,9 @@ test "wherever a comment is on a line of shares, the notebook still has it just 
     expect labeled(document).count("<!-- ñ -->") == 1
   }
 }
+
+test "a note under the shares stays there when a remark gets its own line" {
+  top = "# Plant: A [founder]\n- Variety: Poblano\n- Expected ancestry: "
+  expect labeled("{top}all Serrano, I hope\n  - the seeds look pale\n")
+    == "{top}all Poblano\n  - the seeds look pale\n- Earlier ancestry: all Serrano, I hope\n"
+}
