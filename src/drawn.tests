@@ -287,6 +287,11 @@ test "whichever lines are added, the notes under a record stay there" (notes: Li
     ("Mother:", "Mother:", [shares, reminder.replace("OLD", "founder")]),
     ("Expected ancestry:", shares, [reminder.replace("OLD", "founder")]),
     ("Expected ancestry: all Ancho", shares, [reminder.replace("OLD", "founder; all Ancho")]),
+    (
+      "Expected ancestry: ask Luz",
+      shares,
+      ["Earlier ancestry: ask Luz", reminder.replace("OLD", "founder; ask Luz")],
+    ),
   )
   (indent, bullet) = each(("", ""), ("", "- "), ("  ", "* "), ("\t", "- "))
   below = each(

@@ -135,3 +135,24 @@ test "a note under the shares stays there when a remark gets its own line" {
   expect labeled("{top}all Serrano, I hope\n  - the seeds look pale\n")
     == "{top}all Poblano\n  - the seeds look pale\n- Earlier ancestry: all Serrano, I hope\n"
 }
+
+test "moving a remark past a note never changes what's in a comment" {
+  marks = ["", " <!--", " -->", " <!-- so -->"]
+  (above, remark, note, below) = (each(marks), each(marks), each(marks), each(marks))
+  document = "# Packet: A\nVariety: B\nHot{above}\nExpected ancestry: ask Luz{remark}\n"
+    + "  - pale{note}\nFather:\nSweet{below}"
+  before = notebook.parse(document).entries[0]
+  if before.record(:ancestry) is none { return }
+
+  moved = labeled(document) catch mistake {
+    expect document.lines()[mistake.line - 1].ends_with("<!--")
+    expect not remark.is_empty() and not note.is_empty()
+    return
+  }
+
+  after = notebook.parse(moved).entries[0]
+  expect after.records.map(record => record.topic).filter(topic => topic is not :reminder)
+    == before.records.map(record => record.topic)
+  expect after.body.size == before.body.size + 2 and after.record(:reminder) is not none
+  expect labeled(moved) == moved
+}
