@@ -34,4 +34,5 @@
 - Lines that start with `>`, fenced code and comments aren't read. A fence or a comment that starts a line or a list item, and is left open, stops the edit. A `<!--` after other text is a comment only if it's closed before the next heading or `<!--`.
 - Only spaces and tabs indent a line, and a tab goes to the next fourth column. A block of code or a comment is indented as far as its first line.
 - A comment before or after a name or a value isn't part of it, and stays where it is. A `<!--` or `-->` inside a variety's name stops the edit.
+- When a remark on the shares moves to its own line, a comment after it goes along. If the remark and the notes that it passes both have a `<!--` or `-->`, an unclosed `<!--` in that entry stops the edit, since the move could comment out a record.
 - A packet's first label is reported, but isn't listed as one to rewrite. A reminder stays even if the correction is undone, since the paper may have been rewritten meanwhile.

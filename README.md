@@ -44,7 +44,7 @@ The command writes the label in brackets and the `Expected ancestry` line, and r
 
 When a packet's label or shares change, it also gets a `Rewrite packet` line, and is listed on every run until you delete that.
 
-A new `Expected ancestry` line follows the entry's last record, and a `Rewrite packet` line follows the shares. It has that line's bullet and indent, and goes below any notes that are indented further, even past blank lines among them. It never lands inside code or a comment, and lines that are already there don't move.
+A new `Expected ancestry` line follows the entry's last record, and an `Earlier ancestry` or `Rewrite packet` line follows the shares. It has that line's bullet and indent, and goes below any notes that are indented further, even past blank lines among them. It never lands inside code or a comment, and lines that are already there don't move.
 
 | Label | For |
 |-|-|
@@ -68,7 +68,7 @@ The proofs are about runs that accept the notebook. They start from the headings
 | The label that's written in an entry's heading is that entry's. It ends in `self-pollinated` exactly when the father is given as `self` or as the mother, or no father is given and the flower was protected. It's then one generation after the mother. | Finding the heading's old label. Spelling the other labels, and codes such as `F2`. |
 | A cross is a sibling cross exactly when the two plants have the same known parents, and is then one generation on. Any other cross with a plant's own mother or father is a cross back. | Crosses back to an earlier generation or to a plant that stands in, and the numbers of first crosses and crosses back. |
 | Shares are exact and sum to one, including any unknown share. Each parent gives half. The fractions that are written for an entry are that entry's, with none left out or repeated. Varieties whose names match have one share between them. | Which names match. The shares' order, that they're in lowest terms, and the layout of the line around them. |
-| Nothing is taken out of the notebook but text that reads as a label, or as only shares. Every other byte stays, in order. | Which text reads that way, and telling a label from a link. NOTES.md has those rules. A note of yours that meets them is replaced. That only the entry's own label and shares are taken out, and that nothing else is added. |
+| Nothing is taken out of the notebook but text that reads as a label, or as only shares. Every other byte stays, in order, except that a remark on the shares moves past the notes under that line. | Which text reads that way, and telling a label from a link. NOTES.md has those rules. A note of yours that meets them is replaced. That only the entry's own label and shares are taken out, and that nothing else is added. |
 | A packet is listed if it has a reminder, or if its written label or shares change by more than capitals and accents. It then gets a reminder. | Reading what was written, that no other packet is listed, and printing the list. |
 | With `--dry-run`, nothing is saved. Without it, relabeling the file succeeds only by saving the relabeled notebook, and saves nothing if it finds a mistake. | That a crash, a power cut or a failing disk leaves the old notebook or the new one, and that two runs can overlap. |
 

@@ -47,6 +47,10 @@ fn without_list_mark(text: Str) -> Str {
   if is_number or mark.bytes is ['-' | '*' | '+'] { rest.trim_start() } else { text }
 }
 
+pub fn has_comment_mark(text: Str) -> Bool { text.contains("<!--") or text.contains("-->") }
+
+pub fn Line.has_open_comment(self) -> Bool { @is_prose and leaves_comment_open(@text) }
+
 fn leaves_comment_open(text: [u8]) -> Bool {
   var at = 0
   while text[at..].find_in(openers) is some(distance) {

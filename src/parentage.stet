@@ -1,6 +1,7 @@
 // Turns what the grower recorded into a pedigree, with one origin for each entry.
 import unicode
 import ./ancestry { Source, variety_key }
+import ./markdown
 import ./notebook { Entry, Record, Subject, Topic }
 import ./pedigree { Origin, Pedigree }
 import ./problem { Problem }
@@ -234,7 +235,7 @@ fn Index.recorded_origin(self, entry: Entry) -> Origin {
 
   if entry.stated(:variety) is some(variety) {
     refuse_other_records(entry, variety)
-    if variety.field.value.contains("<!--") or variety.field.value.contains("-->") {
+    if markdown.has_comment_mark(variety.field.value) {
       fail variety.problem(`a variety's name can't have "<!--" or "-->" in it`)
     }
 

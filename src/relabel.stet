@@ -29,10 +29,12 @@ pub fn run(document: Str) -> Outcome {
       and result.document == markdown.with_edits(document, result.edits)
   }
 
-  // No edit takes away anything but an old label or old shares.
+  // No edit takes away anything but an old label or old shares, though a remark may move.
   claim if succeeds {
-    notebook.parse(document) returns book
-      and every change in result.edits { keeps_notes(change, document, Varieties(book.entries)) }
+    notebook.parse(document) returns book and every change in result.edits {
+      keeps_notes(change, document, Varieties(book.entries))
+        or any entry in book.entries { moves_remark(change, entry, document) }
+    }
   }
 
   // Each entry gets its own label and its own shares.
@@ -68,7 +70,11 @@ pub fn run(document: Str) -> Outcome {
 
   var edits = List<Edit>(), changes = List<Change>(), rewrites = List<Rewrite>()
   for position, entry in book.entries {
-    invariant every change in edits { keeps_notes(change, document, varieties) }
+    invariant every change in edits {
+      keeps_notes(change, document, varieties)
+        or any owner in book.entries { moves_remark(change, owner, document) }
+    }
+
     invariant every done in 0..position { write_caption(edits, book.entries[done], fresh[done]) }
     invariant every done in 0..position { has_clear_label(book.entries[done].heading) }
     invariant every done in 0..position {
@@ -78,7 +84,7 @@ pub fn run(document: Str) -> Outcome {
     refuse_unclear_label(entry)
     Caption { label: generation, shares } = fresh[position]
     edits.push(label_edit(entry.heading, generation))
-    edits.push(shares_edit(entry, shares, varieties, newline))
+    edits.push(shares_edit(document, entry, shares, varieties, newline))
 
     before = written_caption(entry)
     after = caption([generation, shares])
@@ -112,6 +118,19 @@ spec fn keeps_notes(change: Edit, document: Str, varieties: Varieties) -> Bool {
       and change.end == change.start + removed.size
       and (removed == change.text or label.is_label(removed) or varieties.has_only_shares(removed))
   }
+}
+
+// The edit writes back both the notes under the entry's shares, and then what was on that line.
+spec fn moves_remark(change: Edit, entry: Entry, document: [u8]) -> Bool {
+  record = entry.record(:ancestry) else return false
+  line_end = record.line.start + record.line.text.size
+  change.start == record.field.value_start
+    and change.end == entry.end_of_notes(record)
+    and 0 <= change.start <= line_end <= change.end <= document.size
+    and change.text.ends_with(document[change.start..line_end])
+    and any at in 0..=change.text.size - (change.end - change.start) {
+      appears_at(change.text, document[line_end..change.end], at)
+    }
 }
 
 spec fn write_caption(edits: [Edit], entry: Entry, own: Caption) -> Bool {
@@ -152,10 +171,10 @@ spec fn writes_shares(change: Edit, entry: Entry, shares: Str) -> Bool {
   }
 
   change.start == field.value_start
-    and if change.end == change.start {
-      change.text.starts_with(shares) and change.text.bytes[shares.size..].has('\n')
+    and if change.text == shares {
+      change.end == change.start + field.value.size
     } else {
-      change.end == change.start + field.value.size and change.text == shares
+      change.text.starts_with(shares) and change.text.bytes[shares.size..].has('\n')
     }
 }
 
@@ -231,32 +250,60 @@ fn label_edit(heading: Line, generation: Str) -> Edit {
   Edit.insertion(heading.start + heading.text.trim_end().size, " [{generation}]")
 }
 
-fn shares_edit(entry: Entry, shares: Str, varieties: Varieties, newline: Str) -> Edit {
-  claim if newline.has('\n') { writes_shares(result, entry, shares) }
-  claim every document: Text {
-    if entry.is_in(document) { keeps_notes(result, document, varieties) }
+fn shares_edit(
+  document: Str,
+  entry: Entry,
+  shares: Str,
+  varieties: Varieties,
+  newline: Str,
+) -> Edit {
+  claim if succeeds and newline.has('\n') { writes_shares(result, entry, shares) }
+  claim if succeeds and entry.is_in(document) {
+    keeps_notes(result, document, varieties) or moves_remark(result, entry, document)
   }
 
   record = entry.record(:ancestry) else return new_record(entry, :ancestry, shares, newline)
   field = record.field
   if field.value.is_empty() { return Edit.insertion(field.after_key, " {shares}") }
   if field.value == shares or varieties.has_only_shares(field.value) {
-    Edit { start: field.value_start, end: field.value_start + field.value.size, text: shares }
-  } else {
-    Edit.insertion(field.value_start, "{shares}{break_before_remark(record, newline)}")
+    return Edit {
+      start: field.value_start,
+      end: field.value_start + field.value.size,
+      text: shares,
+    }
   }
+
+  // A remark moves to a new line with the old shares, since it may not be true of the new ones.
+  end = entry.end_of_notes(record)
+  remark = document[field.value_start..record.line.end()]
+  notes = document[record.line.end()..end]
+  if markdown.has_comment_mark(remark) and markdown.has_comment_mark(notes) {
+    refuse_open_comment(entry)
+  }
+
+  (closing, opening) = marks_around_remark(record)
+  text = "{shares}{closing}{notes}{newline}{opening}{remark}"
+  prove appears_at(text, notes, shares.size + closing.size)
+  Edit { start: field.value_start, end, text }
 }
 
-// Ends the line of shares, and starts one in the same style for what was on it. A remark stays
-// with the old shares, since it may not be true of the new ones.
-fn break_before_remark(record: Record, newline: Str) -> Text {
+// Once marks have changed places, a "<!--" that was just text could comment out a record.
+fn refuse_open_comment(entry: Entry) {
+  line = entry.body.first_where(found => found.has_open_comment()) else return
+  message =
+    `this "<!--" is never closed. Close or delete it, so that a remark on the shares can move`
+  fail Problem { line: line.number, message }
+}
+
+// Returns what ends the line of shares, and what starts one in the same style for what was on it.
+fn marks_around_remark(record: Record) -> (Str, Text) {
   (line, value_at) = (record.line.text, record.field.value_start - record.line.start)
   key_at = line.bytes.find_where(byte => byte.is_letter()) else panic("a record has a key")
 
   // The marks around the value are copied, but not a comment.
   closing = line[value_at + record.field.value.size..].cut('<').0
   after_key = line[key_at + record.topic.title.size..value_at].cut('<').0
-  "{closing}{newline}{line[..key_at]}{notebook.earlier_ancestry}{after_key}"
+  (closing, "{line[..key_at]}{notebook.earlier_ancestry}{after_key}")
 }
 
 // The reminder is saved along with the new label, so it outlasts a report that nobody read.
