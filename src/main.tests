@@ -132,6 +132,73 @@ test "a new line doesn't come between a record and the note under it" with scena
   })
 }
 
+test "a father in doubt or an unclear label stops the edit, at its line" with scenarios {
+  protected = "- Mother: Ancho\n- Protected flower: yes\n"
+  crossed = "- Mother: Ancho\n- Expected ancestry: 1/2 Poblano, 1/2"
+  (entry, line, word): (Text, Int, Str) = each(
+    (
+      "## Plant: Luz\n- Mother: Ancho\n\n**Flowers in May**\n- Protected flower: yes\n",
+      13,
+      "Father",
+    ),
+    ("## Packet: 25-A\n{protected}- Father:\n  Verde\n", 11, "Father"),
+    ("## Packet: 25-A\n{protected}- [x] Father: Verde\n", 11, "Father"),
+    ("## Plant: Luz [blue pot][F1 first cross]\n{crossed} Serrano\n", 9, "the label"),
+    ("## Plant: Luz [unknown father] [F1 first cross]\n{crossed} unknown\n", 9, "the label"),
+  )
+  with_notebook(() => {
+    write_file("patio.md", labeled_founders + entry)
+    refused = run_command("patio.md")
+    expect refused.exit_code == 1 and refused.stdout.is_empty()
+    expect refused.stderr.starts_with("chili-labels: patio.md:{line}: ")
+    expect refused.stderr.contains(word)
+    expect saved_text() == labeled_founders + entry
+  })
+}
+
+test "a protected flower is accepted in a packet, or with a father" with scenarios {
+  entries = """
+    ## Packet: 25-A
+    - Mother: Ancho
+    - Protected flower: yes
+
+    ## Plant: Sol
+    - Sown from: 25-A
+
+    ## Plant: Mar
+    - Mother: Ancho
+    - Father: self
+    - Protected flower: yes
+
+    ## Plant: Luz [first cross] [F1 first cross]
+    - Mother: Ancho
+    - Father: unknown
+    - Protected flower: yes
+    - Expected ancestry: 1/2 Poblano, 1/2 Serrano
+
+    ## Plant: Rosa [first cross]
+    - Mother: Ancho
+    - Father: Verde
+
+    """
+  stdout = """
+    packet 25-A: S1 self-pollinated; all Poblano
+    plant Sol: S1 self-pollinated; all Poblano
+    plant Mar: S1 self-pollinated; all Poblano
+    plant Luz: unknown father; 1/2 Poblano, 1/2 unknown
+      was: F1 first cross; 1/2 Poblano, 1/2 Serrano
+    plant Rosa: F1 first cross; 1/2 Poblano, 1/2 Serrano
+    Updated 5 entries.
+
+    """
+  with_notebook(() => {
+    write_file("patio.md", labeled_founders + entries)
+    expect run_command("patio.md") == CommandResult { stdout }
+    expect saved_text().contains("## Plant: Luz [first cross] [unknown father]\n")
+    expect saved_text().contains("## Plant: Rosa [first cross] [F1 first cross]\n")
+  })
+}
+
 test "a dry run saves nothing" with scenarios {
   with_notebook(() => {
     expect run_command("--dry-run patio.md").stdout
