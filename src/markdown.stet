@@ -230,6 +230,8 @@ fn outer_pairs(text: [u8]) -> List<Pair> {
     pair.open < pair.close < text.size and text[pair.open] == '[' and text[pair.close] == ']'
   }
 
+  // No search for the end of an address goes past this, so each byte is searched just once.
+  last_parenthesis = text.find_last(')') else 0
   var pairs = List<Pair>(), unclosed = List<Size>(), at = 0
   while at < text.size {
     if text[at] == '[' {
@@ -237,7 +239,7 @@ fn outer_pairs(text: [u8]) -> List<Pair> {
     } else if text[at] == ']' and unclosed.pop() is some(open) {
       while pairs.last() is some(inner) and inner.open > open { _ = pairs.pop() }
       pairs.push(Pair { open, close: at })
-      if text.get(at + 1) == '(' and text[at..].find(')') is some(distance) { at += distance }
+      if text.get(at + 1) == '(' and at < last_parenthesis { at += text[at..].find_or_end(')') }
     }
 
     at += aside_size(text[at..]) else 1

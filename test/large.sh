@@ -22,3 +22,13 @@ test "$(grep -c '^Rewrite packet:' corrected.md)" = 10000
 shares='1267650600228229401496703205375/1267650600228229401496703205376 Poblano'
 shares="$shares, 1/1267650600228229401496703205376 Serrano"
 grep -qxF "  100-1: BC99 cross back to a parent; $shares" out
+
+# A heading full of unfinished links, and a long run of indented notes, are each read just once.
+awk 'BEGIN {
+  printf "# Plant: Ancho "
+  for (n = 0; n < 1000000; n++) printf "[photo]("
+  print "\nVariety: Poblano"
+  for (n = 0; n < 100000; n++) print "\n  - watered"
+}' > long.md
+timeout 30 "$PROGRAM" long.md > out
+test "$(tail -n 1 long.md)" = 'Expected ancestry: all Poblano'
