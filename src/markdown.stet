@@ -233,7 +233,8 @@ fn outer_pairs(text: [u8]) -> List<Pair> {
   // No search for the end of an address goes past this, so each byte is searched just once.
   last_parenthesis = text.find_last(')') else 0
   var pairs = List<Pair>(), unclosed = List<Size>(), at = 0
-  while at < text.size {
+  while text[at..].find_in(brackets_and_openers) is some(distance) {
+    at += distance
     if text[at] == '[' {
       unclosed.push(at)
     } else if text[at] == ']' and unclosed.pop() is some(open) {
@@ -262,6 +263,8 @@ pub fn before_brackets(text: Str) -> Str {
 }
 
 const openers = ascii_set("`~<")
+const brackets_and_openers = ascii_set("[]`~<")
+
 const aside_marks: List<(Text, Text)> = [("``", "``"), ("`", "`"), ("~~", "~~"), ("<!--", "-->")]
 
 // The size of the code, the struck-out text or the comment that `text` begins with.
