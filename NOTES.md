@@ -1,20 +1,12 @@
 # Notes
 
-## Open questions
-- SPEC.md gives no layout for the notebook. It's taken to be one Markdown file, which the grower corrects in an editor before running the command. Its keywords are in English. Should Spanish ones work too?
-- None of the spec's four labels fits a bought plant, or a cross of two siblings. They get `founder` and `sibling cross`. Any other cross that isn't back to a parent is a first cross, even between cousins, two plants of one variety, or a BC1 and the other founder of its line. Is that what the grower would write?
-- If the grower names a father for an unprotected flower, that's believed, though a bee may have come first. Should it count as an unknown father?
-- A remark on an `Expected ancestry` line can look just like a variety that's since been corrected, as `all Habanero (red)` does. To be safe both ways, the text is kept on a line below, and a packet is listed, though its shares may be the same. Correcting such a variety can likewise leave a needless `Earlier ancestry` line. Would the grower always put remarks in comments, which stay on the line?
-- A note that reads just like the command's own writing is replaced, which breaks rule 6. Examples are `all guesswork` or `1/2 sprouted, 1/2 rotted` as the shares. May the command put a mark of its own on what it writes?
-- A packet isn't listed if its label and shares stay the same, as when its father is corrected to another plant of that variety. Does the paper name the parents too?
-
 ## Rules that always hold
 1. A plant's or a packet's shares are exact fractions that sum to one, including any unknown share. Each parent gives half.
 2. Seed from an unprotected flower is never labeled self-pollinated unless I say so. A plant is self-pollinated only by its `Father` line or its packet.
 3. If a plant is listed as its own ancestor, my notebook isn't changed.
 4. When I correct a parent, no descendant keeps an old label or old shares.
 5. I'm told of every packet whose label or shares changed, until I say that it's rewritten.
-6. My own notes are never changed or lost, even if the power fails.
+6. My own notes are never changed or lost, even if the power fails. A heading's label, and text on the `Expected ancestry` line that reads as shares, are the command's.
 7. After a run that succeeds, each entry's heading has exactly one label, the right one, and all my own brackets.
 8. An indented note stays under the line that I put it under, and a second run changes nothing.
 
@@ -27,9 +19,10 @@
 - Varieties match in any case, with or without accents, however their words are spaced, and are shown as first spelled. Changing one's capitals or accents lists no packets.
 - Shares go from the largest down, with ties by name, and the unknown share last. A whole share is written `all`.
 - Old shares are dropped only if they sum to one, and each is followed by just a name. That's one word, a variety in the notebook, or a former variety: plain words that follow `all` on one line, name a share on another, and don't begin with a present variety.
+- A cross that's neither between siblings nor back to a parent is `F1 first cross`, even between cousins, two plants of one variety, or a BC1 and the other founder of its line.
 - In a cross back, any plant that's wholly of a parent's variety stands in for that parent, unless the plant that it's crossed with is itself of one variety.
 - `Father: unknown` holds even for a protected flower. An unknown mother needs her own entry, with `Variety: unknown`.
-- A blank record counts as missing. A record that's given twice stops the edit, as does a name with no entry, or another record of the seed beside `Variety` or `Sown from`. Only the first mistake is reported.
+- A blank record counts as missing, except for a protected packet's `Father`. A record that's given twice stops the edit, as does a name with no entry, or another record of the seed beside `Variety` or `Sown from`. Only the first mistake is reported.
 - A record outside any entry gets a warning, unless it's a `Variety`. So does a notebook with no entries, and a record that isn't read because of the marks around its key, such as a number, a checkbox or a bullet other than `-`, `*` and `+`. None of these stops the edit, unless such marks leave a protected flower with no father.
 - Lines that start with `>`, fenced code and comments aren't read. A fence or a comment that starts a line or a list item, and is left open, stops the edit. A `<!--` after other text is a comment only if it's closed before the next heading or `<!--`.
 - Only spaces and tabs indent a line, and a tab goes to the next fourth column. A block of code or a comment is indented as far as its first line.

@@ -19,13 +19,13 @@ In tmp/patio.md, change Rosa's `Father: Verde` to `Father: Chispa`, and run the 
 A mistake in the notebook, such as a plant that's its own ancestor, is reported with its line, changes nothing and exits with 1. A wrong command line, or a file that can't be read or saved, exits with 2. If the report can't be printed, as on a full disk, it exits with 101, and the notebook has already been updated.
 
 ## The notebook
-It's one Markdown file, in UTF-8. An entry starts at a heading such as `## Plant: Rosa` or `## Packet: 25-A`, and ends at the next heading of any level, even an underlined one. Entries can be in any order. These lines are read, with or without a bullet or bold type, and the rest is your notes.
+It's one Markdown file, in UTF-8, and its keywords are in English. An entry starts at a heading such as `## Plant: Rosa` or `## Packet: 25-A`, and ends at the next heading of any level, even an underlined one. Entries can be in any order. These lines are read, with or without a bullet or bold type, and the rest is your notes.
 
 | Line | Meaning |
 |-|-|
 | `Variety: Poblano` | A founder: a plant or seed that you didn't breed. It can be `unknown`. |
 | `Mother: Ancho` | The plant that bore the seed. |
-| `Father: Verde` | The plant that gave the pollen, or `self`, or `unknown`. |
+| `Father: Verde` | The plant that gave the pollen, or `self`, or `unknown`. He's believed, even for an unprotected flower. |
 | `Protected flower: yes` | The flower that made the seed was bagged, or otherwise kept from insects. |
 | `Sown from: 25-A` | The plant has that packet's parents. |
 
@@ -42,7 +42,9 @@ The command writes the label in brackets and the `Expected ancestry` line, and r
     - Father: Chispa
     - Expected ancestry: 1/2 Chiltepín, 1/2 Poblano
 
-When a packet's label or shares change, it also gets a `Rewrite packet` line, and is listed on every run until you delete that.
+The command puts no mark on its writing. So any text on the `Expected ancestry` line that reads as shares is replaced, even your own `all guesswork` or `1/2 sprouted, 1/2 rotted`. The other way round, old shares such as `all Habanero (red)` look like a remark once that variety is corrected, and leave a needless `Earlier ancestry` line.
+
+When a packet's label or shares change, it also gets a `Rewrite packet` line, and is listed on every run until you delete that. A remark on its shares counts as a change, unless it's in a comment. A change to just its parents' names doesn't.
 
 A new `Expected ancestry` line follows the entry's last record, and an `Earlier ancestry` or `Rewrite packet` line follows the shares. It has that line's bullet and indent, and goes below any notes that are indented further, even past blank lines among them. It never lands inside code or a comment, and lines that are already there don't move.
 
@@ -65,14 +67,17 @@ The proofs are about runs that accept the notebook. They start from the headings
 | Proved | Where the proof stops, and tests take over |
 |-|-|
 | An entry's parents or variety are those in its records, or in the records of the packet that it was sown from. | Finding the headings and records in the Markdown, and which entry a record belongs to. |
-| The label that's written in an entry's heading is that entry's. It ends in `self-pollinated` exactly when the father is given as `self` or as the mother, or no father is given and the flower was protected. It's then one generation after the mother. | Finding the heading's old label. Spelling the other labels, and codes such as `F2`. |
+| The label that's written in an entry's heading is that entry's. It ends in `self-pollinated` exactly when the father is given as `self` or as the mother, or its packet gives a protected flower and no father. It's then one generation after the mother. | Spelling the other labels, and codes such as `F2`. |
+| A plant is self-pollinated only by its `Father` line or its packet. A protected flower with no father is never accepted in a plant, or in a packet with a blank or unread `Father` line. | Finding a `Father` line that has marks around its key. |
+| Of the labels that were found, a heading has at most one, which is the one that's corrected. | Finding the labels, and whether one touches other brackets. That the saved heading has exactly one. |
+| A new line goes where the notes under a record end. Among the lines that are looked at, those notes are just the ones that are indented further, up to the first that isn't, and the blank lines among them. | That the lines looked at are the entry's, from that record on. Measuring an indent, keeping out of code and comments, the new line's bullet, and that a reminder follows the shares and not another record. |
 | A cross is a sibling cross exactly when the two plants have the same known parents, and is then one generation on. Any other cross with a plant's own mother or father is a cross back. | Crosses back to an earlier generation or to a plant that stands in, and the numbers of first crosses and crosses back. |
 | Shares are exact and sum to one, including any unknown share. Each parent gives half. The fractions that are written for an entry are that entry's, with none left out or repeated. Varieties whose names match have one share between them. | Which names match. The shares' order, that they're in lowest terms, and the layout of the line around them. |
-| Nothing is taken out of the notebook but text that reads as a label, or as only shares. Every other byte stays, in order, except that a remark on the shares moves past the notes under that line. | Which text reads that way, and telling a label from a link. NOTES.md has those rules. A note of yours that meets them is replaced. That only the entry's own label and shares are taken out, and that nothing else is added. |
+| Nothing is taken out of the notebook but text that reads as a label, or as only shares. Every other byte stays, in order, except that a remark on the shares moves past the notes under that line. | Which text reads that way, and telling a label from a link. Those rules are above and in NOTES.md. A note of yours that meets them is replaced. That only the entry's own label and shares are taken out, and that nothing else is added. |
 | A packet is listed if it has a reminder, or if its written label or shares change by more than capitals and accents. It then gets a reminder. | Reading what was written, that no other packet is listed, and printing the list. |
 | With `--dry-run`, nothing is saved. Without it, relabeling the file succeeds only by saving the relabeled notebook, and saves nothing if it finds a mistake. | That a crash, a power cut or a failing disk leaves the old notebook or the new one, and that two runs can overlap. |
 
-Checked on every run: that the edits don't overlap, and that the plants are put in an order with parents first. It's proved that no plant in such an order is its own ancestor.
+Checked on every run: that the edits don't overlap, that a label has a code just when its wording needs one, and that the plants are put in an order with parents first. It's proved that no plant in such an order is its own ancestor.
 
 Also only tested: that a sound notebook is accepted, the warnings, the messages and exit codes for mistakes, and that a second run changes nothing.
 
