@@ -224,21 +224,31 @@ pub fn Line.has_brackets_touching(self, span: Span) -> Bool {
 
 data Pair { open: Size, close: Size }
 
+spec fn Pair.is_in(self, text: [u8]) -> Bool {
+  @open < @close < text.size and text[@open] == '[' and text[@close] == ']'
+}
+
 // Finds the pairs of square brackets that aren't inside another pair, an aside or a link's address.
 fn outer_pairs(text: [u8]) -> List<Pair> {
-  claim every pair in result {
-    pair.open < pair.close < text.size and text[pair.open] == '[' and text[pair.close] == ']'
-  }
+  claim every pair in result { pair.is_in(text) }
 
   // No search for the end of an address goes past this, so each byte is searched just once.
   last_parenthesis = text.find_last(')') else 0
   var pairs = List<Pair>(), unclosed = List<Size>(), at = 0
   while text[at..].find_in(brackets_and_openers) is some(distance) {
+    invariant every pair in pairs { pair.is_in(text) }
+    invariant every open in unclosed { open < at and open < text.size and text[open] == '[' }
+
     at += distance
     if text[at] == '[' {
       unclosed.push(at)
     } else if text[at] == ']' and unclosed.pop() is some(open) {
-      while pairs.last() is some(inner) and inner.open > open { _ = pairs.pop() }
+      while pairs.last() is some(inner) and inner.open > open {
+        invariant every pair in pairs { pair.is_in(text) }
+
+        _ = pairs.pop()
+      }
+
       pairs.push(Pair { open, close: at })
       if text.get(at + 1) == '(' and at < last_parenthesis { at += text[at..].find_or_end(')') }
     }
