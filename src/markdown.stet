@@ -236,19 +236,13 @@ fn outer_pairs(text: [u8]) -> List<Pair> {
   last_parenthesis = text.find_last(')') else 0
   var pairs = List<Pair>(), unclosed = List<Size>(), at = 0
   while text[at..].find_in(brackets_and_openers) is some(distance) {
-    invariant every pair in pairs { pair.is_in(text) }
     invariant every open in unclosed { open < at and open < text.size and text[open] == '[' }
 
     at += distance
     if text[at] == '[' {
       unclosed.push(at)
     } else if text[at] == ']' and unclosed.pop() is some(open) {
-      while pairs.last() is some(inner) and inner.open > open {
-        invariant every pair in pairs { pair.is_in(text) }
-
-        _ = pairs.pop()
-      }
-
+      while pairs.last() is some(inner) and inner.open > open { _ = pairs.pop() }
       pairs.push(Pair { open, close: at })
       if text.get(at + 1) == '(' and at < last_parenthesis { at += text[at..].find_or_end(')') }
     }

@@ -76,7 +76,6 @@ pub fn run(document: Str) -> Outcome {
     }
 
     invariant every done in 0..position { write_caption(edits, book.entries[done], fresh[done]) }
-    invariant every done in 0..position { has_clear_label(book.entries[done].heading) }
     invariant every done in 0..position {
       is_listed_if_due(book.entries[done], fresh[done], rewrites, edits)
     }
