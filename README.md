@@ -68,7 +68,7 @@ The proofs are about runs that accept the notebook. They start from the headings
 |-|-|
 | An entry's parents or variety are those in its records, or in the records of the packet that it was sown from. | Finding the headings and records in the Markdown, and which entry a record belongs to. |
 | The label that's written in an entry's heading is that entry's. It ends in `self-pollinated` exactly when the father is given as `self` or as the mother, or its packet gives a protected flower and no father. It's then one generation after the mother. | Spelling the other labels, and codes such as `F2`. |
-| A plant is self-pollinated only by its `Father` line or its packet. A protected flower with no father is never accepted in a plant, or in a packet with a blank or unread `Father` line. | Finding a `Father` line that has marks around its key. |
+| A plant is self-pollinated only by its `Father` line or its packet. A protected flower with no father is never accepted in a plant's own entry, or in a packet with a blank or unread `Father` line. | Finding a `Father` line that has marks around its key. |
 | Of the labels that were found, a heading has at most one, which is the one that's corrected. | Finding the labels, and whether one touches other brackets. That the saved heading has exactly one. |
 | A new line goes where the notes under a record end. Among the lines that are looked at, those notes are just the ones that are indented further, up to the first that isn't, and the blank lines among them. | That the lines looked at are the entry's, from that record on. Measuring an indent, keeping out of code and comments, the new line's bullet, and that a reminder follows the shares and not another record. |
 | A cross is a sibling cross exactly when the two plants have the same known parents, and is then one generation on. Any other cross with a plant's own mother or father is a cross back. | Crosses back to an earlier generation or to a plant that stands in, and the numbers of first crosses and crosses back. |
