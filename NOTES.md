@@ -9,6 +9,9 @@
 6. My own notes are never changed or lost, even if the power fails. A heading's label, and text on the `Expected ancestry` line that reads as shares, are the command's.
 7. After a run that succeeds, each entry's heading has exactly one label, the right one, and all my own brackets.
 8. An indented note stays under the line that I put it under, and a second run changes nothing.
+9. Received seed, and all that descends from it, has the same codes and shares as if I had bred it and recorded every generation. The imagined plants belong to one record, and are never written or reported.
+10. Received seed is never itself labeled self-pollinated.
+11. My `Received as` line is never changed.
 
 ## Other rules
 - A name ends at its heading's first `[`, or where the picture, code, comment or struck-out text around that begins. It matches in any case. Accents count, as do any closing `#` marks, but stars and underscores around it don't. A plant and a packet may share a name, but two plants or two packets may not.
@@ -18,11 +21,13 @@
 - No plant can be named `self`, `unknown` or `?`. As a father or a variety, `?` means unknown.
 - Varieties match in any case, with or without accents, however their words are spaced, and are shown as first spelled. Changing one's capitals or accents lists no packets.
 - Shares go from the largest down, with ties by name, and the unknown share last. A whole share is written `all`.
-- Old shares are dropped only if they sum to one, and each is followed by just a name. That's one word, a variety in the notebook, or a former variety: plain words that follow `all` on one line, name a share on another, and don't begin with a present variety.
+- Old shares are dropped only if they sum to one, and each is followed by just a name. That's one word, a variety in the notebook, or a former variety: plain words that follow `all` on one line, name a share on another, and don't begin with a present variety. A name among the shares of an entry with its own `Received as` line counts as one that follows `all`.
 - A cross that's neither between siblings nor back to a parent is `F1 first cross`, even between cousins, two plants of one variety, or a BC1 and the other founder of its line.
 - In a cross back, any plant that's wholly of a parent's variety stands in for that parent, unless the plant that it's crossed with is itself of one variety.
 - `Father: unknown` holds even for a protected flower. An unknown mother needs her own entry, with `Variety: unknown`.
-- A blank record counts as missing, except for a protected packet's `Father`. A record that's given twice stops the edit, as does a name with no entry, or another record of the seed beside `Variety` or `Sown from`. Only the first mistake is reported.
+- A blank record counts as missing, except for a protected packet's `Father`. A record that's given twice stops the edit, as does a name with no entry, or another record of the seed beside `Variety`, `Sown from` or `Received as`. Only the first mistake that's found is reported.
+- In `Received as`, a word ends at a space, a parenthesis or `×`. So `(A x B)x C` is a cross, and `Habanero (x)` and `Pepper (type X)` stop the edit. Stars, underscores and comments around a word aren't part of it.
+- A name alone is a cross inside parentheses too, as in `(Mitla) x Poblano`, and so is `unknown` or `?` alone. Parentheses around the whole cross, or doubled ones, stop the edit. A name's own don't count toward the 20 levels. A code's numbers have no leading zeros.
 - A record outside any entry gets a warning, unless it's a `Variety`. So does a notebook with no entries, and a record that isn't read because of the marks around its key, such as a number, a checkbox or a bullet other than `-`, `*` and `+`. None of these stops the edit, unless such marks leave a protected flower with no father.
 - Lines that start with `>`, fenced code and comments aren't read. A fence or a comment that starts a line or a list item, and is left open, stops the edit. A `<!--` after other text is a comment only if it's closed before the next heading or `<!--`.
 - Only spaces and tabs indent a line, and a tab goes to the next fourth column. A block of code or a comment is indented as far as its first line.
