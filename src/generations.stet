@@ -44,6 +44,7 @@ spec fn suits(given: Label, origin: Origin, known: Map<Size, Label>) -> Bool {
     :unknown_father(_) => given.kind is :unknown_father
     :crossed(_, _) => given.kind is :first_cross | :sibling_cross | :backcross
     :selfed(mother) => given.kind is :selfed and follows(given, mother, known)
+    :received(_, _, selfings) => given.kind is :received and given.generations_since == selfings
   }
 }
 
@@ -70,6 +71,7 @@ spec fn have_same_parents(one: Origin, other: Origin) -> Bool {
   match (one, other) {
     (:selfed(a), :selfed(b)) => a == b
     (:crossed(a, b), :crossed(c, d)) => (a == c and b == d) or (a == d and b == c)
+    (:received(a, b, m), :received(c, d, n)) => a == c and b == d and m == n
     else => false
   }
 }
@@ -98,6 +100,11 @@ fn Elders.label_for(self, origin: Origin) -> Label {
     :unknown_father(_) => Label { kind: :unknown_father, start: :no_known_cross }
     :selfed(mother) => @generation_after(mother, :selfed)
     :crossed(mother, father) => @label_for_cross(mother, father)
+    :received(mother, father, selfings) => Label {
+      kind: :received,
+      start: @label_for_cross(mother, father).start,
+      generations_since: selfings,
+    }
   }
 }
 
@@ -130,6 +137,7 @@ fn Elders.are_siblings(self, a: Size, b: Size) -> Bool {
     :selfed(mother) => other == :selfed(mother)
     :crossed(mother, father) =>
       other == :crossed(mother, father) or other == :crossed(father, mother)
+    :received(_, _, _) => other == @origins[a]
   }
 }
 
@@ -159,6 +167,9 @@ fn Elders.parents_in_line(self, plant: Size) -> List<Size> {
         parents.extend([mother, father])
         child = mother  // The count only goes on past siblings, who have the same parents.
       }
+      // The selfed generations between are left out. They have this plant's shares, so nothing can
+      // stand in for one.
+      :received(mother, father, _) => return parents + [mother, father]
     }
   }
 

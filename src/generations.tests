@@ -84,3 +84,18 @@ test "a cross back after a sibling cross finds the parents on either side" {
   expect last_label([once, once, :crossed(5, 6), :crossed(7, poblano)])
     == "BC2 cross back to a parent"
 }
+
+test "received seed has its cross's code, counted on by each self-pollination" {
+  expect last_label([:received(other_poblano, serrano, 0)]) == "F1 received seed"
+  expect last_label([:received(other_poblano, serrano, 98)]) == "F99 received seed"
+  expect last_label([:received(hybrid, other_poblano, 0)]) == "BC1 received seed"
+  expect last_label([:received(other_poblano, hybrid, 1)]) == "BC1F2 received seed"
+}
+
+test "later generations count on from received seed, or go back to its parents" {
+  seed = Origin.received(other_poblano, serrano, 2)
+  expect last_label([seed, :selfed(5)]) == "F4 self-pollinated"
+  expect last_label([seed, seed, :crossed(5, 6)]) == "F4 sibling cross"
+  expect last_label([seed, :selfed(5), :crossed(6, poblano)]) == "BC1 cross back to a parent"
+  expect last_label([seed, :crossed(5, habanero)]) == "F1 first cross"
+}

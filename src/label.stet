@@ -7,6 +7,7 @@ pub table Kind   | words: Str               | has_code: Bool {
   selfed         | "self-pollinated"        | true
   sibling_cross  | "sibling cross"          | true
   backcross      | "cross back to a parent" | true
+  received       | "received seed"          | true
   unknown_father | "unknown father"         | false
 }
 

@@ -71,6 +71,7 @@ spec fn is_recorded_in(origin: Origin, seed: Entry, entries: [Entry]) -> Bool {
       and (seed.stated(:father) is none or says_unknown(seed, :father))
     :crossed(mother, father) => is_named(entries, mother, :plant, seed.stated(:mother))
       and is_named(entries, father, :plant, seed.stated(:father))
+    :received(_, _, _) => false
   }
 }
 

@@ -7,12 +7,13 @@ pub type Origin =
   | selfed(mother: Size)
   | unknown_father(mother: Size)
   | crossed(mother: Size, father: Size)
+  | received(mother: Size, father: Size, selfings: Size)  // crossed and then selfed by someone else
 
 pub fn Origin.has_parent(self, plant: Int) -> Bool {
   match self {
     :founder(_) => false
     :selfed(mother) | :unknown_father(mother) => plant == mother
-    :crossed(mother, father) => plant == mother or plant == father
+    :crossed(mother, father) | :received(mother, father, _) => plant == mother or plant == father
   }
 }
 
@@ -32,7 +33,7 @@ fn Origin.has_parents_below(self, rank: Size, ranks: [Size]) -> Bool {
   match self {
     :founder(_) => true
     :selfed(mother) | :unknown_father(mother) => mother < ranks.size and ranks[mother] < rank
-    :crossed(mother, father) =>
+    :crossed(mother, father) | :received(mother, father, _) =>
       max(mother, father) < ranks.size and max(ranks[mother], ranks[father]) < rank
   }
 }
@@ -47,7 +48,7 @@ pub fn Pedigree.new(origins: [Origin]) -> Pedigree {
   family = graph.Graph.of(origins, (edges, origin) => match origin {
     :founder(_) => {}
     :selfed(mother) | :unknown_father(mother) => edges.add(mother)
-    :crossed(mother, father) => edges.add_all([mother, father])
+    :crossed(mother, father) | :received(mother, father, _) => edges.add_all([mother, father])
   })
 
   sorted = family.reverse_toposort() catch cycle {
@@ -76,7 +77,7 @@ spec fn is_inherited(shares: Ancestry, origin: Origin, known: Map<Size, Ancestry
     :founder(source) => shares.is_all(source)
     :selfed(mother) => known.has(mother) and identical(shares, known[mother])
     :unknown_father(mother) => known.has(mother) and shares.is_half_unknown(known[mother])
-    :crossed(mother, father) =>
+    :crossed(mother, father) | :received(mother, father, _) =>
       known.has(mother) and known.has(father) and shares.is_mean_of(known[mother], known[father])
   }
 }
@@ -88,7 +89,8 @@ fn inherit(origin: Origin, known: Map<Size, Ancestry>) -> Ancestry {
     :founder(source) => Ancestry.all_from(source)
     :selfed(mother) => known[mother]
     :unknown_father(mother) => Ancestry.of_unknown_father(known[mother])
-    :crossed(mother, father) => Ancestry.of_cross(known[mother], known[father])
+    :crossed(mother, father) | :received(mother, father, _) =>
+      Ancestry.of_cross(known[mother], known[father])
   }
 }
 

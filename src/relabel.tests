@@ -39,6 +39,7 @@ test "with any code and wording, brackets are replaced only if they're in a labe
     ("self-pollinated", true),
     ("sibling cross", true),
     ("cross back to a parent", true),
+    ("received seed", true),
   )
   codes = ["F1 ", "F12 ", "S2 ", "BC1 ", "BC2F10 "]
   others = ["F ", "f2 ", "F2", "F2  ", "BC ", "BCF2 ", "F1 F2 ", "2025 ", " "]
