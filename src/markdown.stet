@@ -346,6 +346,34 @@ fn without_padding(span: Span) -> Span {
   Span { start: span.start + start, text: span.text[start..end] }
 }
 
+// Splits text at spaces and around each sign, but never inside a comment. Each word is trimmed as a
+// field's value is, and is left out if nothing remains.
+pub fn words_and_signs(text: Str, signs: [Char]) -> List<Span> {
+  var words = List<Span>(), start = 0
+  while start < text.size {
+    end = start + first_word_size(text[start..], signs)
+    word = without_padding(Span { start, text: text[start..end] })
+    if not word.text.is_empty() { words.push(word) }
+    start = end
+  }
+
+  words
+}
+
+// A space or a sign counts as a word by itself.
+fn first_word_size(text: Str, signs: [Char]) -> Int {
+  var comment_end = 0
+  for (at, char) in unicode.char_indices(text) {
+    if at < comment_end { continue }
+    if char == '<' and aside_size(text.bytes[at..]) is some(size) { comment_end = at + size }
+    if char.is_space() or signs.has(char) {
+      return if at == 0 { char.utf8_size() } else { at }
+    }
+  }
+
+  text.size
+}
+
 // The line ending for any line that's added to this document.
 pub fn line_ending(document: Str) -> Text {
   claim result.has('\n')
