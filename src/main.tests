@@ -297,3 +297,146 @@ test "two runs at once act as if one came after the other" with scenarios {
   second = each("patio.md", "--dry-run patio.md")
   with_notebook(() => check_concurrent("patio.md", second))
 }
+
+fn check_first_and_second_run(document: Str, stdout: Str) {
+  with_notebook(() => {
+    write_file("patio.md", document)
+    expect run_command("patio.md") == CommandResult { stdout }
+
+    labeled = saved_text()
+    expect received_lines(labeled) == received_lines(document)
+    expect run_command("patio.md")
+      == CommandResult { stdout: "Every label in the notebook is up to date.\n" }
+    expect saved_text() == labeled
+  })
+}
+
+fn received_lines(document: Str) -> List<Str> {
+  document.lines().filter(line => line.contains("Received as"))
+}
+
+test "received seed is labeled, and its selfed seed counts on from its code" with scenarios {
+  document = """
+    ## Packet: Swap
+    - Received as: F3 of Poblano x Habanero
+
+    ## Plant: Luz
+    - Sown from: Swap
+
+    ## Packet: 26-A
+    - Mother: Luz
+    - Protected flower: yes
+
+    ## Packet: 26-B
+    - Mother: Luz
+
+    ## Plant: Tienda
+    - Received as: F1 of Mitla
+
+    ## Packet: 26-C
+    - Mother: Tienda
+    - Father: self
+
+    """
+  stdout = """
+    packet Swap: F3 received seed; 1/2 Habanero, 1/2 Poblano
+    plant Luz: F3 received seed; 1/2 Habanero, 1/2 Poblano
+    packet 26-A: F4 self-pollinated; 1/2 Habanero, 1/2 Poblano
+    packet 26-B: unknown father; 1/4 Habanero, 1/4 Poblano, 1/2 unknown
+    plant Tienda: F1 received seed; all Mitla
+    packet 26-C: F2 self-pollinated; all Mitla
+    Updated 6 entries.
+
+    """
+  check_first_and_second_run(document, stdout)
+}
+
+test "plants from one received packet are siblings, and can be crossed back" with scenarios {
+  document = """
+    ## Plant: Ancho
+    - Variety: Poblano
+
+    ## Packet: Swap
+    - Received as: F3 of Poblano x Habanero
+
+    ## Plant: Luz
+    - Sown from: Swap
+
+    ## Plant: Sol
+    - Sown from: Swap
+
+    ## Plant: Mar
+    - Received as: F3 of Poblano x Habanero
+
+    ## Plant: Nube
+    - Mother: Luz
+    - Father: Sol
+
+    ## Packet: 26-A
+    - Mother: Luz
+    - Father: Mar
+
+    ## Packet: 26-B
+    - Mother: Luz
+    - Father: Ancho
+
+    ## Packet: 27-A
+    - Mother: Ancho
+    - Father: Nube
+
+    """
+  stdout = """
+    plant Ancho: founder; all Poblano
+    packet Swap: F3 received seed; 1/2 Habanero, 1/2 Poblano
+    plant Luz: F3 received seed; 1/2 Habanero, 1/2 Poblano
+    plant Sol: F3 received seed; 1/2 Habanero, 1/2 Poblano
+    plant Mar: F3 received seed; 1/2 Habanero, 1/2 Poblano
+    plant Nube: F4 sibling cross; 1/2 Habanero, 1/2 Poblano
+    packet 26-A: F1 first cross; 1/2 Habanero, 1/2 Poblano
+    packet 26-B: BC1 cross back to a parent; 3/4 Poblano, 1/4 Habanero
+    packet 27-A: BC1 cross back to a parent; 3/4 Poblano, 1/4 Habanero
+    Updated 9 entries.
+
+    """
+  check_first_and_second_run(document, stdout)
+}
+
+test "a received cross may nest, and its varieties are the notebook's" with scenarios {
+  document = """
+    ## Plant: Luz
+    - Received as: F2 of (Poblano x Chiltepín) x Poblano
+
+    ## Plant: Ancho
+    - Variety: poblano
+
+    ## Plant: Chispa
+    - Variety: chiltepin
+
+    ## Packet: 26-A
+    - Mother: Luz
+    - Father: Ancho
+
+    ## Packet: 26-B
+    - Mother: Luz
+    - Father: Chispa
+
+    ## Packet: Uno
+    - Received as: bc2 OF Poblano × ((Poblano × Chiltepin) × Poblano)
+
+    ## Packet: Dos
+    - Received as: F4 of (Pepper X x ?) x Habanero (red)
+
+    """
+  stdout = """
+    plant Luz: BC1F2 received seed; 3/4 Poblano, 1/4 Chiltepín
+    plant Ancho: founder; all Poblano
+    plant Chispa: founder; all Chiltepín
+    packet 26-A: BC2 cross back to a parent; 7/8 Poblano, 1/8 Chiltepín
+    packet 26-B: F1 first cross; 5/8 Chiltepín, 3/8 Poblano
+    packet Uno: BC2 received seed; 7/8 Poblano, 1/8 Chiltepín
+    packet Dos: F4 received seed; 1/2 Habanero (red), 1/4 Pepper X, 1/4 unknown
+    Updated 7 entries.
+
+    """
+  check_first_and_second_run(document, stdout)
+}

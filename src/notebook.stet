@@ -1,6 +1,7 @@
 // Finds the plants and packets in a notebook, and the records among their notes.
 import ./markdown { Field, Line }
 import ./problem { Problem }
+import ./received { Hybrid }
 
 pub table Topic | title: Str {
   variety       | "Variety"
@@ -8,6 +9,7 @@ pub table Topic | title: Str {
   father        | "Father"
   protected     | "Protected flower"
   sown_from     | "Sown from"
+  received      | "Received as"
   ancestry      | "Expected ancestry"
   reminder      | "Rewrite packet"
 }
@@ -28,6 +30,7 @@ pub data Entry {
   body: List<Line> = [],
   records: List<Record> = [],
   near_misses: List<Record> = [],  // lines that would be records, but for some marks
+  hybrid: Hybrid? = none,          // what its "Received as" record says
 }
 
 pub data Notebook {
@@ -128,6 +131,12 @@ fn Entry.add(edit self, take record: Record) {
     fail record.problem("{@name} already has \"{first.topic.title}:\" on line {first.line.number}")
   }
 
+  if record.topic is :received and not record.field.value.is_empty() {
+    @hybrid = received.parse(record.field.value) catch mistake {
+      fail record.problem("\"{record.topic.title}:\" {mistake.advice}")
+    }
+  }
+
   @records.push(record)
 }
 
@@ -151,6 +160,12 @@ pub fn Entry.stated(self, topic: Topic) -> Record? {
 
   record = try @record(topic)
   if record.field.value.is_empty() { none } else { record }
+}
+
+// The varieties that an entry's own records name, in order.
+pub fn Entry.varieties(self) -> List<Str> {
+  if @hybrid is some(hybrid) { return hybrid.varieties() }
+  if @stated(:variety) is some(record) { [record.field.value] } else { [] }
 }
 
 // Where a record and the notes that are indented under it end, which is where a new line goes.

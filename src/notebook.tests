@@ -76,8 +76,8 @@ test "whatever marks are around its key, a record is either read or warned of" (
   after: List<Mark>,
 ) {
   key = before.map(mark => mark.text).join("") + topic.title + after.map(mark => mark.text).join("")
-  found = parse("# Plant: Rosa\n{each("", "<!-- sure --> ")}{key}: yes")
-  is_read = found.entries[0].stated(topic)?.field.value == "yes"
+  found = parse("# Plant: Rosa\n{each("", "<!-- sure --> ")}{key}: F1 of A")
+  is_read = found.entries[0].stated(topic)?.field.value == "F1 of A"
   expect found.warnings().count(warning => warning.line == 2) == if is_read { 0 } else { 1 }
 }
 

@@ -1,4 +1,5 @@
-// Turns what the grower recorded into a pedigree, with one origin for each entry.
+// Turns what the grower recorded into a pedigree, with one origin for each entry. After those come
+// the plants that are imagined for received seed.
 import unicode
 import ./ancestry { Source, variety_key }
 import ./markdown
@@ -71,7 +72,7 @@ spec fn is_recorded_in(origin: Origin, seed: Entry, entries: [Entry]) -> Bool {
       and (seed.stated(:father) is none or says_unknown(seed, :father))
     :crossed(mother, father) => is_named(entries, mother, :plant, seed.stated(:mother))
       and is_named(entries, father, :plant, seed.stated(:father))
-    :received(_, _, _) => false
+    :received(_, _, selfings) => seed.hybrid?.code.generation == selfings + 1
   }
 }
 
@@ -115,7 +116,7 @@ spec fn have_distinct_names(entries: [Entry]) -> Bool {
 pub fn trace_family(entries: [Entry]) -> Pedigree {
   claim if succeeds { have_distinct_names(entries) }
   claim if succeeds {
-    result.origins.size == entries.size and every position, entry in entries {
+    result.origins.size >= entries.size and every position, entry in entries {
       is_origin_of(result.origins[position], entry, entries)
     }
   }
@@ -152,7 +153,8 @@ pub fn trace_family(entries: [Entry]) -> Pedigree {
   }
 
   index = Index(entries)
-  Pedigree(entries.map(entry => index.origin(entry))) catch pedigree.Cycle(cycle) {
+  recorded = List.filled_by(entries.size, position => index.origin(position))
+  Pedigree(recorded + index.imagined_origins()) catch pedigree.Cycle(cycle) {
     fail cycle_problem(entries, cycle.plants)
   }
 }
@@ -182,6 +184,7 @@ type Index {
   entries: [Entry],
   positions: Map<(Subject, Text), Size>,
   first_spellings: Map<Text, Text>,
+  first_imagined: List<Size>,  // where each entry's imagined plants start in the pedigree
 }
   claim every key, position in @positions {
     position < @entries.size
@@ -196,6 +199,7 @@ fn Index.new(entries: [Entry]) -> Index {
   }
 
   var positions = Map<(Subject, Text), Size>(), first_spellings = Map<Text, Text>()
+  var first_imagined = List<Size>(), family_size: Size = entries.size
   for position, entry in entries {
     if entry.subject is :plant and (means_unknown(entry.name) or means_itself(entry.name)) {
       fail entry.problem("a plant can't be named \"{entry.name}\", which is a kind of father")
@@ -208,27 +212,55 @@ fn Index.new(entries: [Entry]) -> Index {
     }
 
     positions[key] = position
-    if entry.stated(:variety) is some(variety) {
-      _ = first_spellings.get_or_insert(variety_key(variety.field.value), variety.field.value)
+    for name in entry.varieties() { _ = first_spellings.get_or_insert(variety_key(name), name) }
+
+    first_imagined.push(family_size)
+    if entry.hybrid is some(hybrid) { family_size += hybrid.plants.size }
+  }
+
+  Index { entries, positions, first_spellings, first_imagined }
+}
+
+fn Index.imagined_origins(self) -> List<Origin> {
+  var origins = List<Origin>()
+  for position, entry in @entries {
+    hybrid = entry.hybrid else continue
+    first = @first_imagined[position]
+    for plant in hybrid.plants {
+      origins.push(match plant {
+        :founder(name) => :founder(@source(name))
+        :crossed(mother, father) => :crossed(first + mother, first + father)
+      })
     }
   }
 
-  Index { entries, positions, first_spellings }
+  origins
 }
 
-fn Index.origin(self, entry: Entry) -> Origin {
-  claim if succeeds { is_origin_of(result, entry, @entries) }
+fn Index.origin(self, position: Size) -> Origin {
+  require position < @entries.size
+  claim if succeeds { is_origin_of(result, @entries[position], @entries) }
   claim if succeeds and result is :founder(:variety(name)) {
     @first_spellings.get(variety_key(name)) == name
   }
 
-  claim if succeeds and entry.subject is :packet { entry.stated(:sown_from) is none }
+  claim if succeeds and @entries[position].subject is :packet {
+    @entries[position].stated(:sown_from) is none
+  }
+
+  entry = @entries[position]
+  if entry.stated(:received) is some(record) {
+    refuse_other_records(entry, record)
+    hybrid = entry.hybrid else panic("a record of received seed is parsed when it's found")
+    first = @first_imagined[position]
+    return :received(first + hybrid.mother, first + hybrid.father, hybrid.code.generation - 1)
+  }
 
   sown = entry.stated(:sown_from) else return @recorded_origin(entry)
   if entry.subject is :packet { fail sown.problem("only a plant can be sown from a packet") }
 
   refuse_other_records(entry, sown)
-  @origin(@entries[@find(:packet, sown)])
+  @origin(@find(:packet, sown))
 }
 
 fn Index.recorded_origin(self, entry: Entry) -> Origin {
@@ -272,12 +304,13 @@ fn refuse_doubtful_selfing(entry: Entry) {
   if entry.subject is :plant { fail flower.problem("{lack}. {advice}") }
 }
 
-// A variety or a packet settles an origin by itself, so any other record would be ignored.
+// A variety, a packet or a received cross settles an origin, so any other record would be ignored.
 fn refuse_other_records(entry: Entry, deciding: Record) {
-  for topic in [Topic.variety, :mother, :father, :protected] {
+  advice = if deciding.topic is :received { ". Delete one of them" } else { "" }
+  for topic in [Topic.variety, :mother, :father, :protected, :sown_from] {
     if topic != deciding.topic and entry.stated(topic) is some(other) {
       fail other.problem(
-        "{entry.name} can't have both \"{deciding.topic.title}:\" and \"{topic.title}:\""
+        "{entry.name} can't have both \"{deciding.topic.title}:\" and \"{topic.title}:\"{advice}"
       )
     }
   }

@@ -180,3 +180,26 @@ test "a protected packet is self-pollinated, beside a line that isn't its own un
   expect origin_of("Sown from: A\n# Packet: A\nMother: Güera\nProtected flower: yes\n{other}")
     == :selfed(0)
 }
+
+test "a mistake in a received cross is reported at its line, with what to change" {
+  expect refusal("Hot.\n- **received AS:** F2 of A x B x C")
+    == `7: "Received as:" has more than two sides in a cross. Add parentheses, as in "(A x B) x C"`
+}
+
+test "received seed has no other record, unless one of the two is blank" {
+  (key, value) = each(
+    ("Variety", "Ancho"),
+    ("Mother", "Fuego"),
+    ("Father", "self"),
+    ("Protected flower", "yes"),
+    ("Protected flower", "no"),
+    ("Sown from", "A"),
+  )
+  entry = each("Mother: A\n# Plant: A", "Sown from: A\n# Packet: A")
+  seed = "Received as: F2 of Mitla"
+  message = "A can't have both \"Received as:\" and \"{key}:\". Delete one of them"
+  expect refusal("{entry}\n{seed}\n{key}: {value}") == "9: {message}"
+  expect refusal("{entry}\n{key}: {value}\n{seed}") == "8: {message}"
+  expect refusal("{entry}\n{seed}\n{key}:") == "accepted"
+  expect origin_of("Received as:\nMother: Güera") == :unknown_father(0)
+}

@@ -29,6 +29,10 @@ pub type Plant = founder(name: Str) | crossed(mother: Size, father: Size)
 // The founders are in the order that they were mentioned. The parents are those of the last cross.
 pub data Hybrid { code: Code, plants: List<Plant>, mother: Size, father: Size }
 
+pub fn Hybrid.varieties(self) -> List<Str> {
+  @plants.filter_map(plant => if plant is :founder(name) { name } else { none })
+}
+
 // Fails with a Mistake.
 pub fn parse(text: Str) -> Hybrid {
   words = markdown.words_and_signs(text, ['(', ')', '×'])
