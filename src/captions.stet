@@ -1,6 +1,7 @@
 // Works out the words that belong to each entry. They come afresh from the records on every run,
 // so a correction reaches every descendant.
 import ./generations
+import ./label { Label }
 import ./notebook { Entry }
 import ./parentage
 
@@ -20,11 +21,30 @@ pub fn for_entries(entries: [Entry]) -> List<Caption> {
   ancestries = family.ancestries()
   labels = generations.labels(family, ancestries)
   var captions = List<Caption>()
-  for position in 0..entries.size {
+  for position, entry in entries {
+    refuse_wrong_backcross(entry, labels[position])
     captions.push(Caption { label: labels[position].text(), shares: ancestries[position].text() })
   }
 
   captions
+}
+
+// A number of crosses back that the grower wrote has to be the one that the cross gets.
+fn refuse_wrong_backcross(entry: Entry, own: Label) {
+  hybrid = entry.hybrid else return
+  written = hybrid.code.times_back else return
+  if own.times_back() == written { return }
+
+  record = entry.stated(:received) else panic("a hybrid is read from its record")
+  (truth, prefix): (Text, Text) = match own.times_back() {
+    some(times) => ("is BC{times}", "BC{times}")
+    none => ("doesn't go back to a parent", "")
+  }
+
+  fail record.problem(
+    "\"{record.topic.title}:\" says BC{written}, but its cross {truth}. "
+      + "Change the code to {prefix}F{hybrid.code.generation}, or correct the cross"
+  )
 }
 
 // Whether a text is the entry's own label, and says "self-pollinated" just when the grower did.

@@ -18,6 +18,10 @@ pub type Start = no_known_cross | cross | backcross(times: Int, parent: Size)
 pub data Label { kind: Kind, start: Start, generations_since: Size = 0 }
   where kind.has_code == (start is not :no_known_cross or generations_since > 0)
 
+pub fn Label.times_back(self) -> Int? {
+  if @start is :backcross(times, _) { times } else { none }
+}
+
 // The breeder's short form. A cross is itself F1, so the generation after it is F2.
 fn Label.code(self) -> Text? {
   match (@start, @generations_since) {

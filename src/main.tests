@@ -440,3 +440,22 @@ test "a received cross may nest, and its varieties are the notebook's" with scen
     """
   check_first_and_second_run(document, stdout)
 }
+
+test "a received record with a wrong cross or code, or a mother beside it, stops the edit"
+    with scenarios {
+  swap = "## Packet: Swap\n- Received as:"
+  luz = "## Plant: Ancho\n- Variety: Poblano\n\n## Plant: Luz\n- Received as:"
+  (document, line) = each(
+    ("{swap} F2 of Poblano x Habanero x Serrano\n", 2),
+    ("{swap} BC2 of (Poblano x Habanero) x Poblano\n", 2),
+    ("{luz} F3 of Poblano x Habanero\n- Mother: Ancho\n", 6),
+  )
+  with_notebook(() => {
+    write_file("patio.md", document)
+    refused = run_command("patio.md")
+    expect refused.exit_code == 1 and refused.stdout.is_empty()
+    expect refused.stderr.starts_with("chili-labels: patio.md:{line}: ")
+    expect refused.stderr.contains("Received as")
+    expect saved_text() == document
+  })
+}
