@@ -441,8 +441,7 @@ test "a received cross may nest, and its varieties are the notebook's" with scen
   check_first_and_second_run(document, stdout)
 }
 
-test "a received record with a wrong cross or code, or a mother beside it, stops the edit"
-    with scenarios {
+test "received seed with a wrong cross or code, or with a mother, stops the edit" with scenarios {
   swap = "## Packet: Swap\n- Received as:"
   luz = "## Plant: Ancho\n- Variety: Poblano\n\n## Plant: Luz\n- Received as:"
   (document, line) = each(
@@ -457,5 +456,57 @@ test "a received record with a wrong cross or code, or a mother beside it, stops
     expect refused.stderr.starts_with("chili-labels: patio.md:{line}: ")
     expect refused.stderr.contains("Received as")
     expect saved_text() == document
+  })
+}
+
+test "a corrected cross lists the received packet too, and leaves no old shares" with scenarios {
+  document = """
+    ## Plant: Ancho [founder]
+    - Variety: Poblano
+    - Expected ancestry: all Poblano
+
+    ## Packet: Swap [F3 received seed]
+    - Received as: F2 of Poblano x Habanero
+    - Expected ancestry: 1/2 Poblano, 1/2 Scotch Bonnet
+
+    ## Plant: Luz [F3 received seed]
+    - Sown from: Swap
+    - Expected ancestry: 1/2 Poblano, 1/2 Scotch Bonnet
+
+    ## Packet: 26-A [F4 self-pollinated]
+    - Mother: Luz
+    - Father: self
+    - Expected ancestry: 1/2 Poblano, 1/2 Scotch Bonnet
+
+    ## Packet: 26-B [S1 self-pollinated]
+    - Mother: Ancho
+    - Father: self
+    - Expected ancestry: all Poblano
+
+    """
+  changes = """
+    packet Swap: F2 received seed; 1/2 Habanero, 1/2 Poblano
+      was: F3 received seed; 1/2 Poblano, 1/2 Scotch Bonnet
+    plant Luz: F2 received seed; 1/2 Habanero, 1/2 Poblano
+      was: F3 received seed; 1/2 Poblano, 1/2 Scotch Bonnet
+    packet 26-A: F3 self-pollinated; 1/2 Habanero, 1/2 Poblano
+      was: F4 self-pollinated; 1/2 Poblano, 1/2 Scotch Bonnet
+    Updated 3 entries.
+    """
+  list = """
+    Packets to rewrite:
+      Swap: F2 received seed; 1/2 Habanero, 1/2 Poblano
+      26-A: F3 self-pollinated; 1/2 Habanero, 1/2 Poblano
+    When one is done, delete its "Rewrite packet:" line from the notebook.
+    """
+
+  with_notebook(() => {
+    write_file("patio.md", document)
+    for summary in [changes, "Every label in the notebook is up to date."] {
+      expect run_command("patio.md") == CommandResult { stdout: "{summary}\n\n{list}\n" }
+      saved = saved_text()
+      expect not saved.contains("Earlier ancestry") and saved.count("Rewrite packet:") == 2
+      expect received_lines(saved) == received_lines(document)
+    }
   })
 }

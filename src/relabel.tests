@@ -151,3 +151,21 @@ test "a respelled variety isn't worth rewriting a packet for" {
   outcome = run("{packet}Variety: poblano\n")
   expect outcome.changes.size == 1 and outcome.rewrites.is_empty()
 }
+
+test "a received cross in place of a variety relabels its descendants, and lists their packets" {
+  before = run("""
+    # Packet: Swap
+    Variety: Poblano x Habanero
+    # Plant: Luz
+    Sown from: Swap
+    # Packet: A
+    Mother: Luz
+    Father: self
+    """)
+  expect before.changes[2].after == "S1 self-pollinated; all Poblano x Habanero"
+
+  expect run(before.document.replace("Variety:", "Received as: F3 of")).rewrites == [
+    Rewrite { packet: "Swap", caption: "F3 received seed; 1/2 Habanero, 1/2 Poblano" },
+    Rewrite { packet: "A", caption: "F4 self-pollinated; 1/2 Habanero, 1/2 Poblano" },
+  ]
+}

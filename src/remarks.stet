@@ -10,30 +10,35 @@ import ./notebook { Entry }
 pub type Varieties { names: Set<Text>, most_commas: Int }
 
 pub fn Varieties.new(entries: [Entry]) -> Varieties {
-  var names = Set.of(values(entries, :variety).map(name => variety_key(name)))
+  var names = Set.of(entries.flat_map(entry => entry.varieties()).map(name => variety_key(name)))
   names.add("unknown")
   most_commas = names.map(name => name.count(", ")).max() else 0
   var varieties = Varieties { names, most_commas }
-  varieties.names.add_all(varieties.former_names(values(entries, :ancestry)))
+  varieties.names.add_all(varieties.former_names(entries))
   varieties
 }
 
-fn values(entries: [Entry], topic: notebook.Topic) -> List<Str> {
-  entries.filter_map(entry => entry.stated(topic)?.field.value)
-}
-
-// A name that was just corrected is still on its founder's line, and on a descendant's.
-fn Varieties.former_names(self, lines: [Str]) -> Set<Text> {
+// A name that was just corrected is still on the line of its founder or its received seed, and on a
+// descendant's.
+fn Varieties.former_names(self, entries: [Entry]) -> Set<Text> {
   var mentions = Map<Text, Int>()
-  for line in lines {
-    if line.strip_prefix("all ") is some(name) and not is_one_word(name) { mentions[name] = 0 }
+  for entry in entries {
+    line = entry.stated(:ancestry)?.field.value else continue
+    if entry.hybrid is none and not line.starts_with("all ") { continue }
+    for name in @names_in(line) else [] {
+      if not is_one_word(name) { mentions[name] = 0 }
+    }
   }
 
   mentions.retain((name, _) => is_plain(name) and not begins_with_any(name, @names))
   if mentions.is_empty() { return Set() }
 
-  for line in lines {
-    for name in @names_in(line) else [] {
+  for entry in entries {
+    line = entry.stated(:ancestry)?.field.value else continue
+    var names = @names_in(line) else continue
+    names.sort()
+    names.dedup()  // A name that's twice on one line isn't yet on another.
+    for name in names {
       if mentions.has(name) { mentions[name] += 1 }
     }
   }

@@ -156,3 +156,31 @@ test "moving a remark past a note never changes what's in a comment" {
   expect after.body.size == before.body.size + 2 and after.record(:reminder) is not none
   expect labeled(moved) == moved
 }
+
+const swap = "# Packet: Swap\nReceived as: F3 of Poblano x Serrano\n"
+const sown = "# Plant: Luz\nSown from: Swap\n"
+
+test "a received variety is known by its name, wherever its old shares are" {
+  wrong = "{swap}{sown}# Plant: Sol\nMother: Luz\nFather: self\n".replace(
+    "Serrano",
+    each("Habanero (red)", "Habanero, red", "Poblano rojo"),
+  )
+  expect labeled(labeled(wrong).replace("Father: self", "Father: ?"))
+    == labeled(wrong.replace("Father: self", "Father: ?"))
+}
+
+test "a remark among received seed's shares is kept, unless it's plain and on another line too" {
+  (shares, copied) = each(
+    ("1/2 Poblano, 1/2 ask Abuela", ""),
+    ("1/2 ask Abuela, 1/2 ask Abuela", ""),
+    ("1/2 Poblano, 1/2 Serrano I think", "1/2 Poblano, 1/2 Serrano I think"),
+    ("1/2 Poblano, 1/2 Tabasco (maybe)", "1/2 Poblano, 1/2 Tabasco (maybe)"),
+  )
+  document = labeled("{swap}Expected ancestry: {shares}\n{sown}Expected ancestry: {copied}\n")
+  expect document.count("\nEarlier ancestry: {shares}\n") == if copied.is_empty() { 1 } else { 2 }
+}
+
+test "the same remark on two plants from a received packet is kept on both" {
+  remarked = "{sown}Expected ancestry: 1/2 Poblano, 1/2 ask Abuela\n"
+  expect labeled(swap + remarked + remarked.replace("Luz", "Sol")).count("Earlier ancestry") == 2
+}
