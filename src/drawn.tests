@@ -1,6 +1,6 @@
 // Draws whole notebooks, and runs them against the slow model.
 import ./drawn_notes { Aside, Notes, Subnote, subnote_lines }
-import ./model { Flower, Pollen, Seed, Variety }
+import ./model { Flower, Hybrid, Pollen, Seed, Side, Variety }
 import ./problem { Problem }
 import ./relabel
 
@@ -10,13 +10,21 @@ type Step =
   | save_seed(mother: u8, Pollen, Flower)
   | cross(mother: u8, father: u8)
   | sow_again(sibling: u8)
+  | receive(Hybrid)
 
 // A plant that's sown names its packet in place of its parents.
 data Planting { step: Step, is_sown: Bool, notes: Notes }
 type Plantings = List<Planting> where 1 <= it.size <= 12
 
 // Plant n has a packet n of the seed that it grew from, and may name that or an equal one.
-data Patio { seeds: List<Seed> = [], sown_from: List<Int?> = [], notes: List<Notes> = [] }
+data Patio {
+  seeds: List<Seed> = [],
+  sown_from: List<Int?> = [],
+  notes: List<Notes> = [],
+  imagined: List<Seed> = [],
+}
+
+fn Patio.family(self) -> List<Seed> { @seeds + @imagined }
 
 fn Patio.of(seeds: [Seed]) -> Patio {
   Patio {
@@ -29,12 +37,13 @@ fn Patio.of(seeds: [Seed]) -> Patio {
 // Picks each plant's parents from the first `choices(plant)` plants. Drawn numbers tend to be
 // small, so they count back from the youngest, which makes long lines of descent.
 fn grow(plantings: [Planting], choices: fn(Int) -> Int) -> Patio {
-  var patio = Patio {}
+  var patio = Patio {}, received = Map<(Int, Bool), Seed>()
   for plant, planting in plantings {
     count = choices(plant)
     var packet = plant
-    seed: Seed = match planting.step {
+    var seed: Seed = match planting.step {
       :buy(variety) => :bought(variety)
+      :receive(hybrid) => :received(hybrid, 0, 0)
       _ if count == 0 => :bought(:poblano)
       :save_seed(mother, :of(father), flower) =>
         :bred(pick(mother, count), :of(pick(father, count)), flower)
@@ -47,9 +56,15 @@ fn grow(plantings: [Planting], choices: fn(Int) -> Int) -> Patio {
       }
     }
 
+    // Each packet's record and each plant's has imagined parents of its own.
+    is_sown = planting.is_sown or model.is_only_for_packets(seed)
+    if seed is :received(hybrid, _, _) {
+      record = (if is_sown { packet } else { plant }, is_sown)
+      seed = received.get_or_insert(record, hybrid.breed(edit patio.imagined, plantings.size))
+    }
+
     patio.seeds.push(seed)
     patio.notes.push(planting.notes)
-    is_sown = planting.is_sown or model.is_only_for_packets(seed)
     patio.sown_from.push(if is_sown { packet } else { none })
   }
 
@@ -63,7 +78,19 @@ fn seed_records(seed: Seed) -> Text {
     :bought(variety) => "Variety: {variety.name}\n"
     :bred(mother, pollen, flower) =>
       "{flower_record(flower)}Mother: {mother}\n{father_record(pollen)}"
+    :received(hybrid, _, _) =>
+      "Received as: F{hybrid.selfings + 1} of {cross_text(hybrid.mother, hybrid.father)}\n"
   }
+}
+
+fn cross_text(mother: Side, father: Side) -> Text {
+  if mother == father and mother is :name(variety) { return variety.name }
+  sides = [mother, father].map(side => match side {
+    :name(variety) => "{variety.name}"
+    :cross(hers, his) => "({cross_text(hers, his)})"
+  })
+
+  sides.join(" x ")
 }
 
 table flower_record(flower: Flower) -> Str {
@@ -130,7 +157,7 @@ fn without_reminders(document: Str) -> Text {
 fn Patio.labeled(self) -> Text {
   var text = ""
   for plant in reverse 0..@seeds.size {
-    (label, shares) = (model.label_text(@seeds, plant), model.shares_text(@seeds, plant))
+    (label, shares) = (model.label_text(@family(), plant), model.shares_text(@family(), plant))
     notes = @notes[plant]
     for subject in subjects {
       text.add("## {subject}: {plant}{notes.asides()} [{label}]\n")
@@ -151,12 +178,13 @@ test "labels and shares match the model's, and the grower's text is kept" (plant
 
 // Adds a packet for every pair of plants, so that the rarer kinds of cross needn't be drawn.
 fn check_every_cross(patio: Patio) {
+  family = patio.family()
   var document = patio.notebook(), expected = List<Text>()
   for mother in 0..patio.seeds.size {
     for father in 0..patio.seeds.size {
       seed = Seed.bred(u8(mother), :of(u8(father)), :unstated)
       document.add("## Packet: {mother}x{father}\n{seed_records(seed)}")
-      expected.push("{mother}x{father}: {model.caption(patio.seeds + [seed], patio.seeds.size)}")
+      expected.push("{mother}x{father}: {model.caption(family + [seed], family.size)}")
     }
   }
 
@@ -183,6 +211,51 @@ test "every cross matches the model's, in a line of crosses back and sibling cro
   check_every_cross(Patio.of(seeds))
 }
 
+test "every cross matches the model's, among two records of one hybrid and their descendants" (
+  hybrid: Hybrid,
+) {
+  check_crosses_around(hybrid)
+}
+
+test "every cross matches the model's, around a received cross back" {
+  (poblano, other) = (Side.name(:poblano), Side.name(each(:habanero, :unknown, :poblano)))
+  once = Side.cross(:cross(poblano, other), poblano)
+  mate = each(poblano, other, :cross(poblano, poblano))
+  (mother, father) = each((once, mate), (mate, once))
+  check_crosses_around(Hybrid { mother, father, selfings: each(0, 2) })
+}
+
+fn check_crosses_around(hybrid: Hybrid) {
+  steps: List<Step> = [
+    :buy(:poblano),
+    :buy(:habanero),
+    :receive(hybrid),
+    :receive(hybrid),
+    :sow_again(0),
+    :cross(0, 1),
+    :save_seed(1, :own, :unstated),
+    :cross(0, 6),
+  ]
+  plantings = steps.map(step => Planting { step, is_sown: true, notes: Notes {} })
+  check_every_cross(grow(plantings, plant => plant))
+}
+
+test "the deepest cross at the last generation is as if every plant had been recorded" {
+  var seeds: List<Seed> = [:bought(:habanero)]
+  for _ in 0..21 {
+    seeds.extend([:bought(:poblano), :bred(u8(seeds.size - 1), :of(u8(seeds.size)), :unstated)])
+  }
+
+  for _ in 1..99 { seeds.push(:bred(u8(seeds.size - 1), :own, :unstated)) }
+
+  bred = relabel.run(Patio.of(seeds).notebook()).changes[0].after
+  expect bred == "BC20F99 self-pollinated; 2097151/2097152 poblano, 1/2097152 habanero"
+
+  cross = "{"(".repeat(20)}habanero{" x poblano)".repeat(20)} x poblano"
+  outcome = relabel.run("# Packet: A\nReceived as: {each("F99", "BC20F99")} of {cross}")
+  expect outcome.changes[0].after == bred.replace("self-pollinated", "received seed")
+}
+
 test "a correction ends as if there'd been no mistake, and lists the packets that differ" (
   plantings: Plantings,
   position: u8,
@@ -202,8 +275,8 @@ test "a correction ends as if there'd been no mistake, and lists the packets tha
 
   var differing = List<relabel.Rewrite>()
   for packet in reverse 0..plantings.size {
-    caption = model.caption(right.seeds, packet)
-    if caption != model.caption(wrong.seeds, packet) {
+    caption = model.caption(right.family(), packet)
+    if caption != model.caption(wrong.family(), packet) {
       differing.push(relabel.Rewrite { packet: "{packet}", caption })
     }
   }
@@ -217,11 +290,11 @@ test "a notebook is refused exactly when a plant is its own ancestor" (plantings
   _ = relabel.run(patio.notebook()) catch mistake {
     (name, rest) = mistake.message.cut_text(" is listed as its own ancestor")
     expect rest is not none
-    expect name.to_int() is some(plant) and model.is_own_ancestor(patio.seeds, plant)
+    expect name.to_int() is some(plant) and model.is_own_ancestor(patio.family(), plant)
     return
   }
 
-  for plant in 0..plantings.size { expect not model.is_own_ancestor(patio.seeds, plant) }
+  for plant in 0..plantings.size { expect not model.is_own_ancestor(patio.family(), plant) }
 }
 
 test "a plant may copy its packet's records, unless they have a protected flower and no father" (
@@ -231,6 +304,11 @@ test "a plant may copy its packet's records, unless they have a protected flower
   for plant, seed in patio.seeds {
     var copied = copy patio
     copied.sown_from[plant] = none
+    if seed is :received(hybrid, _, _) {
+      // The copy is another record, so the plant is no longer a sibling of the packet's others.
+      copied.seeds[plant] = hybrid.breed(edit copied.imagined, plantings.size)
+    }
+
     document = copied.notebook()
     if model.is_only_for_packets(seed) {
       flower_line = document.cut_text(copied.body("Plant", plant)).0.count("\n") + 2
@@ -325,6 +403,26 @@ test "a slip of the keyboard is refused, or is labeled once and for all" {
   }
 }
 
+test "a slip in a received record is refused, or is left as typed and labeled once and for all" {
+  record = "Received as: BC1F2 of (Pepper X x A (red)) x A (red) <!-- or\nB -->"
+  slip =
+    each("(", ")", " x ", "×", "*", "_", ", ", "`", " ", "\r", "\u{A0}", "<!--", "-->", "<!-- -->")
+  for at in "Received as: ".size..=record.size {
+    typed = record[..at] + slip + record[at..]
+    labeled = relabel.run("# Packet: A\n{typed}\n# Plant: B\nSown from: A\n") catch mistake {
+      is_commented_out = typed.starts_with("Received as: <!--BC")
+      (line, key) = if is_commented_out { (1, "Mother") } else { (2, "Received as") }
+      expect mistake.line == line and mistake.message.contains(key)
+      continue
+    }
+
+    expect labeled.document.contains("\n{typed.cut('\n').0}\n")
+    again = relabel.run(labeled.document)
+    expect again.document == labeled.document
+    expect again.changes == []
+  }
+}
+
 test "wherever a comment's marks are typed, a run doesn't change what the next one reads" {
   document = "# Plant: A\nVariety: B\n# Packet: C\nHot\nMother: A\nFather: self\n"
   for first in 0..=document.size {
@@ -349,7 +447,7 @@ test "no remark on a line of shares is lost, wherever it's typed" (
   bullet = patio.notes[plant].bullet()
   records = patio.body("Plant", plant) + patio.notes[plant].under_records()
   above = "{records}{bullet}Expected ancestry: "
-  shares = model.shares_text(patio.seeds, plant)
+  shares = model.shares_text(patio.family(), plant)
   at = shares.size - Int(column) % (shares.size + 1)
   remarked = "{shares[..at]}({words.replace("\n", " ")}){shares[at..]}"
 

@@ -1,19 +1,58 @@
 // A slow model of a family, written from README.md and NOTES.md. It shares no code with the
 // program, and follows every path back to the founders.
 
-// Plants are known by their positions.
-pub type Seed = bought(Variety) | bred(mother: u8, Pollen, Flower)
+// Plants are known by their positions. Received seed has imagined plants for its parents.
+pub type Seed =
+  | bought(Variety)
+  | bred(mother: u8, Pollen, Flower)
+  | received(Hybrid, mother: u8, father: u8)
+
 pub type Variety = habanero | poblano | serrano | unknown
 
 // What the grower recorded of the father, and of the flower.
 pub type Pollen = unstated | unknown | own | of(u8)
 pub type Flower = unstated | bagged | open
 
+pub type Side = name(Variety) | cross(Side, Side)
+
+// The limits keep a family's positions within a u8, and its paths few enough to follow.
+pub data Hybrid { mother: Side, father: Side, selfings: Selfings }
+  where mother.count_names() + father.count_names() <= 8
+
+pub type Selfings = Int where 0 <= it <= 3
+
+fn Side.count_names(self) -> Int {
+  if self is :cross(mother, father) { mother.count_names() + father.count_names() } else { 1 }
+}
+
+// Adds every generation before the hybrid's own to `imagined`, whose positions start at `first`.
+pub fn Hybrid.breed(self, edit imagined: List<Seed>, first: Int) -> Seed {
+  var mother = @mother.breed(edit imagined, first), father = @father.breed(edit imagined, first)
+  for _ in 0..@selfings {
+    imagined.push(:bred(mother, :of(father), :unstated))
+    mother = u8(first + imagined.size - 1)
+    father = mother
+  }
+
+  :received(self, mother, father)
+}
+
+fn Side.breed(self, edit imagined: List<Seed>, first: Int) -> u8 {
+  seed: Seed = match self {
+    :name(variety) => :bought(variety)
+    :cross(mother, father) =>
+      :bred(mother.breed(edit imagined, first), :of(father.breed(edit imagined, first)), :unstated)
+  }
+
+  imagined.push(seed)
+  u8(first + imagined.size - 1)
+}
+
 // A mother and then a father, as far as they're known.
 fn parents(seed: Seed) -> List<u8> {
   match seed {
     :bought(_) => []
-    :bred(mother, :of(father), _) => [mother, father]
+    :bred(mother, :of(father), _) | :received(_, mother, father) => [mother, father]
     :bred(mother, :own, _) | :bred(mother, :unstated, :bagged) => [mother, mother]
     :bred(mother, _, _) => [mother]
   }
@@ -31,7 +70,7 @@ pub fn is_own_ancestor(seeds: [Seed], plant: Int) -> Bool {
   ancestors.has(u8(plant))
 }
 
-const whole = 1 << 16
+const whole = 1 << 24
 
 // A plant's share of a variety, out of `whole`.
 fn share(seeds: [Seed], plant: Int, variety: Variety) -> Int {
@@ -115,6 +154,7 @@ pub fn label_text(seeds: [Seed], plant: Int) -> Text {
   match parents(seeds[plant]) {
     [] => "founder"
     [_] => "unknown father"
+    _ if seeds[plant] is :received(_, _, _) => "{code} received seed"
     [mother, father] if mother == father => "{code} self-pollinated"
     _ if generations > 0 => "{code} sibling cross"
     _ if cross_back(seeds, plant) is not none => "{code} cross back to a parent"
