@@ -59,7 +59,7 @@ fn is_in_word(char: Char) -> Bool {
 
 fn begins_with_any(name: Str, keys: Set<Text>) -> Bool {
   key = variety_key(name)
-  keys.any(known => key.starts_with(known))
+  keys.has(key) or keys.any(known => key.starts_with(known))
 }
 
 // Whether a line has only shares, so that replacing it loses nothing of the grower's.

@@ -32,3 +32,17 @@ awk 'BEGIN {
 }' > long.md
 timeout 30 "$PROGRAM" long.md > out
 test "$(tail -n 1 long.md)" = 'Expected ancestry: all Poblano'
+
+# A received cross branches at each of 17 levels, and its names aren't compared pair by pair.
+awk '
+  function side(depth) {
+    if (depth == 0) { printf "Chile %d rojo", count++; return }
+    printf "("; cross(depth - 1); printf ")"
+  }
+  function cross(depth) { side(depth); printf " x "; side(depth) }
+  BEGIN { printf "# Packet: Swap\nReceived as: F99 of "; cross(17); print "" }
+' > wide.md
+timeout 30 "$PROGRAM" wide.md > out
+grep -q '^packet Swap: F99 received seed; 1/262144 Chile 0 rojo, 1/262144 Chile 1 rojo, ' out
+timeout 30 "$PROGRAM" wide.md > out
+grep -qx 'Every label in the notebook is up to date.' out
