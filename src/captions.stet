@@ -17,6 +17,15 @@ pub fn for_entries(entries: [Entry]) -> List<Caption> {
     }
   }
 
+  // Nobody saw the flower that received seed came from.
+  claim if succeeds {
+    every position, entry in entries {
+      if parentage.is_called_received(entry, entries) {
+        not result[position].label.ends_with("self-pollinated")
+      }
+    }
+  }
+
   family = parentage.trace_family(entries)
   ancestries = family.ancestries()
   labels = generations.labels(family, ancestries)
@@ -47,10 +56,12 @@ fn refuse_wrong_backcross(entry: Entry, own: Label) {
   )
 }
 
-// Whether a text is the entry's own label, and says "self-pollinated" just when the grower did.
+// Whether a text is the entry's own label, and says "self-pollinated" or "received seed" just when
+// the grower did.
 pub spec fn is_label_of(text: [u8], position: Size, entries: [Entry]) -> Bool {
   position < entries.size
     and text.ends_with("self-pollinated") == parentage.is_called_selfed(entries[position], entries)
+    and text.ends_with("received seed") == parentage.is_called_received(entries[position], entries)
     and parentage.trace_family(entries) returns family
     and generations.labels(family, family.ancestries()).get(position) is some(own)
     and text == own.text()

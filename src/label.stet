@@ -35,6 +35,7 @@ fn Label.code(self) -> Text? {
 
 pub fn Label.text(self) -> Text {
   claim result.ends_with("self-pollinated") == (@kind is :selfed)
+  claim result.ends_with("received seed") == (@kind is :received)
 
   if @code() is some(code) { "{code} {@kind.words}" } else { @kind.words }
 }

@@ -6,6 +6,7 @@ import ./markdown
 import ./notebook { Entry, Record, Subject, Topic }
 import ./pedigree { Origin, Pedigree }
 import ./problem { Problem }
+import ./received
 
 // What the grower wrote about a seed's father.
 type Father = unstated | unknown | itself | named(Size)
@@ -64,33 +65,65 @@ spec fn is_father_in_doubt(entry: Entry) -> Bool {
 }
 
 // Whether an origin is what the records of a seed say.
-spec fn is_recorded_in(origin: Origin, seed: Entry, entries: [Entry]) -> Bool {
+spec fn is_recorded_in(origin: Origin, position: Int, entries: [Entry]) -> Bool {
+  seed = entries.get(position) else return false
+  if (origin is :received(_, _, _)) != (seed.stated(:received) is not none) { return false }
+
+  first = first_imagined_for(position, entries)
   (origin is :selfed(_)) == is_recorded_selfed(seed) and match origin {
-    :founder(source) => is_source_of(source, seed)
+    :founder(source) =>
+      seed.stated(:variety) is some(record) and is_source_of(source, record.field.value)
     :selfed(mother) => is_named(entries, mother, :plant, seed.stated(:mother))
     :unknown_father(mother) => is_named(entries, mother, :plant, seed.stated(:mother))
       and (seed.stated(:father) is none or says_unknown(seed, :father))
     :crossed(mother, father) => is_named(entries, mother, :plant, seed.stated(:mother))
       and is_named(entries, father, :plant, seed.stated(:father))
-    :received(_, _, selfings) => seed.hybrid?.code.generation == selfings + 1
+    :received(mother, father, selfings) => seed.hybrid is some(hybrid)
+      and mother == first + hybrid.mother
+      and father == first + hybrid.father
+      and selfings + 1 == hybrid.code.generation
   }
 }
 
-spec fn is_source_of(source: Source, founder: Entry) -> Bool {
-  record = founder.stated(:variety) else return false
+spec fn is_source_of(source: Source, written: Str) -> Bool {
+  is_unknown = written == "?" or written.equals_no_case_ascii("unknown")
   match source {
-    :unknown => says_unknown(founder, :variety)
-    :variety(name) =>
-      not says_unknown(founder, :variety) and variety_key(name) == variety_key(record.field.value)
+    :unknown => is_unknown
+    :variety(name) => not is_unknown and variety_key(name) == variety_key(written)
+  }
+}
+
+// Each record's imagined plants follow the last record's, so that no two records share one.
+spec fn first_imagined_for(position: Int, entries: [Entry]) -> Int {
+  claim result >= entries.size
+
+  if not (0 < position <= entries.size) { return entries.size }
+  first_imagined_for(position - 1, entries) + (entries[position - 1].hybrid?.plants.size else 0)
+}
+
+// Whether the origins from `first` on are the founders and the crosses in an entry's record.
+spec fn has_imagined(origins: [Origin], first: Int, entry: Entry) -> Bool {
+  hybrid = entry.hybrid else return true
+  every at, plant in hybrid.plants {
+    0 <= first + at < origins.size and is_imagined_as(origins[first + at], plant, first)
+  }
+}
+
+spec fn is_imagined_as(origin: Origin, plant: received.Plant, first: Int) -> Bool {
+  match plant {
+    :founder(name) => origin is :founder(source) and is_source_of(source, name)
+    :crossed(mother, father) =>
+      origin is :crossed(a, b) and a == first + mother and b == first + father
   }
 }
 
 // An entry's seed is recorded in the packet that it was sown from, or else in the entry itself.
-spec fn is_origin_of(origin: Origin, entry: Entry, entries: [Entry]) -> Bool {
-  if entry.stated(:sown_from) is none { return is_recorded_in(origin, entry, entries) }
+spec fn is_origin_of(origin: Origin, position: Int, entries: [Entry]) -> Bool {
+  entry = entries.get(position) else return false
+  if entry.stated(:sown_from) is none { return is_recorded_in(origin, position, entries) }
   any packet in 0..entries.size {
     is_named(entries, packet, :packet, entry.stated(:sown_from))
-      and is_recorded_in(origin, entries[packet], entries)
+      and is_recorded_in(origin, packet, entries)
   }
 }
 
@@ -100,6 +133,14 @@ pub spec fn is_called_selfed(entry: Entry, entries: [Entry]) -> Bool {
   any packet in 0..entries.size {
     is_named(entries, packet, :packet, entry.stated(:sown_from))
       and is_recorded_selfed(entries[packet])
+  }
+}
+
+// Whether an entry has a "Received as" record, or the packet that it was sown from has.
+pub spec fn is_called_received(entry: Entry, entries: [Entry]) -> Bool {
+  entry.stated(:received) is not none or any packet in 0..entries.size {
+    is_named(entries, packet, :packet, entry.stated(:sown_from))
+      and entries[packet].stated(:received) is not none
   }
 }
 
@@ -116,8 +157,16 @@ spec fn have_distinct_names(entries: [Entry]) -> Bool {
 pub fn trace_family(entries: [Entry]) -> Pedigree {
   claim if succeeds { have_distinct_names(entries) }
   claim if succeeds {
-    result.origins.size >= entries.size and every position, entry in entries {
-      is_origin_of(result.origins[position], entry, entries)
+    result.origins.size == first_imagined_for(entries.size, entries)
+      and every position, entry in entries {
+        is_origin_of(result.origins[position], position, entries)
+          and has_imagined(result.origins, first_imagined_for(position, entries), entry)
+      }
+  }
+
+  claim if succeeds {
+    every position, entry in entries {
+      (result.origins[position] is :received(_, _, _)) == is_called_received(entry, entries)
     }
   }
 
@@ -153,10 +202,10 @@ pub fn trace_family(entries: [Entry]) -> Pedigree {
   }
 
   index = Index(entries)
-  recorded = List.filled_by(entries.size, position => index.origin(position))
-  Pedigree(recorded + index.imagined_origins()) catch pedigree.Cycle(cycle) {
-    fail cycle_problem(entries, cycle.plants)
-  }
+  var origins = List<Origin>()
+  for position in 0..entries.size { origins.push(index.origin(position)) }
+  index.add_imagined(edit origins)
+  Pedigree(origins) catch pedigree.Cycle(cycle) { fail cycle_problem(entries, cycle.plants) }
 }
 
 fn cycle_problem(entries: [Entry], cycle: [Size]) -> Problem {
@@ -192,6 +241,7 @@ type Index {
       and key.1 == unicode.name_key(@entries[position].name)
   }
   claim every key, spelling in @first_spellings { variety_key(spelling) == key }
+  claim every position, first in @first_imagined { first == first_imagined_for(position, @entries) }
 
 fn Index.new(entries: [Entry]) -> Index {
   claim if succeeds {
@@ -201,6 +251,10 @@ fn Index.new(entries: [Entry]) -> Index {
   var positions = Map<(Subject, Text), Size>(), first_spellings = Map<Text, Text>()
   var first_imagined = List<Size>(), family_size: Size = entries.size
   for position, entry in entries {
+    invariant first_imagined.size == position
+      and family_size == first_imagined_for(position, entries)
+    invariant every done, first in first_imagined { first == first_imagined_for(done, entries) }
+
     if entry.subject is :plant and (means_unknown(entry.name) or means_itself(entry.name)) {
       fail entry.problem("a plant can't be named \"{entry.name}\", which is a kind of father")
     }
@@ -221,27 +275,50 @@ fn Index.new(entries: [Entry]) -> Index {
   Index { entries, positions, first_spellings, first_imagined }
 }
 
-fn Index.imagined_origins(self) -> List<Origin> {
-  var origins = List<Origin>()
-  for position, entry in @entries {
-    hybrid = entry.hybrid else continue
-    first = @first_imagined[position]
-    for plant in hybrid.plants {
-      origins.push(match plant {
-        :founder(name) => :founder(@source(name))
-        :crossed(mother, father) => :crossed(first + mother, first + father)
-      })
-    }
+spec fn Index.has_first_spelling(self, origin: Origin) -> Bool {
+  :founder(:variety(name)) = origin else return true
+  @first_spellings.get(variety_key(name)) == name
+}
+
+fn Index.add_imagined(self, edit origins: List<Origin>) {
+  require origins.size == @entries.size
+  claim origins.size == first_imagined_for(@entries.size, @entries)
+  claim every position, entry in @entries {
+    origins[position] == (old origins)[position]
+      and has_imagined(origins, first_imagined_for(position, @entries), entry)
   }
 
-  origins
+  claim every plant in @entries.size..origins.size { @has_first_spelling(origins[plant]) }
+
+  for position, entry in @entries {
+    invariant origins.size == first_imagined_for(position, @entries)
+    invariant every plant in 0..@entries.size { origins[plant] == (old origins)[plant] }
+    invariant every plant in @entries.size..origins.size { @has_first_spelling(origins[plant]) }
+    invariant every done in 0..position {
+      has_imagined(origins, first_imagined_for(done, @entries), @entries[done])
+    }
+
+    hybrid = entry.hybrid else continue
+    origins.append(hybrid.plants.map(plant => @imagined_origin(plant, @first_imagined[position])))
+  }
+}
+
+fn Index.imagined_origin(self, plant: received.Plant, first: Size) -> Origin {
+  claim is_imagined_as(result, plant, first) and @has_first_spelling(result)
+
+  match plant {
+    :founder(name) => :founder(@source(name))
+    :crossed(mother, father) => :crossed(first + mother, first + father)
+  }
 }
 
 fn Index.origin(self, position: Size) -> Origin {
   require position < @entries.size
-  claim if succeeds { is_origin_of(result, @entries[position], @entries) }
-  claim if succeeds and result is :founder(:variety(name)) {
-    @first_spellings.get(variety_key(name)) == name
+  claim if succeeds { is_origin_of(result, position, @entries) }
+  claim if succeeds { @has_first_spelling(result) }
+  claim if succeeds { not is_father_in_doubt(@entries[position]) }
+  claim if succeeds and @entries[position].stated(:received) is not none {
+    @entries[position].stated(:sown_from) is none
   }
 
   claim if succeeds and @entries[position].subject is :packet {
@@ -256,16 +333,20 @@ fn Index.origin(self, position: Size) -> Origin {
     return :received(first + hybrid.mother, first + hybrid.father, hybrid.code.generation - 1)
   }
 
-  sown = entry.stated(:sown_from) else return @recorded_origin(entry)
+  sown = entry.stated(:sown_from) else return @recorded_origin(position)
   if entry.subject is :packet { fail sown.problem("only a plant can be sown from a packet") }
 
   refuse_other_records(entry, sown)
   @origin(@find(:packet, sown))
 }
 
-fn Index.recorded_origin(self, entry: Entry) -> Origin {
-  claim if succeeds { is_recorded_in(result, entry, @entries) }
+fn Index.recorded_origin(self, position: Size) -> Origin {
+  require position < @entries.size
+  claim if succeeds and @entries[position].stated(:received) is none {
+    is_recorded_in(result, position, @entries)
+  }
 
+  entry = @entries[position]
   if entry.stated(:variety) is some(variety) {
     refuse_other_records(entry, variety)
     if markdown.has_comment_mark(variety.field.value) {
