@@ -28,8 +28,9 @@ It's one Markdown file, in UTF-8, and its keywords are in English. An entry star
 | `Father: Verde` | The plant that gave the pollen, or `self`, or `unknown`. He's believed, even for an unprotected flower. |
 | `Protected flower: yes` | The flower that made the seed was bagged, or otherwise kept from insects. |
 | `Sown from: 25-A` | The plant has that packet's parents. |
+| `Received as: F3 of Poblano x Habanero` | Hybrid seed that you bought or swapped. See [Received seed](#received-seed). |
 
-Each entry needs one of `Variety`, `Mother` and `Sown from`. With no `Father`, seed has an unknown father, unless it has `Protected flower: yes`. Then:
+Each entry needs one of `Variety`, `Mother`, `Sown from` and `Received as`. With a `Mother` and no `Father`, seed has an unknown father, unless it has `Protected flower: yes`. Then:
 
 - A plant stops the edit, since that line may be about its own flowers. Add `Father:` with a name, `self` or `unknown`.
 - So does a packet whose `Father` line is blank, or isn't read because of the marks around its key, as in `- [x] Father: Verde`.
@@ -55,11 +56,29 @@ A new `Expected ancestry` line follows the entry's last record, and an `Earlier 
 | `F2 self-pollinated` | The next generation from one plant: F2, F3 and so on. After a cross back they're BC1F2, BC1F3, and after a founder or an unknown father S1, S2. |
 | `BC1 cross back to a parent` | A plant crossed with its parent, or with a parent of an earlier generation of the same cross. Going back to that parent again gives BC2. |
 | `F2 sibling cross` | The next generation from two plants with the same parents. |
+| `F3 received seed` | An entry with `Received as`, or a plant sown from one. |
 | `unknown father` | Half of the ancestry is the mother's, and half is unknown. |
 
-A label is only `founder` or `unknown father` with no code, or one of the other four wordings after a code such as `F2`. Anything else in brackets, such as `[first cross]`, is yours, and stays.
+A label is only `founder` or `unknown father` with no code, or one of the other five wordings after a code such as `F2`. Anything else in brackets, such as `[first cross]`, is yours, and stays.
 
 An entry's heading stops the edit if it has two labels, or a label that touches another pair of square brackets, as in `[blue pot][F1 first cross]`. Delete one label, or add a space. Other links, pictures, `[[double brackets]]`, and text that's escaped, struck out, in code or in a comment are never labels. So if you turn a label into one of those, as in `[F1 first cross](died)`, it's no longer corrected, and the heading gets a new label.
+
+## Received seed
+For hybrid seed that you bought or swapped, write its generation and its cross:
+
+    ## Packet: Swap [F3 received seed]
+    - Received as: F3 of Poblano x Habanero
+    - Expected ancestry: 1/2 Habanero, 1/2 Poblano
+
+It's as if you had a founder for each mention of a name, had made the crosses, and had then self-pollinated. So a plant from this packet gives F4 when it's self-pollinated or crossed with another from the packet, and BC1 when it's crossed with any Poblano. Plants from two records aren't siblings, even if the records read the same.
+
+- **The cross** is two sides joined by `×`, or by `x` as a word of its own. A side is a variety, `unknown`, `?`, or another cross in parentheses, 20 deep at most. A name alone stands for both sides, as in `F1 of Mitla`.
+- **A name** may have paired parentheses, as in `Habanero (red)`, but can't begin with one or contain a joining sign. A lone capital `X` can only end it, as in `Pepper X`.
+- **The code** is F1 to F99, where F1 is the seed of the last cross. It and `of` match in any case. `F2 of (Poblano x Habanero) x Poblano` is labeled `BC1F2 received seed`. There you may write `BC1F2` for `F2`, and `BC1` or `BC1F1` for `F1`.
+
+Any other code or form stops the edit, as does a BC number that isn't the cross's, or another record of the seed in that entry, even `Protected flower`.
+
+`Variety: Poblano x Habanero` is still one founder. If you put `Received as` in its place, the old `all Poblano x Habanero` looks like a remark on Poblano, and leaves `Earlier ancestry` lines that you can delete.
 
 ## What's proved and what's tested
 The proofs are about runs that accept the notebook. They start from the headings and records that were found in it, and end at the text that's handed over to be saved.
@@ -67,6 +86,7 @@ The proofs are about runs that accept the notebook. They start from the headings
 | Proved | Where the proof stops, and tests take over |
 |-|-|
 | An entry's parents or variety are those in its records, or in the records of the packet that it was sown from. | Finding the headings and records in the Markdown, and which entry a record belongs to. |
+| Received seed comes from the founders and crosses that were read in its record, which belong to no other record. Its label ends in `received seed`, and never in `self-pollinated`. No other entry's ends in `received seed`. | Reading the code and the cross, and refusing a wrong BC number. That it and its descendants get the same codes and shares as if every generation had been recorded. That the `Received as` line is never changed. |
 | The label that's written in an entry's heading is that entry's. It ends in `self-pollinated` exactly when the father is given as `self` or as the mother, or its packet gives a protected flower and no father. It's then one generation after the mother. | Spelling the other labels, and codes such as `F2`. |
 | A plant is self-pollinated only by its `Father` line or its packet. A protected flower with no father is never accepted in a plant's own entry, or in a packet with a blank or unread `Father` line. | Finding a `Father` line that has marks around its key. |
 | Of the labels that were found, a heading has at most one, which is the one that's corrected. | Finding the labels, and whether one touches other brackets. That the saved heading has exactly one. |
@@ -81,4 +101,4 @@ Checked on every run: that the edits don't overlap, that a label has a code just
 
 Also only tested: that a sound notebook is accepted, the warnings, the messages and exit codes for mistakes, and that a second run changes nothing.
 
-The tests in src/drawn.tests draw whole notebooks, with every kind of record and with notes that look like the command's own writing. They compare the text, before and after a correction, and the list of packets with those of a slow model in src/model.tests.
+The tests in src/drawn.tests draw whole notebooks, with every kind of record and with notes that look like the command's own writing. They compare the text, before and after a correction, and the list of packets with those of a slow model in src/model.tests, which breeds every generation of received seed.
