@@ -203,8 +203,18 @@ pub fn trace_family(entries: [Entry]) -> Pedigree {
 
   index = Index(entries)
   var origins = List<Origin>()
-  for position in 0..entries.size { origins.push(index.origin(position)) }
+  for position in 0..entries.size {
+    invariant origins.size == position
+    invariant every done, origin in origins { is_origin_of(origin, done, entries) }
+    invariant every origin in origins { index.has_first_spelling(origin) }
+
+    origins.push(index.origin(position))
+  }
+
   index.add_imagined(edit origins)
+
+  // Recorded and imagined founders take their names from one list of spellings.
+  prove every origin in origins { index.has_first_spelling(origin) }
   Pedigree(origins) catch pedigree.Cycle(cycle) { fail cycle_problem(entries, cycle.plants) }
 }
 
@@ -251,6 +261,7 @@ fn Index.new(entries: [Entry]) -> Index {
   var positions = Map<(Subject, Text), Size>(), first_spellings = Map<Text, Text>()
   var first_imagined = List<Size>(), family_size: Size = entries.size
   for position, entry in entries {
+    // The family so far is all the entries, and the imagined plants of those above this one.
     invariant first_imagined.size == position
       and family_size == first_imagined_for(position, entries)
     invariant every done, first in first_imagined { first == first_imagined_for(done, entries) }
