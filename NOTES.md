@@ -1,17 +1,24 @@
 # Notes
 
+## Open questions
+The ticket for `--done` has a named packet's line deleted, and the packet taken off the list. In two cases that would break a rule below, so the rule is kept. Is this what you want?
+- **The packet's label or shares change in that same run** (rule 5). What I rewrote is already out of date. So its old line is ticked off, and it gets a new one and stays on the list, just as if I had deleted the line by hand.
+- **I've written on the line, or a note depends on it** (rules 6 and 8). The packet is ticked off, but the line stays, with `Earlier reminder` in place of `Rewrite packet`.
+
 ## Rules that always hold
 1. A plant's or a packet's shares are exact fractions that sum to one, including any unknown share. Each parent gives half.
 2. Seed from an unprotected flower is never labeled self-pollinated unless I say so. A plant is self-pollinated only by its `Father` line or its packet.
 3. If a plant is listed as its own ancestor, my notebook isn't changed.
 4. When I correct a parent, no descendant keeps an old label or old shares.
 5. I'm told of every packet whose label or shares changed, until I say that it's rewritten.
-6. My own notes are never changed or lost, even if the power fails. A heading's label, and text on the `Expected ancestry` line that reads as shares, are the command's.
+6. My own notes are never changed or lost, even if the power fails. A heading's label, and text on the `Expected ancestry` line that reads as shares, are the command's. So is a `Rewrite packet` line that reads as the command wrote it.
 7. After a run that succeeds, each entry's heading has exactly one label, the right one, and all my own brackets.
 8. An indented note stays under the line that I put it under, and a second run changes nothing.
 9. Received seed, and all that descends from it, has the same codes and shares as if I had bred it and recorded every generation. The imagined plants belong to one record, and are never written or reported.
 10. Received seed is never itself labeled self-pollinated.
 11. My `Received as` line is never changed.
+12. A packet that I didn't name with `--done` is never ticked off. Without that option, none is.
+13. A dry run saves nothing, and nor does a run with a wrong name.
 
 ## Other rules
 - A name ends at its heading's first `[`, or where the picture, code, comment or struck-out text around that begins. It matches in any case. Accents count, as do any closing `#` marks, but stars and underscores around it don't. A plant and a packet may share a name, but two plants or two packets may not.
@@ -34,3 +41,7 @@
 - A comment before or after a name or a value isn't part of it, and stays where it is. A `<!--` or `-->` inside a variety's name stops the edit.
 - When a remark on the shares moves to its own line, a comment after it goes along. If the remark and the notes that it passes both have a `<!--` or `-->`, an unclosed `<!--` in that entry stops the edit, since the move could comment out a record.
 - A packet's first label is reported, but isn't listed as one to rewrite. A reminder stays even if the correction is undone, since the paper may have been rewritten meanwhile.
+- A name after `--done` matches as in `Sown from`, so stars, underscores and comments around it don't count. The message for a wrong name gives every wrong one. A mistake or a warning has its line's number from before any line was deleted.
+- A `Rewrite packet` line reads as the command's if it's blank, or has just the command's words around a label, shares or both, and no `<!--` or `-->`. Each share's name is a variety in the notebook or plain words, unless those shares are also on an `Earlier ancestry` line of that entry.
+- A note depends on a `Rewrite packet` line if it's indented under it, or is plain text that a row of `-` or `=` below the line would turn into a heading. An `Earlier reminder` line gets a bullet if it would itself become a heading.
+- A plant's `Rewrite packet` line is never ticked off. A notebook that ends with a deleted line and no newline still ends with no newline.
