@@ -386,6 +386,16 @@ pub data Edit { start: Int, end: Int, text: Text } where start <= end
 
 pub fn Edit.insertion(at: Int, text: Str) -> Edit { Edit { start: at, end: at, text } }
 
+// Takes out a line and its ending. A last line that has none takes the ending before it.
+pub fn Line.deletion(self, document: Str) -> Edit {
+  if document[@end()..].find('\n') is some(distance) {
+    return Edit { start: @start, end: @end() + distance + 1, text: "" }
+  }
+
+  above = document[..@start].trim_suffix("\n").trim_suffix("\r")
+  Edit { start: above.size, end: document.size, text: "" }
+}
+
 // The document with each edit's text in its place, and every other byte as it was.
 pub spec fn with_edits(document: [u8], edits: [Edit]) -> [u8] {
   last = edits.last() else return document
