@@ -17,7 +17,18 @@ pub table Topic | title: Str {
 // The key of the line that keeps a remark on old shares. It's never read.
 pub const earlier_ancestry = "Earlier ancestry"
 
+// The key that a reminder gets when it's ticked off but its line has to stay. It's never read.
+pub const earlier_reminder = "Earlier reminder"
+
+// The words around the old label and shares in a reminder.
+pub const reminder_opening = `it said "`
+pub const reminder_closing = `". Delete this line when done.`
+
 pub data Record { topic: Topic, line: Line, field: Field }
+
+pub fn Record.key_offset(self) -> Size {
+  @line.text.bytes.find_where(byte => byte.is_letter()) else panic("a record has a key")
+}
 
 pub type Subject = plant | packet
 
@@ -170,9 +181,22 @@ pub fn Entry.varieties(self) -> List<Str> {
 
 // Where a record and the notes that are indented under it end, which is where a new line goes.
 pub fn Entry.end_of_notes(self, record: Record) -> Int {
-  below = @body[@body.partition_point(line => line.number <= record.line.number)..]
+  below = @lines_below(record)
   last = below[..record.line.count_under(below)].last() else record.line
   last.end()
+}
+
+pub fn Entry.lines_below(self, record: Record) -> [Line] {
+  @body[@body.partition_point(line => line.number <= record.line.number)..]
+}
+
+// Whether a record's line is all that keeps a divider from making a heading of the text above it.
+pub fn Entry.is_shielding_text(self, record: Record) -> Bool {
+  below = @lines_below(record).first() else return false
+  above = @body.last_where(line => line.number < record.line.number) else return false
+  above.is_prose
+    and record_on(above) is none
+    and is_underlined_title(above, Line { ..below, start: record.line.start })
 }
 
 pub fn Entry.problem(self, message: Str) -> Problem { Problem { line: @heading.number, message } }

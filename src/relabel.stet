@@ -297,7 +297,7 @@ fn refuse_open_comment(entry: Entry) {
 // Returns what ends the line of shares, and what starts one in the same style for what was on it.
 fn marks_around_remark(record: Record) -> (Str, Text) {
   (line, value_at) = (record.line.text, record.field.value_start - record.line.start)
-  key_at = line.bytes.find_where(byte => byte.is_letter()) else panic("a record has a key")
+  key_at = record.key_offset()
 
   // The marks around the value are copied, but not a comment.
   closing = line[value_at + record.field.value.size..].cut('<').0
@@ -309,7 +309,8 @@ fn marks_around_remark(record: Record) -> (Str, Text) {
 fn reminder_edit(packet: Entry, outdated: Str, newline: Str) -> Edit {
   claim result.start == result.end and writes_reminder(result, packet, outdated)
 
-  new_record(packet, :reminder, "it said \"{outdated}\". Delete this line when done.", newline)
+  value = "{notebook.reminder_opening}{outdated}{notebook.reminder_closing}"
+  new_record(packet, :reminder, value, newline)
 }
 
 // Adds a line below the entry's shares, or else below its last record, and past that one's notes.

@@ -68,6 +68,12 @@ pub fn Varieties.has_only_shares(self, line: Str) -> Bool {
   names.all(name => is_one_word(name) or @names.has(variety_key(name)))
 }
 
+// Whether a line has only shares, whose varieties may have left the notebook since.
+pub fn Varieties.has_only_past_shares(self, line: Str) -> Bool {
+  names = @names_in(line) else return false
+  names.all(name => is_plain(name) or @names.has(variety_key(name)))
+}
+
 // Returns the text after each fraction, if they sum to one. The last runs to the end of the line.
 fn Varieties.names_in(self, line: Str) -> List<Str>? {
   if line.strip_prefix("all ") is some(name) { return [name] }

@@ -67,3 +67,74 @@ test "what only looks like a reminder stays" {
   ticked = tick_off(packet + lookalike, ["A"])
   expect ticked.document == packet + lookalike and ticked.packets.is_empty()
 }
+
+fn rekeyed(document: Str) -> Text { document.replace("Rewrite packet", "Earlier reminder") }
+
+test "a line that I've written on stays as a note, and its packet is ticked off" {
+  line = each(
+    "{reminder} Ask Toño for an envelope.",
+    "- {reminder} <!-- blue tin -->",
+    "{reminder} <!-- blue\n\ntin -->",
+    "  * **Rewrite packet:** the ink has faded",
+    "Rewrite packet: <!-- soon -->",
+    reminder.replace("it said", "the big one said"),
+    reminder.replace("Serrano", "Serrano (in pencil)"),
+    reminder.replace("founder", "founder, I think"),
+    reminder.replace("Serrano", `Serrano". The tin says "hot`),
+  )
+  ticked = tick_off("{packet}{line}\n", ["A"])
+  expect ticked.document == rekeyed("{packet}{line}\n") and ticked.packets == ["A"]
+
+  after = relabel.run(ticked.document)
+  expect after.rewrites.is_empty() and after.warnings.is_empty()
+}
+
+test "a blank reminder is deleted" {
+  expect tick_off("{packet}- Rewrite packet: \n", ["A"]).document == packet
+}
+
+test "whatever a reminder quotes, the line that the command wrote is deleted" {
+  (label, shares) = each(
+    (" [F1 first cross]", ""),
+    ("", "all Serrano"),
+    (" [F1 first cross]", "1/2 Scotch Bonnet, 1/2 unknown"),
+    (" [founder]", `all Ají "Limón", tall; hot`),
+    (" [founder]", "all Habanero (red)"),
+    (" [founder]", "all Poblano x Habanero"),
+    ("", `ask Luz; she said "no".`),
+  )
+  founder = "# Plant: B\nVariety: Ají \"Limón\", tall; hot\n"
+  reminded =
+    relabel.run("{founder}# Packet: A{label}\nVariety: Poblano\nExpected ancestry: {shares}")
+  (above, line) = reminded.document.cut_text("\nRewrite packet:")
+  expect line is not none and tick_off(reminded.document, ["A"]).document == above
+}
+
+test "a note that's indented under a reminder stays under that line" {
+  below = each("  - in the blue tin\n", "\n\tin the blue tin", "  ```\npH\n```\n")
+  document = "{packet}- {reminder}\n{below}"
+  expect tick_off(document, ["A"]).document == rekeyed(document)
+}
+
+test "a note beside a reminder doesn't hold it there" {
+  expect tick_off("{packet}  - {reminder}\n  - Hot\n", ["A"]).document == "{packet}  - Hot\n"
+}
+
+test "ticking off makes no heading, which would hide the records below it" {
+  (before, after): (Text, Text) = each(
+    ("Hot\n{reminder}\n", "Hot\n- {rekeyed(reminder)}\n"),
+    ("Hot\n* {reminder}\n", "Hot\n* {rekeyed(reminder)}\n"),
+    ("{reminder} Soon.\n", "- {rekeyed(reminder)} Soon.\n"),
+    ("{reminder}\n", ""),
+    ("Hot\n{reminder}\n\n", "Hot\n\n"),
+    ("- Hot\n{reminder}\n", "- Hot\n"),
+    ("```\n```\n{reminder}\n", "```\n```\n"),
+    ("Earlier ancestry: ?\n{reminder}\n", "Earlier ancestry: ?\n"),
+  )
+  above = "# Plant: B\nVariety: ?\n# Packet: A\nMother: B\n"
+  below = "{each("---", "==")}\nFather: self\n"
+  newline = each("\n", "\r\n")
+  ticked = tick_off("{above}{before}{below}".replace("\n", newline), ["A"])
+  expect ticked.document == "{above}{after}{below}".replace("\n", newline)
+  expect relabel.run(ticked.document).changes[1].after == "S1 self-pollinated; all unknown"
+}
