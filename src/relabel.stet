@@ -17,6 +17,7 @@ pub data Outcome {
   document: Text,
   changes: List<Change>,
   rewrites: List<Rewrite>,
+  ticked_off: List<Text> = [],
   warnings: List<Problem>,
   edits: ProofOnly<List<Edit>>,
 }

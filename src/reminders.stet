@@ -3,15 +3,27 @@ import unicode
 import ./label
 import ./markdown { Edit }
 import ./notebook { Entry, Record }
+import ./relabel { Outcome }
 import ./remarks { Varieties }
 
 // The notebook without some reminders, and the names of the packets that had them.
-pub data Ticked { document: Text, packets: List<Text> }
+data Ticked { document: Text, packets: List<Text> }
 
 // Names that no packet has, as the grower gave them.
 pub data WrongNames { names: List<Text> }
 
-pub fn tick_off(document: Str, done: [Text]) -> Ticked {
+// Relabels a notebook as if the grower had first deleted the named packets' reminders. So a packet
+// whose label changes now, after it was rewritten, gets a new one.
+pub fn tick_off_and_relabel(document: Str, done: [Text]) -> Outcome {
+  if done.is_empty() { return relabel.run(document) }
+
+  // A mistake comes before a wrong name. It and the warnings have the grower's line numbers.
+  warnings = relabel.run(document).warnings
+  ticked = tick_off(document, done)
+  Outcome { ..relabel.run(ticked.document), ticked_off: ticked.packets, warnings }
+}
+
+fn tick_off(document: Str, done: [Text]) -> Ticked {
   book = notebook.parse(document)
   refuse_wrong_names(done, book.entries)
 

@@ -21,6 +21,11 @@ pub fn text(outcome: Outcome, is_dry_run: Bool) -> Text {
     }
   )
 
+  if not outcome.ticked_off.is_empty() {
+    names = outcome.ticked_off.join(", ")
+    lines.push(if is_dry_run { "Would tick off: {names}" } else { "Ticked off: {names}" })
+  }
+
   if not outcome.rewrites.is_empty() {
     lines.extend(["", "Packets to rewrite:"])
     for rewrite in outcome.rewrites { lines.push("  {rewrite.packet}: {rewrite.caption}") }
