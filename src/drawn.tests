@@ -1,8 +1,10 @@
 // Draws whole notebooks, and runs them against the slow model.
-import ./drawn_notes { Aside, Notes, Subnote, subnote_lines }
+import ./drawn_notes { Aside, Note, Notes, Subnote, subnote_lines }
 import ./model { Flower, Hybrid, Pollen, Seed, Side, Variety }
+import ./notebook
 import ./problem { Problem }
 import ./relabel
+import ./reminders
 
 // How a plant came about. Each number picks a plant, modulo the number to choose from.
 type Step =
@@ -148,20 +150,29 @@ fn Patio.correct(self, document: Str, right: Patio) -> Text {
   text
 }
 
+fn reminder_of(said: Str) -> Text {
+  "Rewrite packet: it said \"{said}\". Delete this line when done."
+}
+
 fn without_reminders(document: Str) -> Text {
   opening = "Rewrite packet: it said"
   document.split('\n').filter(line => not line.trim_prefix("- ").starts_with(opening)).join("\n")
 }
 
-// The notebook as the model would leave it.
-fn Patio.labeled(self) -> Text {
+// The notebook as the model would leave it, given what the out-of-date paper packets say.
+fn Patio.labeled(self, outdated: Map<Int, Text> = Map()) -> Text {
   var text = ""
   for plant in reverse 0..@seeds.size {
     (label, shares) = (model.label_text(@family(), plant), model.shares_text(@family(), plant))
     notes = @notes[plant]
     for subject in subjects {
       text.add("## {subject}: {plant}{notes.asides()} [{label}]\n")
-      text.add(notes.around(@body(subject, plant), "{notes.bullet()}Expected ancestry: {shares}\n"))
+      var added = "{notes.bullet()}Expected ancestry: {shares}\n"
+      if subject == "Packet" and outdated.get(plant) is some(said) {
+        added.add("{notes.bullet()}{reminder_of(said)}\n")
+      }
+
+      text.add(notes.around(@body(subject, plant), added))
     }
   }
 
@@ -283,6 +294,85 @@ test "a correction ends as if there'd been no mistake, and lists the packets tha
 
   expect after.rewrites == differing
   expect relabel.run(after.document).rewrites == after.rewrites
+}
+
+// What the grower does between two runs: perhaps a correction, and rewriting some packets.
+data Session { correction: (u8, Step)?, rewritten: List<u8> }
+type Sessions = List<Session> where it.size <= 4
+
+test "as I correct and tick off, just the packets that I haven't rewritten are listed" (
+  plantings: Plantings,
+  outdated_at_first: List<u8>,
+  sessions: Sessions,
+) {
+  var current: List<Planting> = copy plantings
+  var patio = grow(current, plant => plant)
+  var outdated = Map<Int, Text>()
+  for number in outdated_at_first {
+    outdated[pick(number, plantings.size)] = "founder; all Ancho"
+  }
+
+  var document = patio.labeled(outdated)
+  for session in sessions {
+    if session.correction is some((number, step)) {
+      current[pick(number, current.size)].step = step
+    }
+
+    right = grow(current, plant => plant)
+    done = session.rewritten.map(number => "{pick(number, plantings.size)}")
+
+    var ticked_off = List<Text>(), listed = List<relabel.Rewrite>()
+    for packet in reverse 0..plantings.size {
+      if done.has("{packet}") and outdated.swap_remove(packet) is not none {
+        ticked_off.push("{packet}")
+      }
+
+      (said, caption) =
+        (model.caption(patio.family(), packet), model.caption(right.family(), packet))
+      if said != caption { _ = outdated.get_or_insert(packet, said) }
+      if outdated.has(packet) { listed.push(relabel.Rewrite { packet: "{packet}", caption }) }
+    }
+
+    outcome = reminders.tick_off_and_relabel(patio.correct(document, right), done)
+    expect outcome.ticked_off == ticked_off and outcome.rewrites == listed
+    expect outcome.document == right.labeled(outdated)
+    document = outcome.document
+    patio = right
+  }
+}
+
+// Every place among them is tried, so a long list would be slow.
+type FewNotes = List<Note> where it.size <= 6
+
+test "wherever a reminder is among my notes, ticking it off changes nothing else that's read" (
+  above: FewNotes,
+  below: FewNotes,
+) {
+  line = each("", "- ", "  ") + reminder_of("founder") + each("", " Soon.", " <!-- -->")
+  notes = Notes { above_records: above, below_records: below }.around("")
+  head = "# Plant: B\nVariety: ?\n# Packet: A\nMother: B\n"
+  lines = notes.split('\n').list()
+  for at in 0..=lines.size {
+    before = head + lines[..at].map(note => "{note}\n").join("")
+    after = lines[at..].map(note => "{note}\n").join("") + "\nFather: self\n"
+    listed = relabel.run("{before}{line}\n{after}") catch Problem(_) { continue }
+    ticked = reminders.tick_off_and_relabel(listed.document, ["A"])
+    expect ticked.changes == [] and ticked.rewrites == []
+    expect ticked.ticked_off == listed.rewrites.map(rewrite => rewrite.packet)
+    expect relabel.run(ticked.document).document == ticked.document
+
+    // The line may be commented out, or may uncover old shares that get a reminder of their own.
+    found = notebook.parse(listed.document).entries[1].record(:reminder)?.line else {
+      expect ticked.document == listed.document
+      continue
+    }
+
+    kept = found.text.replace("Rewrite packet", "Earlier reminder") + "\n"
+    var allowed: List<Text> = [kept, "- {kept}"]
+    if found.text.ends_with("done.") { allowed.push("") }
+    (top, bottom) = (listed.document[..found.start], listed.document[found.end() + 1..])
+    expect allowed.any(left => ticked.document == "{top}{left}{bottom}")
+  }
 }
 
 test "a notebook is refused exactly when a plant is its own ancestor" (plantings: Plantings) {

@@ -23,6 +23,14 @@ shares='1267650600228229401496703205375/1267650600228229401496703205376 Poblano'
 shares="$shares, 1/1267650600228229401496703205376 Serrano"
 grep -qxF "  100-1: BC99 cross back to a parent; $shares" out
 
+# All but one of those packets are ticked off in one run, and nothing else changes.
+names=$(sed -n 's/^# Packet: \([^ ]*\) .*/--done \1/p' corrected.md | sed 1d)
+awk '!/^Rewrite packet:/ || !seen++' corrected.md > expected.md
+timeout 60 "$PROGRAM" $names corrected.md > out
+cmp expected.md corrected.md
+grep -q '^Ticked off: 100-2, 100-3, .*, 1-100$' out
+test "$(grep '^  ' out)" = "  100-1: BC99 cross back to a parent; $shares"
+
 # A heading full of unfinished links, and a long run of indented notes, are each read just once.
 awk 'BEGIN {
   printf "# Plant: Ancho "
