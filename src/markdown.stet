@@ -388,12 +388,24 @@ pub fn Edit.insertion(at: Int, text: Str) -> Edit { Edit { start: at, end: at, t
 
 // Takes out a line and its ending. A last line that has none takes the ending before it.
 pub fn Line.deletion(self, document: Str) -> Edit {
-  if document[@end()..].find('\n') is some(distance) {
-    return Edit { start: @start, end: @end() + distance + 1, text: "" }
-  }
+  claim if @is_in(document) { @is_deleted_by(result, document) }
+
+  after = document[@end()..]
+  if after.starts_with("\n") { return Edit { start: @start, end: @end() + 1, text: "" } }
+  if after.starts_with("\r\n") { return Edit { start: @start, end: @end() + 2, text: "" } }
 
   above = document[..@start].trim_suffix("\n").trim_suffix("\r")
-  Edit { start: above.size, end: document.size, text: "" }
+  Edit { start: above.size, end: @end(), text: "" }
+}
+
+// The edit takes out the whole line, and nothing else but a line ending beside it.
+pub spec fn Line.is_deleted_by(self, change: Edit, document: [u8]) -> Bool {
+  end = @start + @text.size
+  change.text.size == 0
+    and 0 <= change.start <= @start
+    and end <= change.end <= document.size
+    and change.end - change.start <= @text.size + 2
+    and every at in change.start..change.end { @start <= at < end or document[at] is '\r' | '\n' }
 }
 
 // The document with each edit's text in its place, and every other byte as it was.

@@ -49,10 +49,11 @@ pub data Notebook {
   strays: List<Record>,  // records that belong to no entry, as under a mistyped heading
 }
 
-// Whether the heading and each record's value are where the entry says that they are.
+// Whether the heading, and each record's line and value, are where the entry says that they are.
 pub spec fn Entry.is_in(self, document: Str) -> Bool {
   @heading.is_in(document) and every record in @records {
-    appears_at(document, record.field.value, record.field.value_start)
+    record.line.is_in(document)
+      and appears_at(document, record.field.value, record.field.value_start)
   }
 }
 
