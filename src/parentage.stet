@@ -206,6 +206,8 @@ pub fn trace_family(entries: [Entry]) -> Pedigree {
   for position in 0..entries.size {
     invariant origins.size == position
     invariant every done, origin in origins { is_origin_of(origin, done, entries) }
+
+    // Each founder so far has its variety as it was first spelled.
     invariant every origin in origins { index.has_first_spelling(origin) }
 
     origins.push(index.origin(position))
@@ -264,6 +266,8 @@ fn Index.new(entries: [Entry]) -> Index {
     // The family so far is all the entries, and the imagined plants of those above this one.
     invariant first_imagined.size == position
       and family_size == first_imagined_for(position, entries)
+
+    // Each entry so far knows where its own imagined plants start.
     invariant every done, first in first_imagined { first == first_imagined_for(done, entries) }
 
     if entry.subject is :plant and (means_unknown(entry.name) or means_itself(entry.name)) {
