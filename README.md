@@ -16,6 +16,10 @@ In tmp/patio.md, change Rosa's `Father: Verde` to `Father: Chispa`, and run the 
       26-A: BC1 cross back to a parent; 3/4 Poblano, 1/4 Chiltepín
     When one is done, delete its "Rewrite packet:" line from the notebook.
 
+Once you've rewritten them, [tick them off](#ticking-off-packets):
+
+    tmp/main --done 25-A --done 26-A tmp/patio.md
+
 A mistake in the notebook, such as a plant that's its own ancestor, is reported with its line, changes nothing and exits with 1. A wrong command line, or a file that can't be read or saved, exits with 2. If the report can't be printed, as on a full disk, it exits with 101, and the notebook has already been updated.
 
 ## The notebook
@@ -45,7 +49,7 @@ The command writes the label in brackets and the `Expected ancestry` line, and r
 
 The command puts no mark on its writing. So any text on the `Expected ancestry` line that reads as shares is replaced, even your own `all guesswork` or `1/2 sprouted, 1/2 rotted`. The other way round, old shares such as `all Habanero (red)` look like a remark once that variety is corrected, and leave a needless `Earlier ancestry` line.
 
-When a packet's label or shares change, it also gets a `Rewrite packet` line, and is listed on every run until you delete that. A remark on its shares counts as a change, unless it's in a comment. A change to just its parents' names doesn't.
+When a packet's label or shares change, it also gets a `Rewrite packet` line, and is listed on every run until you delete that or tick it off. A remark on its shares counts as a change, unless it's in a comment. A change to just its parents' names doesn't.
 
 A new `Expected ancestry` line follows the entry's last record, and an `Earlier ancestry` or `Rewrite packet` line follows the shares. It has that line's bullet and indent, and goes below any notes that are indented further, even past blank lines among them. It never lands inside code or a comment, and lines that are already there don't move.
 
@@ -62,6 +66,19 @@ A new `Expected ancestry` line follows the entry's last record, and an `Earlier 
 A label is only `founder` or `unknown father` with no code, or one of the other five wordings after a code such as `F2`. Anything else in brackets, such as `[first cross]`, is yours, and stays.
 
 An entry's heading stops the edit if it has two labels, or a label that touches another pair of square brackets, as in `[blue pot][F1 first cross]`. Delete one label, or add a space. Other links, pictures, `[[double brackets]]`, and text that's escaped, struck out, in code or in a comment are never labels. So if you turn a label into one of those, as in `[F1 first cross](died)`, it's no longer corrected, and the heading gets a new label.
+
+## Ticking off packets
+`--done PACKET` makes an ordinary run that also deletes that packet's `Rewrite packet` line, and takes it off the list. Give it once for each packet. A name matches as it does in `Sown from`, and one that starts with a dash is written `--done=-A`. The report gets one more line:
+
+    Every label in the notebook is up to date.
+    Ticked off: 25-A, 26-A
+
+With `--dry-run`, that line begins `Would tick off:`, and nothing is saved. A packet with no `Rewrite packet` line is left out of it. A name that no packet has changes nothing and exits with 2, though a mistake in the notebook comes first.
+
+- If a named packet's label or shares change in that same run, what you rewrote is already out of date. It gets a new `Rewrite packet` line, and stays on the list.
+- If you've written on the line or indented a note under it, or if deleting it would turn the note above into an underlined heading, the packet is ticked off but the line stays. It then begins `Earlier reminder`, and is yours to delete.
+
+Inside the line's quotation marks, plain words after a share, as in `all Serrano in pencil`, can't be told from a variety's name, and are deleted with the line. The other way round, a variety such as `Habanero (red)` that's no longer in the notebook can look like your writing, and leave a needless `Earlier reminder` line.
 
 ## Received seed
 For hybrid seed that you bought or swapped, write its generation and its cross:
@@ -93,12 +110,14 @@ The proofs are about runs that accept the notebook. They start from the headings
 | A new line goes where the notes under a record end. Among the lines that are looked at, those notes are just the ones that are indented further, up to the first that isn't, and the blank lines among them. | That the lines looked at are the entry's, from that record on. Measuring an indent, keeping out of code and comments, the new line's bullet, and that a reminder follows the shares and not another record. |
 | A cross is a sibling cross exactly when the two plants have the same known parents, and is then one generation on. Any other cross with a plant's own mother or father is a cross back. | Crosses back to an earlier generation or to a plant that stands in, and the numbers of first crosses and crosses back. |
 | Shares are exact and sum to one, including any unknown share. Each parent gives half. The fractions that are written for an entry are that entry's, with none left out or repeated. Varieties whose names match have one share between them. | Which names match. The shares' order, that they're in lowest terms, and the layout of the line around them. |
-| Nothing is taken out of the notebook but text that reads as a label, or as only shares. Every other byte stays, in order, except that a remark on the shares moves past the notes under that line. | Which text reads that way, and telling a label from a link. Those rules are above and in NOTES.md. A note of yours that meets them is replaced. That only the entry's own label and shares are taken out, and that nothing else is added. |
-| A packet is listed if it has a reminder, or if its written label or shares change by more than capitals and accents. It then gets a reminder. | Reading what was written, that no other packet is listed, and printing the list. |
-| With `--dry-run`, nothing is saved. Without it, relabeling the file succeeds only by saving the relabeled notebook, and saves nothing if it finds a mistake. | That a crash, a power cut or a failing disk leaves the old notebook or the new one, and that two runs can overlap. |
+| Apart from the reminders that are ticked off, nothing is taken out of the notebook but text that reads as a label, or as only shares. Every other byte stays, in order, except that a remark on the shares moves past the notes under that line. | Which text reads that way, and telling a label from a link. Those rules are above and in NOTES.md. A note of yours that meets them is replaced. That only the entry's own label and shares are taken out, and that nothing else is added. |
+| A packet is listed if it has a reminder that isn't ticked off, or if its written label or shares change by more than capitals and accents. It then gets a reminder. | Reading what was written, that no other packet is listed, and printing the list. |
+| `--done` edits the reminder of each packet that's named, and no other line. Those packets, and no others, are handed to the report as ticked off. The rest is an ordinary run on the notebook that this leaves. Without `--done`, nothing is ticked off. | Which names match. That the edited notebook has the same records but for those reminders, so that the packets leave the list. That no blank line is left, the names' order, and printing them. |
+| A reminder is deleted only if no note is indented under it, it has no comment, and it's blank or begins and ends with the command's words. Otherwise it keeps all that follows its key. | Telling your words from the command's inside the quotation marks, that no note becomes a heading, and that the command's own lines are deleted. |
+| With `--dry-run`, nothing is saved. Without it, relabeling the file succeeds only by saving the relabeled notebook, and saves nothing if it finds a mistake or a name that no packet has. | That a crash, a power cut or a failing disk leaves the old notebook or the new one, and that two runs can overlap. |
 
 Checked on every run: that the edits don't overlap, that a label has a code just when its wording needs one, and that the plants are put in an order with parents first. It's proved that no plant in such an order is its own ancestor.
 
 Also only tested: that a sound notebook is accepted, the warnings, the messages and exit codes for mistakes, and that a second run changes nothing.
 
-The tests in src/drawn.tests draw whole notebooks, with every kind of record and with notes that look like the command's own writing. They compare the text, before and after a correction, and the list of packets with those of a slow model in src/model.tests, which breeds every generation of received seed.
+The tests in src/drawn.tests draw whole notebooks, with every kind of record and with notes that look like the command's own writing. They compare the text, before and after a correction, and the list of packets with those of a slow model in src/model.tests, which breeds every generation of received seed. They also correct and tick off packets over several runs.
