@@ -98,26 +98,32 @@ Any other code or form stops the edit, as does a BC number that isn't the cross'
 `Variety: Poblano x Habanero` is still one founder. If you put `Received as` in its place, the old `all Poblano x Habanero` looks like a remark on Poblano, and leaves `Earlier ancestry` lines that you can delete.
 
 ## What's proved and what's tested
-The proofs are about runs that accept the notebook. They start from the headings and records that were found in it, and end at the text that's handed over to be saved.
+The proofs are about runs that accept the notebook. They start from the headings and records that were found in it, and end at the text that's handed over to be saved. So these jobs are only tested, for every rule below:
 
-| Proved | Where the proof stops, and tests take over |
+- **Reading the Markdown:** finding the headings, labels and records, telling them from notes, code and comments, and deciding which entry a record belongs to. A record that's missed counts as one that you never wrote.
+- **Matching names** of plants, packets and varieties.
+- **Finding the notes that are indented under a line.** Only one step of that, counting them by their indents, is proved.
+- **Reading back what was saved:** that the next run finds the label, the shares and the reminder, and changes nothing.
+- **The report:** that it shows what the run worked out, and all that a dry run shows.
+
+| Proved | Only tested |
 |-|-|
-| An entry's parents or variety are those in its records, or in the records of the packet that it was sown from. | Finding the headings and records in the Markdown, and which entry a record belongs to. |
-| Received seed comes from the founders and crosses that were read in its record, which belong to no other record. Its label ends in `received seed`, and never in `self-pollinated`. No other entry's ends in `received seed`. | Reading the code and the cross, and refusing a wrong BC number. That it and its descendants get the same codes and shares as if every generation had been recorded. That the `Received as` line is never changed. |
-| The label that's written in an entry's heading is that entry's. It ends in `self-pollinated` exactly when the father is given as `self` or as the mother, or its packet gives a protected flower and no father. It's then one generation after the mother. | Spelling the other labels, and codes such as `F2`. |
-| A plant is self-pollinated only by its `Father` line or its packet. A protected flower with no father is never accepted in a plant's own entry, or in a packet with a blank or unread `Father` line. | Finding a `Father` line that has marks around its key. |
-| Of the labels that were found, a heading has at most one, which is the one that's corrected. | Finding the labels, and whether one touches other brackets. That the saved heading has exactly one. |
-| A new line goes where the notes under a record end. Among the lines that are looked at, those notes are just the ones that are indented further, up to the first that isn't, and the blank lines among them. | That the lines looked at are the entry's, from that record on. Measuring an indent, keeping out of code and comments, the new line's bullet, and that a reminder follows the shares and not another record. |
-| A cross is a sibling cross exactly when the two plants have the same known parents, and is then one generation on. Any other cross with a plant's own mother or father is a cross back. | Crosses back to an earlier generation or to a plant that stands in, and the numbers of first crosses and crosses back. |
-| Shares are exact and sum to one, including any unknown share. Each parent gives half. The fractions that are written for an entry are that entry's, with none left out or repeated. Varieties whose names match have one share between them. | Which names match. The shares' order, that they're in lowest terms, and the layout of the line around them. |
-| Apart from the reminders that are ticked off, nothing is taken out of the notebook but text that reads as a label, or as only shares. Every other byte stays, in order, except that a remark on the shares moves past the notes under that line. | Which text reads that way, and telling a label from a link. Those rules are above and in NOTES.md. A note of yours that meets them is replaced. That only the entry's own label and shares are taken out, and that nothing else is added. |
-| A packet is listed if it has a reminder that isn't ticked off, or if its written label or shares change by more than capitals and accents. It then gets a reminder. | Reading what was written, that no other packet is listed, and printing the list. |
-| `--done` edits the reminder of each packet that's named, and no other line. Those packets, and no others, are handed to the report as ticked off. The rest is an ordinary run on the notebook that this leaves. Without `--done`, nothing is ticked off. | Which names match. That the edited notebook has the same records but for those reminders, so that the packets leave the list. That no blank line is left, the names' order, and printing them. |
-| A reminder is deleted only if no note is indented under it, it has no comment, and it's blank or begins and ends with the command's words. Otherwise it keeps all that follows its key. | Telling your words from the command's inside the quotation marks, that no note becomes a heading, and that the command's own lines are deleted. |
-| With `--dry-run`, nothing is saved. Without it, relabeling the file succeeds only by saving the relabeled notebook, and saves nothing if it finds a mistake or a name that no packet has. | That a crash, a power cut or a failing disk leaves the old notebook or the new one, and that two runs can overlap. |
+| An entry's parents or variety are those in its records, or in the records of the packet that it was sown from. | |
+| Each heading is given its own entry's label. At most one old label was found there, and that's the one that's corrected. | How labels and codes such as `F2` are spelled. Whether a label touches other brackets, and that the saved heading has exactly one. |
+| A label ends in `self-pollinated` exactly when the father is given as `self` or as the mother, or a packet has a protected flower and no father was read. That goes for the packet's plants too. The seed is then one generation after its mother. | |
+| A protected flower with no father is never accepted in a plant's own entry. Nor is it in a packet where a `Father` line was found that's blank, or has marks around its key. | Finding such a line. Some are missed, and the packet is then labeled self-pollinated. See REVIEWS.md. |
+| A cross is a sibling cross exactly when the two plants have the same known parents, and is then one generation on. A cross with a plant's own mother or father is a cross back. | Crosses back to an earlier generation, or to another plant of a parent's variety. The numbers in `F1` and `BC2`. |
+| Received seed comes from the founders and crosses that were read in its record, and no other record shares those plants. Only it and the plants sown from it are labeled `received seed`, and they're never labeled `self-pollinated`. | Reading the code and the cross, and refusing a wrong BC number. That it and its descendants get the same codes and shares as if every generation had been recorded. That the `Received as` line is never changed. |
+| Shares are exact and sum to one, including any unknown share. Each parent gives half. An entry is given its own shares, with none left out or repeated. Varieties whose names match have one share between them. | The shares' order, that they're in lowest terms, and the layout of the line around them. |
+| A new line goes after the notes that were found under a record. | That those are all its notes, and that the line keeps out of code and comments. The line's bullet, and that a reminder follows the shares and not another record. |
+| Nothing is taken out of the notebook but ticked-off reminders, and text that reads as a label or as only shares. All else stays, in order, except that a remark on the shares moves past the notes under that line. | Which text reads that way. A note of yours that does is replaced. That only the entry's own label and shares are taken out, and that nothing else is added. |
+| A packet is put on the list if it has a reminder that isn't ticked off. It's also put there, and has a reminder, if its old and new wording differ by more than capitals and accents. | That the wording that's compared has both the label and the shares. That no other packet is listed. |
+| `--done` edits the reminder of each packet that you name, and no other line, and then makes an ordinary run. Without `--done`, nothing is ticked off. | That those packets leave the list, that the other records read as before, and that no blank line is left. |
+| A reminder is deleted only if no note was found under it, it has no comment, and it's blank or begins and ends with the command's words. Otherwise it keeps all that follows `Rewrite packet`. | Telling your words from the command's inside the quotation marks. That no note becomes a heading, and that the command's own lines are deleted. |
+| With `--dry-run`, nothing is saved. Without it, the relabeled notebook is handed over to be saved, or the run fails. Nothing is saved if a mistake is found, or if you give a name that no packet has. | That a crash, a power cut or a failing disk leaves the old notebook or the new one, and that two runs can overlap. |
 
-Checked on every run: that the edits don't overlap, that a label has a code just when its wording needs one, and that the plants are put in an order with parents first. It's proved that no plant in such an order is its own ancestor.
+Checked on every run: that the edits don't overlap, that a label has a code just when its wording needs one, and that the plants are put in an order with parents first. It's proved that no plant in such an order is its own ancestor, so a notebook that lists one is never changed.
 
-Also only tested: that a sound notebook is accepted, the warnings, the messages and exit codes for mistakes, and that a second run changes nothing.
+Also only tested: that a sound notebook is accepted, the warnings, the messages and the exit codes.
 
 The tests in src/drawn.tests draw whole notebooks, with every kind of record and with notes that look like the command's own writing. They compare the text, before and after a correction, and the list of packets with those of a slow model in src/model.tests, which breeds every generation of received seed. They also correct and tick off packets over several runs.
