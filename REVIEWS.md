@@ -109,3 +109,91 @@ These follow README.md or NOTES.md, or neither rules them out. I saw each one, a
 - **A fence that you forget to close can hide entries.** If a later block opens with ` ```csv `, the entries between them are skipped with no warning.
 - **A label that's made into a link goes stale**, as in `[F1 first cross](died)`, and stays beside the new one.
 - **A second hard link to the notebook keeps the old text.** A symbolic link works.
+
+## 2027-01-08, of cb97f8a
+Five more bugs. The first two give a wrong `self-pollinated`, though on uncommon Markdown. The code hasn't changed since the review above, so its bugs and gaps stand, and aren't repeated.
+
+### What I tried
+- Labels and shares against a model of my own, written from README.md and NOTES.md: all 264,600 ways to breed four plants from four founders, and 5,100 larger families, with shuffled entries, swapped parents and many tied shares. Only bug 3 differed.
+- 4,000 received crosses and their descendants, against the same families written out in full. Every code and share matched. F99 and 20 levels work, and 21 levels are refused.
+- 24,000 notebooks with random marks in a heading, a variety or a line of shares. None panicked or changed on a second run.
+- Handwritten notebooks: other kinds of headings and line endings, cycles, and about 30 pairs of spellings of a variety, in several scripts.
+- Odd and very long file names, broken links, a save that exceeds the limit on file size, closed and full outputs, other encodings and malformed options. Nothing was lost or wrongly saved. I ran as root, so I didn't see a save refused for its permissions.
+- A 100 MB picture on one line, 2,000 generations, 20,000 varieties corrected at once, and a cycle of 100,000 plants. Each took under a second.
+
+### Bugs, worst first
+Each notebook begins with Ancho and Verde, as above. Every run exited with 0 and gave no warning.
+
+**1. Some headings don't end an entry, so open seed is labeled self-pollinated by another section's notes.**
+
+    ## Packet: A
+    Mother: Ancho
+
+    <b>Next year</b>
+    ---------
+    Protected flower: yes
+
+- Right: `unknown father` and a warning, as with a plain `Next year`. An entry "ends at the next heading of any level, even an underlined one" (README.md), and rule 2 rules out the label.
+- Got: `S1 self-pollinated; all Poblano`.
+- The same happens if the underlined text is `Next year` after one space, or `<a id="x"></a>Next year`, and under `- ### Next year`. All are headings in Markdown.
+
+**2. A father is passed over if he's on the line where a comment closes.** This is like the first review's bug 1, but the comment has no colon.
+
+    ## Packet: A
+    Mother: Ancho
+    Protected flower: yes
+    <!-- was Chispa,
+    wrong tag --> Father: Verde
+
+- Right: the edit stops, as README.md promises for a `Father` line that marks keep from being read. He's outside the comment, so reading him would do too.
+- Got: `S1 self-pollinated; all Poblano`.
+
+**3. Within one variety, the BC number goes up for a cross back to a different parent.**
+
+    ## Plant: Rosa
+    - Mother: Ancho
+    - Father: self
+    ## Plant: Luz
+    - Mother: Rosa
+    - Father: Ancho
+    ## Packet: A
+    - Mother: Luz
+    - Father: Rosa
+
+- Right: A is `BC1`, as it is if Rosa's father is Verde. Luz went back to Ancho, and A goes back to Rosa. BC2 is for going back "to that parent again" (README.md), and Rosa can't stand in for Ancho, since Luz "is itself of one variety" (NOTES.md).
+- Got: `BC2 cross back to a parent`. Descendants inherit the number, as in `BC2F2`.
+- The same happens if Rosa is a cross of two Poblano plants. The model in src/model.tests counts as the program does, so the tests can't show this.
+
+**4. One variety is split in two by a character that can't be seen.** `·` stands for a zero-width space, U+200B, which can come along with a name that's pasted from a web page.
+
+    ## Plant: Nuevo
+    - Variety: Poblano·
+    ## Plant: Rosa
+    - Mother: Ancho
+    - Father: Verde
+    ## Packet: A
+    - Mother: Rosa
+    - Father: Nuevo
+
+- Right: A is `BC1 cross back to a parent; 3/4 Poblano, 1/4 Serrano`. The names read the same, and they do match if the extra character is a soft hyphen or a direction mark.
+- Got: `F1 first cross; 1/2 Poblano, 1/4 Poblano, 1/4 Serrano`.
+- Shares are also split by U+2060 and U+FEFF, and between the composed and decomposed forms of `ハバネロ` or `청양`. So are `Habanero (red)` and `Habanero(red)`, though varieties match "however their words are spaced" (NOTES.md).
+
+**5. A new packet is listed to rewrite if its shares have a placeholder.**
+
+    ## Packet: A
+    - Mother: Ancho
+    - Father: Verde
+    - Expected ancestry: ?
+
+- Right: A isn't listed. "A packet's first label is reported, but isn't listed as one to rewrite" (NOTES.md). README.md counts a remark on a packet's shares as a change, but this one has never had shares.
+- Got: it's listed, with `Rewrite packet: it said "?"`.
+
+### For the owner to decide
+- **An outdated packet can be ticked off if you tick them off one at a time.** Make README.md's correction, and rewrite 25-A and 26-A. Then change Rosa's father to `unknown`. `--done 25-A --done 26-A` keeps both on the list. `--done 25-A` and then `--done 26-A` takes 26-A off, though its paper is just as wrong. Only the first run's report shows its new shares.
+- **Two dividers of tildes, `~~~~~~~~`, hide the entries between them**, since in Markdown they fence code. After a correction those packets are stale and unlisted, with no warning.
+- **More notes are taken for records**, and can make open seed self-pollinated: those inside `<pre>`, under `<h3>Plan</h3>`, or under an underlined `2. Next year`. `Expected ancestry` is written inside the `<pre>` too.
+- **A warning's line number is from before the run added its lines.** In the saved notebook it can point to another entry. Mine pointed to another plant's sound `Father` line.
+- **A new line can split a sentence**, if an indented note is wrapped onto a line with no indent. The indented notes after that then hang under `Expected ancestry`.
+- **A label that's put in bold goes stale**, as in `[**F2 self-pollinated**] [S1 self-pollinated]`.
+- **An extra space lists packets needlessly.** Add a plant of `Chile de agua` above the first one, with two spaces before `agua`, and that variety's packets are listed to rewrite.
