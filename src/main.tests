@@ -695,3 +695,43 @@ test "two runs at once lose neither's tick" with scenarios {
   second = each("--done 26-A patio.md", "--done 25-A patio.md", "patio.md")
   with_reminders(() => check_concurrent("--done 25-A patio.md", second))
 }
+
+test "code hides no packet after a tab, and isn't closed by a fence that it shows" with scenarios {
+  log = "-\t```\n\tlog\n\t```\n"
+  template = "\n```\nTemplate:\n    ```\n    Father: self\n    ```\n```\n"
+  entries = """
+    ## Plant: Rosa [F1 first cross]
+    - Mother: Ancho
+    - Father: unknown
+    - Expected ancestry: 1/2 Poblano, 1/2 Serrano
+    {log}
+    ## Packet: A [F2 self-pollinated]
+    - Mother: Rosa
+    - Protected flower: yes
+    - Expected ancestry: 1/2 Poblano, 1/2 Serrano
+
+    ## Notes
+    {log}
+    ## Packet: B
+    - Mother: Ancho
+    {template}
+    """
+  stdout = """
+    plant Rosa: unknown father; 1/2 Poblano, 1/2 unknown
+      was: F1 first cross; 1/2 Poblano, 1/2 Serrano
+    packet A: S1 self-pollinated; 1/2 Poblano, 1/2 unknown
+      was: F2 self-pollinated; 1/2 Poblano, 1/2 Serrano
+    packet B: unknown father; 1/2 Poblano, 1/2 unknown
+    Updated 3 entries.
+
+    Packets to rewrite:
+      A: S1 self-pollinated; 1/2 Poblano, 1/2 unknown
+    When one is done, delete its "Rewrite packet:" line from the notebook.
+
+    """
+  with_notebook(() => {
+    write_file("patio.md", labeled_founders + entries)
+    expect run_command("patio.md") == CommandResult { stdout }
+    expect saved_text().ends_with(template)
+  })
+}
