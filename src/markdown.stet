@@ -28,23 +28,32 @@ fn all_lines(document: Str) -> List<Line> {
 }
 
 // A run of lines that aren't read.
-type Block = comment | code(fence: Text)
+type Block = comment | code(fence: Text, column: Int)
 
 fn block_opened_by(line: Str) -> Block? {
-  text = without_list_mark(line)
+  text = without_list_marks(line)
   if text.starts_with("<!--") and leaves_comment_open(text) { return :comment }
-  if text.starts_with("~~~") { return :code(text[..text.skip(0, "~")]) }
 
-  ticks = text.skip(0, "`")
-  if ticks >= 3 and not text[ticks..].has('`') { :code(text[..ticks]) } else { none }
+  size = max(text.skip(0, "~"), text.skip(0, "`"))
+  if size < 3 or (text.starts_with("`") and text[size..].has('`')) { return none }
+  :code(text[..size], width(line[..line.size - text.size]))
 }
 
 const digits = ascii_set("0123456789")
+const blanks = ascii_set(" \t")
 
-fn without_list_mark(text: Str) -> Str {
-  (mark, some(rest)) = text.cut(' ') else return text
-  is_number = mark.size > 1 and mark.bytes[mark.skip(0, digits)..] is ['.' | ')']
-  if is_number or mark.bytes is ['-' | '*' | '+'] { rest.trim_start() } else { text }
+// Leaves out the indent, and the bullets or numbers of all the list items that start on a line.
+fn without_list_marks(line: Str) -> Str {
+  var text = line.trim_start()
+  while text.find_in(blanks) is some(end) and is_list_mark(text[..end]) {
+    text = text[end..].trim_start()
+  }
+
+  text
+}
+
+fn is_list_mark(word: [u8]) -> Bool {
+  word is ['-' | '*' | '+'] or (word.size > 1 and word[word.skip(0, digits)..] is ['.' | ')'])
 }
 
 pub fn has_comment_mark(text: Str) -> Bool { text.contains("<!--") or text.contains("-->") }
@@ -63,10 +72,13 @@ fn leaves_comment_open(text: [u8]) -> Bool {
   false
 }
 
-fn Block.is_closed_by(self, text: Str) -> Bool {
+fn Block.is_closed_by(self, line: Line) -> Bool {
+  text = line.text.trim()
   match self {
     :comment => text.cut_text("-->").1 is some(rest) and not leaves_comment_open(rest)
-    :code(fence) => text.starts_with(fence) and text.bytes.all(byte => byte == fence[0])
+    :code(fence, column) => text.starts_with(fence)
+      and text.bytes.all(byte => byte == fence[0])
+      and line.indent() < column + code_indent
   }
 }
 
@@ -81,8 +93,15 @@ pub fn joined_lines(document: Str) -> List<Line> {
   var joined = List<Line>(), end = 0
   for at, line in lines {
     if line.start < end { continue }
-    block = block_opened_by(line.text.trim())
-    last = if block is some(open) { open.last_line(lines, at) } else { last_joined_to(lines, at) }
+    block = block_opened_by(line.text)
+    closing = if block is some(open) {
+      open.last_line(lines, at)
+    } else {
+      last_joined_to(lines, at)
+    }
+
+    last = closing
+      else fail Problem { line: line.number, message: "this code block or comment is never closed" }
     end = lines[last].end()
     joined.push(Line { ..line, text: document[line.start..end], is_prose: block is none })
   }
@@ -90,25 +109,32 @@ pub fn joined_lines(document: Str) -> List<Line> {
   joined
 }
 
-fn Block.last_line(self, lines: [Line], first: Size) -> Size {
+fn Block.last_line(self, lines: [Line], first: Size) -> Size? {
   for at in first + 1..lines.size {
-    if @is_closed_by(lines[at].text.trim()) { return at }
+    if @is_closed_by(lines[at]) { return at }
   }
 
-  fail Problem { line: lines[first].number, message: "this code block or comment is never closed" }
+  none
 }
 
 // Finds the line on which the comments that open in the first one have closed. An opening mark is
-// just text if a heading or another such mark comes before its end.
+// just text if a heading or another such mark comes before its end, which isn't in fenced code.
 fn last_joined_to(lines: [Line], first: Size) -> Size {
   if not leaves_comment_open(lines[first].text) or lines[first].heading() is not none {
     return first
   }
 
-  var last = first
+  var last = first, last_fenced = first
   for at in first + 1..lines.size {
     (inside, after) = lines[at].text.cut_text("-->")
     if inside.contains("<!--") or lines[at].heading() is not none { break }
+    if at > last_fenced
+        and block_opened_by(lines[at].text) is some(block)
+        and block is not :comment {
+      last_fenced = block.last_line(lines, at) else last_fenced
+    }
+
+    if at <= last_fenced { continue }
     rest = after else continue
     last = at
     if not leaves_comment_open(rest) { break }
@@ -142,7 +168,7 @@ fn Line.is_plain_text(self) -> Bool {
   @text.bytes.first() is not none | some(' ' | '\t' | '>' | '|' | '<')
     and @heading() is none
     and not is_rule(@text)
-    and without_list_mark(@text) == @text
+    and without_list_marks(@text) == @text
 }
 
 // Counts the lines from the top of `below` that are indented under this one.
@@ -172,14 +198,16 @@ fn Line.is_blank(self) -> Bool { unicode.trim(@text).is_empty() }
 
 const tab_width = 4
 
-fn Line.indent(self) -> Int {
+// In Markdown, a line that's indented this far is code, whatever it looks like.
+const code_indent = 4
+
+fn Line.indent(self) -> Int { width(@text.bytes[..@text.skip(0, blanks)]) }
+
+// The columns that an indent takes up, along with any list marks in it.
+fn width(margin: [u8]) -> Int {
   var column = 0
-  for byte in @text.bytes {
-    match byte {
-      ' ' => column += 1
-      '\t' => column += tab_width - column % tab_width
-      else => break
-    }
+  for byte in margin {
+    column += if byte == '\t' { tab_width - column % tab_width } else { 1 }
   }
 
   column

@@ -43,6 +43,16 @@ test "a comment that opens after text hides nothing past a heading" {
   expect prose("# a <!--\nb\n-->") == "# a <!--|b|-->"
 }
 
+test "a comment that opens after text may hold a fence, but doesn't end inside code" {
+  for inside in ["```\nb\n```", "```"] { expect joined_lines("a <!--\n{inside}\n-->").size == 1 }
+
+  expect prose("a <!--\n```\n-->\n```\nb") == "a <!--|b"
+}
+
+test "a comment may start a list item, whatever marks that has" {
+  expect prose("{each("- ", "-\t", "1. - ")}<!--\n# a\n-->\nb") == "b"
+}
+
 test "a tab indents to the next fourth column" {
   four = each("\t", "  \t", "    ")
   expect line("{four}a").count_under([line("     b"), line("\t c"), line("   \td")]) == 2
