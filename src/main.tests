@@ -735,3 +735,26 @@ test "code hides no packet after a tab, and isn't closed by a fence that it show
     expect saved_text().ends_with(template)
   })
 }
+
+test "another section's notes don't make open seed self-pollinated" with scenarios {
+  heading = each(
+    "- ### Next year",
+    "<b>Next year</b>\n---------",
+    "<a id=\"x\"></a>Next year\n=========",
+    " Next year\n---------",
+  )
+  entries = "## Packet: A\nMother: Ancho\n\n{heading}\nProtected flower: yes\n\n"
+    + "## Packet: E\n- Mother: Ancho\n  the one in the blue pot\n---\n- Father: Verde\n"
+  stdout = """
+    packet A: unknown father; 1/2 Poblano, 1/2 unknown
+    packet E: F1 first cross; 1/2 Poblano, 1/2 Serrano
+    Updated 2 entries.
+
+    """
+  stderr = "chili-labels: patio.md:{13 + heading.count("\n")}: warning: \"Protected flower:\" is "
+    + "only read directly under a heading such as \"## Plant: NAME\" or \"## Packet: NAME\"\n"
+  with_notebook(() => {
+    write_file("patio.md", labeled_founders + entries)
+    expect run_command("patio.md") == CommandResult { stdout, stderr }
+  })
+}
