@@ -24,7 +24,8 @@ The ticket for `--done` has a named packet's line deleted, and the packet taken 
 ## Other rules
 - A name ends at its heading's first `[`, or where the picture, code, comment or struck-out text around that begins. It matches in any case. Accents count, as do any closing `#` marks, but stars and underscores around it don't. A plant and a packet may share a name, but two plants or two packets may not.
 - A record is read anywhere in its entry: also when it's indented, under a bullet or a bold line such as "Flowers in May", or just below a quotation.
-- Plain text with a row of `-` or `=` directly below it is an underlined heading, unless it's a record. It ends an entry, but can't start one.
+- Plain text with a row of `-` or `=` directly below it is an underlined heading, unless it's a record. It ends an entry, but can't start one, and nor can a `#` heading in a list. Plain text may begin with up to three spaces or with a tag such as `<b>`, but not with a comment or a block's tag such as `<div>`, and isn't one tag by itself.
+- Underlined text is a note, and no heading, if it's two columns further in than a bullet that it's under. With no blank line above it, one column is enough under a bullet, and two under plain text.
 - Brackets inside a pair of my own, as in `[sister of Rosa [F1 first cross]]`, are part of my note, and never a label. A lone `[` or `]` isn't a pair, so a label may touch one.
 - No plant can be named `self`, `unknown` or `?`. As a father or a variety, `?` means unknown.
 - Varieties match in any case, with or without accents, however their words are spaced, and are shown as first spelled. Changing one's capitals or accents lists no packets.
@@ -45,5 +46,5 @@ The ticket for `--done` has a named packet's line deleted, and the packet taken 
 - A packet's first label is reported, but isn't listed as one to rewrite. A reminder stays even if the correction is undone, since the paper may have been rewritten meanwhile.
 - A name after `--done` matches as in `Sown from`, so stars, underscores and comments around it don't count. The message for a wrong name gives every wrong one. A mistake or a warning has its line's number from before any line was deleted.
 - A `Rewrite packet` line reads as the command's if it's blank, or has just the command's words around a label, shares or both, and no `<!--` or `-->`. Each share's name is a variety in the notebook or plain words, unless those shares are also on an `Earlier ancestry` line of that entry.
-- A note depends on a `Rewrite packet` line if it's indented under it, or is plain text that a row of `-` or `=` below the line would turn into a heading. An `Earlier reminder` line gets a bullet if it would itself become a heading.
+- A note depends on a `Rewrite packet` line if it's indented under it, or if deleting the line would change whether it's an underlined heading. An `Earlier reminder` line gets a bullet if it would itself become a heading. A divider that's indented under it doesn't make it one.
 - A plant's `Rewrite packet` line is never ticked off. A notebook that ends with a deleted line and no newline still ends with no newline.

@@ -23,7 +23,7 @@ Once you've rewritten them, [tick them off](#ticking-off-packets):
 A mistake in the notebook, such as a plant that's its own ancestor, is reported with its line, changes nothing and exits with 1. A wrong command line, or a file that can't be read or saved, exits with 2. If the report can't be printed, as on a full disk, it exits with 101, and the notebook has already been updated.
 
 ## The notebook
-It's one Markdown file, in UTF-8, and its keywords are in English. An entry starts at a heading such as `## Plant: Rosa` or `## Packet: 25-A`, and ends at the next heading of any level, even an underlined one. Entries can be in any order. These lines are read, with or without a bullet or bold type, and the rest is your notes.
+It's one Markdown file, in UTF-8, and its keywords are in English. An entry starts at a heading such as `## Plant: Rosa` or `## Packet: 25-A`, and ends at the next heading of any level, even one that's underlined or in a list, such as `- ### Next year`. Entries can be in any order. These lines are read, with or without a bullet or bold type, and the rest is your notes.
 
 | Line | Meaning |
 |-|-|
@@ -76,7 +76,7 @@ An entry's heading stops the edit if it has two labels, or a label that touches 
 With `--dry-run`, that line begins `Would tick off:`, and nothing is saved. A packet with no `Rewrite packet` line is left out of it. A name that no packet has changes nothing and exits with 2, though a mistake in the notebook comes first.
 
 - If a named packet's label or shares change in that same run, what you rewrote is already out of date. It gets a new `Rewrite packet` line, and stays on the list.
-- If you've written on the line or indented a note under it, or if deleting it would turn the note above into an underlined heading, the packet is ticked off but the line stays. It then begins `Earlier reminder`, and is yours to delete.
+- If you've written on the line or indented a note under it, or if deleting it would make or undo an underlined heading, the packet is ticked off but the line stays. It then begins `Earlier reminder`, and is yours to delete.
 
 Inside the line's quotation marks, plain words after a share, as in `all Serrano in pencil`, can't be told from a variety's name, and are deleted with the line. The other way round, a variety such as `Habanero (red)` that's no longer in the notebook can look like your writing, and leave a needless `Earlier reminder` line.
 

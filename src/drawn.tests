@@ -368,7 +368,7 @@ test "wherever a reminder is among my notes, ticking it off changes nothing else
     }
 
     kept = found.text.replace("Rewrite packet", "Earlier reminder") + "\n"
-    var allowed: List<Text> = [kept, "- {kept}"]
+    var allowed: List<Text> = [kept, kept.replace("Earlier reminder", "- Earlier reminder")]
     if found.text.ends_with("done.") { allowed.push("") }
     (top, bottom) = (listed.document[..found.start], listed.document[found.end() + 1..])
     expect allowed.any(left => ticked.document == "{top}{left}{bottom}")

@@ -40,6 +40,7 @@ test "emphasis isn't part of a value" {
 
 test "a comment that opens after text hides nothing past a heading" {
   expect prose("a <!--\nb\n# c\n-->") == "a <!--|b|# c|-->"
+  expect prose("a <!--\n- # c\n-->") == "a <!--|- # c|-->"
   expect prose("# a <!--\nb\n-->") == "# a <!--|b|-->"
 }
 

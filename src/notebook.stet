@@ -38,7 +38,8 @@ pub data Entry {
   subject: Subject,
   name: Str,
   heading: Line,
-  body: List<Line> = [],
+  body: List<Line>,
+  ending: List<Line>,  // the next heading and the line below it, which may be its underline
   records: List<Record> = [],
   near_misses: List<Record> = [],  // lines that would be records, but for some marks
   hybrid: Hybrid? = none,          // what its "Received as" record says
@@ -62,29 +63,24 @@ pub fn parse(document: Str) -> Notebook {
     every entry in result.entries { entry.is_in(document) }
   }
 
-  var entries = List<Entry>(), strays = List<Record>(), is_in_entry = false
+  var entries = List<Entry>(), strays = List<Record>(), entry_end = 0
   lines = markdown.joined_lines(document)
   for at, line in lines {
     if not line.is_prose {
       // Code and comments aren't read.
     } else if line.heading() is some(title) {
-      entry = entry_titled(title, line)
-      is_in_entry = entry is not none
-      if entry is some(opened) { entries.push(opened) }
-      continue
+      entry = entry_titled(title, line, lines[at + 1..]) else continue
+      entry_end = at + 1 + entry.body.size
+      entries.push(entry)
     } else if record_on(line) is some(record) {
-      if is_in_entry {
+      if at < entry_end {
         entries[entries.size - 1].add(record)
       } else if record.topic is not :variety {
         strays.push(record)
       }
-    } else if lines.get(at + 1) is some(below) and is_underlined_title(line, below) {
-      is_in_entry = false
-    } else if is_in_entry and near_miss_on(line) is some(record) {
+    } else if at < entry_end and near_miss_on(line) is some(record) {
       entries[entries.size - 1].near_misses.push(record)
     }
-
-    if is_in_entry { entries[entries.size - 1].body.push(line) }
   }
 
   Notebook { entries, strays }
@@ -108,7 +104,7 @@ fn Record.only_read(self, place: Str) -> Problem {
 }
 
 // Reads a title such as "Plant: Rosa [blue pot]", whose name ends at the first bracket.
-fn entry_titled(title: Str, heading: Line) -> Entry? {
+fn entry_titled(title: Str, heading: Line, below: [Line]) -> Entry? {
   (word, some(rest)) = title.cut(':') else return none
   subject = try Subject.from_name(word.trim().lower_ascii())
   name = markdown.unpadded(markdown.before_brackets(rest))
@@ -116,12 +112,17 @@ fn entry_titled(title: Str, heading: Line) -> Entry? {
     fail Problem { line: heading.number, message: "this {subject.name} has no name" }
   }
 
-  Entry { subject, name, heading }
+  size = markdown.count_above_heading(below, is_underlined_title)
+  Entry { subject, name, heading, body: below[..size], ending: below[size..].first_items(2) }
 }
 
-// The command may have put a line above a divider, which mustn't change what's read.
-fn is_underlined_title(line: Line, below: Line) -> Bool {
-  below.underlines(line) and line.field()?.key != earlier_ancestry.lower_ascii()
+// The command may have put a line above a divider, which mustn't change what's read. An earlier
+// reminder gets a bullet for that, unless the divider is one of the notes under it.
+fn is_underlined_title(line: Line, divider: Line) -> Bool {
+  key = line.field()?.key else return true
+  topic_titled(key) is none
+    and key != earlier_ancestry.lower_ascii()
+    and (key != earlier_reminder.lower_ascii() or line.count_under([divider]) == 0)
 }
 
 fn record_on(line: Line) -> Record? {
@@ -187,17 +188,15 @@ pub fn Entry.end_of_notes(self, record: Record) -> Int {
   last.end()
 }
 
-pub fn Entry.lines_below(self, record: Record) -> [Line] {
+fn Entry.lines_below(self, record: Record) -> [Line] {
   @body[@body.partition_point(line => line.number <= record.line.number)..]
 }
 
-// Whether a record's line is all that keeps a divider from making a heading of the text above it.
-pub fn Entry.is_shielding_text(self, record: Record) -> Bool {
-  below = @lines_below(record).first() else return false
-  above = @body.last_where(line => line.number < record.line.number) else return false
-  above.is_prose
-    and record_on(above) is none
-    and is_underlined_title(above, Line { ..below, start: record.line.start })
+// Whether putting these lines in place of a record's would make a heading, or undo the next one.
+pub fn Entry.would_end_elsewhere(self, record: Record, replacement: [Line]) -> Bool {
+  below = @lines_below(record)
+  body = @body[..@body.size - below.size - 1] + replacement + below
+  markdown.count_above_heading(body + @ending, is_underlined_title) != body.size
 }
 
 pub fn Entry.problem(self, message: Str) -> Problem { Problem { line: @heading.number, message } }

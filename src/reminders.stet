@@ -1,7 +1,7 @@
 // Ticks off the packets that the grower has rewritten, by deleting their reminders.
 import unicode
 import ./label
-import ./markdown { Edit }
+import ./markdown { Edit, Line }
 import ./notebook { Entry, Record }
 import ./relabel { Outcome }
 import ./remarks { Varieties }
@@ -169,9 +169,9 @@ fn refuse_wrong_names(done: [Text], entries: [Entry]) {
   fail WrongNames { names: done.filter(name => keys.add(given_key(name))) }
 }
 
-// Whether deleting the line would put a note under another line, or turn one into a heading.
+// Whether deleting the line would put a note under another line, or change what's a heading.
 fn is_holding_notes(packet: Entry, reminder: Record) -> Bool {
-  packet.end_of_notes(reminder) != reminder.line.end() or packet.is_shielding_text(reminder)
+  packet.end_of_notes(reminder) != reminder.line.end() or packet.would_end_elsewhere(reminder, [])
 }
 
 // Whether the line may have something that the grower wrote, and that's nowhere else.
@@ -196,13 +196,15 @@ fn has_earlier_ancestry(packet: Entry, shares: Str) -> Bool {
 // Turns a reminder into a plain note. Above a divider it needs a bullet, or it would be a heading.
 fn rekeying(packet: Entry, reminder: Record) -> Edit {
   line = reminder.line
-  is_underlined = packet.lines_below(reminder).first() is some(below) and below.underlines(line)
-  bullet: Str = if is_underlined { "- " } else { "" }
   marks = line.text[..reminder.key_offset()]
   rest = line.text[marks.size + reminder.topic.title.size..]
+  note = "{marks}{notebook.earlier_reminder}{rest}"
+  is_heading = packet.would_end_elsewhere(reminder, [Line { ..line, text: note }])
+  bullet: Str = if is_heading { "- " } else { "" }
+  indent = marks.size - marks.trim_start().size
   Edit {
     start: line.start,
     end: line.end(),
-    text: "{bullet}{marks}{notebook.earlier_reminder}{rest}",
+    text: "{marks[..indent]}{bullet}{marks[indent..]}{notebook.earlier_reminder}{rest}",
   }
 }

@@ -120,11 +120,19 @@ test "a note beside a reminder doesn't hold it there" {
   expect tick_off("{packet}  - {reminder}\n  - Hot\n", ["A"]).document == "{packet}  - Hot\n"
 }
 
+test "ticking off undoes no heading, which would bring another section's records in" {
+  lines = each("- Hot\n{reminder}\n", "{reminder}\n  ---\n")
+  document = "{packet}{lines}\n  Next year\n---\nProtected flower: yes\n"
+  ticked = tick_off(document, ["A"])
+  expect ticked.document == rekeyed(document) and relabel.run(ticked.document).warnings.size == 1
+}
+
 test "ticking off makes no heading, which would hide the records below it" {
   (before, after): (Text, Text) = each(
     ("Hot\n{reminder}\n", "Hot\n- {rekeyed(reminder)}\n"),
     ("Hot\n* {reminder}\n", "Hot\n* {rekeyed(reminder)}\n"),
     ("{reminder} Soon.\n", "- {rekeyed(reminder)} Soon.\n"),
+    ("\n {reminder} Soon.\n", "\n - {rekeyed(reminder)} Soon.\n"),
     ("{reminder}\n", ""),
     ("Hot\n{reminder}\n\n", "Hot\n\n"),
     ("- Hot\n{reminder}\n", "- Hot\n"),
