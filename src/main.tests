@@ -758,3 +758,67 @@ test "another section's notes don't make open seed self-pollinated" with scenari
     expect run_command("patio.md") == CommandResult { stdout, stderr }
   })
 }
+
+test "a note that may name a protected packet's father stops the edit" with scenarios {
+  (note, line) = each(
+    ("a) Father: Verde", 12),
+    ("- Father (pollen): Verde", 12),
+    ("<b>Father:</b> Verde", 12),
+    ("• Father: Verde\n---", 12),
+    ("<!-- was Chispa,\nwrong tag --> Father: Verde", 13),
+  )
+  document = "{labeled_founders}## Packet: A\n- Mother: Ancho\n- Protected flower: yes\n{note}\n"
+  stderr = "chili-labels: patio.md:11: A has a protected flower, but no father is read on line "
+    + "{line}. Add \"Father:\" with a name, \"self\" or \"unknown\" in its place. "
+    + "Nothing was changed.\n"
+  with_notebook(() => {
+    write_file("patio.md", document)
+    expect run_command("patio.md") == CommandResult { exit_code: 1, stderr }
+    expect saved_text() == document
+  })
+}
+
+test "such a note is only warned of with no protected flower, and some don't count" with scenarios {
+  entries = """
+    ## Packet: A
+    - Mother: Ancho
+    - Protected flower: yes
+    - Father: self
+
+    My father said: too mild.
+
+    ## Packet: B [S1 self-pollinated]
+    - Mother: Ancho
+    - Protected flower: yes
+    - Expected ancestry: all Poblano
+    - Rewrite packet: it said "unknown father; 1/2 Poblano, 1/2 unknown". Delete this line when done.
+
+    > Father: Verde
+
+    ~~Father: Verde~~
+    <!-- Father: Verde -->
+    For my grandfather: ten seeds.
+    Taste: my father liked it.
+
+    ## Plant: Luz
+    - Mother: Ancho
+      a. Father: Verde
+
+    """
+  stdout = """
+    packet A: S1 self-pollinated; all Poblano
+    plant Luz: unknown father; 1/2 Poblano, 1/2 unknown
+    Updated 2 entries.
+
+    Packets to rewrite:
+      B: S1 self-pollinated; all Poblano
+    When one is done, delete its "Rewrite packet:" line from the notebook.
+
+    """
+  stderr = "chili-labels: patio.md:31: warning: this line may name a father, but isn't read. "
+    + "Add \"Father:\" with a name, \"self\" or \"unknown\"\n"
+  with_notebook(() => {
+    write_file("patio.md", labeled_founders + entries)
+    expect run_command("patio.md") == CommandResult { stdout, stderr }
+  })
+}
