@@ -13,13 +13,14 @@ The ticket for `--done` has a named packet's line deleted, and the packet taken 
 5. I'm told of every packet whose label or shares changed, until I say that it's rewritten.
 6. My own notes are never changed or lost, even if the power fails. A heading's label, and text on the `Expected ancestry` line that reads as shares, are the command's. So is a `Rewrite packet` line that reads as the command wrote it.
 7. After a run that succeeds, each entry's heading has exactly one label, the right one, and all my own brackets.
-8. An indented note stays under the line that I put it under, and a second run changes nothing.
+8. An indented note stays under the line that I put it under, and a second run succeeds and changes nothing.
 9. Received seed, and all that descends from it, has the same codes and shares as if I had bred it and recorded every generation. The imagined plants belong to one record, and are never written or reported.
 10. Received seed is never itself labeled self-pollinated.
 11. My `Received as` line is never changed.
 12. A packet that I didn't name with `--done` is never ticked off. Without that option, none is.
 13. A dry run saves nothing, and nor does a run with a wrong name.
 14. Fenced code is never read or changed, and hides nothing outside it.
+15. A packet with a suspect line and no `Father` record is never labeled self-pollinated.
 
 ## Other rules
 - A name ends at its heading's first `[`, or where the picture, code, comment or struck-out text around that begins. It matches in any case. Accents count, as do any closing `#` marks, but stars and underscores around it don't. A plant and a packet may share a name, but two plants or two packets may not.
@@ -38,6 +39,7 @@ The ticket for `--done` has a named packet's line deleted, and the packet taken 
 - In `Received as`, a word ends at a space, a parenthesis or `×`. So `(A x B)x C` is a cross, and `Habanero (x)` and `Pepper (type X)` stop the edit. Stars, underscores and comments around a word aren't part of it.
 - A name alone is a cross inside parentheses too, as in `(Mitla) x Poblano`, and so is `unknown` or `?` alone. Parentheses around the whole cross, or doubled ones, stop the edit. A name's own don't count toward the 20 levels. A code's numbers have no leading zeros.
 - A record outside any entry gets a warning, unless it's a `Variety`. So does a notebook with no entries, and a record that isn't read because of the marks around its key, such as a number, a checkbox or a bullet other than `-`, `*` and `+`. None of these stops the edit, unless such marks leave a protected flower with no father.
+- For a suspect line, a word is a run of letters, so `father's` and `_father_` count. So does the word in a table or in `code` within a line. A `>` after a bullet starts a `>` line too. A line gets one warning at most.
 - Lines that start with `>`, fenced code and comments aren't read. A fence or a comment that starts a line or a list item, and is left open, stops the edit. A `<!--` after other text is a comment only if it's closed before the next heading or `<!--`, and not inside fenced code.
 - A fence may follow any bullets and numbers, each with spaces or tabs after it. A fence that's four or more columns further in than the opening one closes nothing.
 - Only spaces and tabs indent a line, and a tab goes to the next fourth column. A block of code or a comment is indented as far as its first line.

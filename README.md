@@ -37,8 +37,12 @@ It's one Markdown file, in UTF-8, and its keywords are in English. An entry star
 Each entry needs one of `Variety`, `Mother`, `Sown from` and `Received as`. With a `Mother` and no `Father`, seed has an unknown father, unless it has `Protected flower: yes`. Then:
 
 - A plant stops the edit, since that line may be about its own flowers. Add `Father:` with a name, `self` or `unknown`.
-- So does a packet whose `Father` line is blank, or isn't read because of the marks around its key, as in `- [x] Father: Verde`.
-- Any other packet is self-pollinated, as are the plants sown from it. A misspelled key can't be told from a note, so that includes a packet with `Fathr: Verde`.
+- So does a packet whose `Father` line is blank, or that has a suspect line, such as `- [x] Father: Verde` or `Father (pollen): Verde`.
+- Any other packet is self-pollinated, as are the plants sown from it.
+
+In an entry with a `Mother` and no `Father`, a line of your notes is **suspect** if it has the word `father`, in any case, with a colon somewhere after it. That holds even if it's underlined, and for what you've added to an `Expected ancestry` or `Rewrite packet` line. Comments, fenced code, `>` lines and `~~struck-out text~~` don't count. With a protected flower a suspect line stops the edit, and otherwise it gets a warning. Settle a false alarm, such as `My father said: too mild`, by adding `Father:` with a name, `self` or `unknown`.
+
+The rule's limit is that it needs that word and a colon after it, on one line. A protected packet with `Fathr: Verde`, `Pollen: Verde` or `The father was Verde` is still labeled self-pollinated. So is one that names him only in its heading, under a later heading or inside a reminder's quotation marks.
 
 The command writes the label in brackets and the `Expected ancestry` line, and replaces them when they're out of date. If you've written on that line, all that it said moves to an `Earlier ancestry` line below, which is yours. A `<!-- comment -->` after the shares stays where it is.
 
@@ -111,7 +115,7 @@ The proofs are about runs that accept the notebook. They start from the headings
 | An entry's parents or variety are those in its records, or in the records of the packet that it was sown from. | |
 | Each heading is given its own entry's label. At most one old label was found there, and that's the one that's corrected. | How labels and codes such as `F2` are spelled. Whether a label touches other brackets, and that the saved heading has exactly one. |
 | A label ends in `self-pollinated` exactly when the father is given as `self` or as the mother, or a packet has a protected flower and no father was read. That goes for the packet's plants too. The seed is then one generation after its mother. | |
-| A protected flower with no father is never accepted in a plant's own entry. Nor is it in a packet where a `Father` line was found that's blank, or has marks around its key. | Finding such a line. Some are missed, and the packet is then labeled self-pollinated. See REVIEWS.md. |
+| A protected flower with no father is never accepted in a plant's own entry. Nor is it in a packet where a suspect line was found, or a `Father` line that's blank or has marks around its key. A packet where a suspect line was found is self-pollinated only by its `Father` record. | Finding such lines. |
 | A cross is a sibling cross exactly when the two plants have the same known parents, and is then one generation on. A cross with a plant's own mother or father is a cross back. | Crosses back to an earlier generation, or to another plant of a parent's variety. The numbers in `F1` and `BC2`. |
 | Received seed comes from the founders and crosses that were read in its record, and no other record shares those plants. Only it and the plants sown from it are labeled `received seed`, and they're never labeled `self-pollinated`. | Reading the code and the cross, and refusing a wrong BC number. That it and its descendants get the same codes and shares as if every generation had been recorded. That the `Received as` line is never changed. |
 | Shares are exact and sum to one, including any unknown share. Each parent gives half. An entry is given its own shares, with none left out or repeated. Varieties whose names match have one share between them. | The shares' order, that they're in lowest terms, and the layout of the line around them. |

@@ -58,6 +58,11 @@ fn grow(plantings: [Planting], choices: fn(Int) -> Int) -> Patio {
       }
     }
 
+    // The grower settles a false alarm by giving the father.
+    if seed is :bred(mother, :unstated, :bagged) and planting.notes.may_be_suspect() {
+      seed = :bred(mother, :own, :bagged)
+    }
+
     // Each packet's record and each plant's has imagined parents of its own.
     is_sown = planting.is_sown or model.is_only_for_packets(seed)
     if seed is :received(hybrid, _, _) {

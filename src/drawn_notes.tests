@@ -117,6 +117,15 @@ fn Note.lines(self) -> Text {
 
 pub fn Notes.asides(self) -> Text { @in_heading.map(aside => " {aside.markup}").join("") }
 
+// Whether a line outside any comment, code or quotation may have the word "father".
+pub fn Notes.may_be_suspect(self) -> Bool {
+  (@above_records + @below_records).any(note => match note {
+    :tasting(text) => text.lower_ascii().contains("father")
+    :in_table(decoy) => decoy is :father
+    else => false
+  })
+}
+
 pub fn Notes.bullet(self) -> Text {
   if @is_bulleted { "- " } else { "" }
 }

@@ -374,6 +374,40 @@ fn aside_size(text: [u8]) -> Int? {
   none
 }
 
+// Returns the text of each line that's joined in this one, without what the grower has set aside:
+// fenced code, a quotation, comments and struck-out text.
+pub fn Line.standing_text(self) -> List<Text> {
+  var texts = List<Text>(), is_in_comment = false
+  if block_opened_by(@text.cut('\n').0) is some(:code(_, _)) { return texts }
+
+  lines = @text.split('\n').list()
+  for at, line in lines {
+    rest = if is_in_comment { line.cut_text("-->").1 } else { line }
+    (text, is_open) = without_asides(rest else "", can_open: at + 1 < lines.size)
+    is_in_comment = rest is none or is_open
+    texts.push(if at == 0 and without_list_marks(line).starts_with(">") { "" } else { text })
+  }
+
+  texts
+}
+
+// Puts a space for each comment and struck-out text, and says whether a comment is left open.
+fn without_asides(text: Str, can_open: Bool) -> (Text, Bool) {
+  var kept = "", rest = text
+  while rest.find_in(openers) is some(start) {
+    kept.add(rest[..start])
+    rest = rest[start..]
+    aside = aside_size(rest)
+    if aside is none and can_open and rest.starts_with("<!--") { return (kept, true) }
+
+    size = aside else 1
+    kept.add(if aside is none or rest.starts_with("`") { rest[..size] } else { " " })
+    rest = rest[size..]
+  }
+
+  (kept + rest, false)
+}
+
 // A line such as "Mother: Rosa" or "- **Mother:** Rosa". The key is in lower case.
 pub data Field { bullet: Str, key: Text, value: Str, after_key: Int, value_start: Int }
 

@@ -2,6 +2,8 @@
 import ./markdown { Field, Line }
 import ./problem { Problem }
 import ./received { Hybrid }
+import ./remarks { Varieties }
+import ./suspects
 
 pub table Topic | title: Str {
   variety       | "Variety"
@@ -42,12 +44,14 @@ pub data Entry {
   ending: List<Line>,  // the next heading and the line below it, which may be its underline
   records: List<Record> = [],
   near_misses: List<Record> = [],  // lines that would be records, but for some marks
+  suspects: List<Int> = [],        // the numbers of the lines that may name its missing father
   hybrid: Hybrid? = none,          // what its "Received as" record says
 }
 
 pub data Notebook {
   entries: List<Entry>,
   strays: List<Record>,  // records that belong to no entry, as under a mistyped heading
+  varieties: Varieties,
 }
 
 // Whether the heading, and each record's line and value, are where the entry says that they are.
@@ -83,8 +87,13 @@ pub fn parse(document: Str) -> Notebook {
     }
   }
 
-  Notebook { entries, strays }
+  varieties = Varieties(entries)
+  for edit entry in entries { entry.suspects = suspects.find(entry, varieties) }
+
+  Notebook { entries, strays, varieties }
 }
+
+pub const father_advice = `Add "Father:" with a name, "self" or "unknown"`
 
 // What the grower should hear of, though it needn't stop the edit.
 pub fn Notebook.warnings(self) -> List<Problem> {
@@ -94,9 +103,13 @@ pub fn Notebook.warnings(self) -> List<Problem> {
   }
 
   near_misses = @entries.flat_map(entry => entry.near_misses)
-  unread = @strays.map(stray => stray.only_read("directly under {headings}"))
+  message = "this line may name a father, but isn't read. {father_advice}"
+  var unread = @strays.map(stray => stray.only_read("directly under {headings}"))
     + near_misses.map(missed => missed.only_read(`at the start of a line, or after "- "`))
-  unread.sorted_by(warning => warning.line)
+    + @entries.flat_map(entry => entry.suspects).map(line => Problem { line, message })
+  unread.sort_by(warning => warning.line)
+  unread.dedup_by(warning => warning.line)
+  unread
 }
 
 fn Record.only_read(self, place: Str) -> Problem {

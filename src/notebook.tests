@@ -98,6 +98,17 @@ test "however a protected packet's father is written, he's read or the edit stop
   }
 }
 
+test "a suspect line is warned of only in an entry with a mother and no father" {
+  (records, count) = each(
+    ("Mother: A", 1),
+    ("Mother: A\nFather:", 1),
+    ("Mother: A\nFather: ?", 0),
+    ("Variety: A", 0),
+    ("Sown from: A", 0),
+  )
+  expect parse("# Plant: Rosa\n{records}\nMy father said: hot").warnings().size == count
+}
+
 test "outside an entry, any record but a variety is warned of" {
   topic = each(Topic.all)
   found = parse("# Plant: Rosa\n# Notes\n{topic.title}: yes")

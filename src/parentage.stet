@@ -3,7 +3,7 @@
 import unicode
 import ./ancestry { Source, variety_key }
 import ./markdown
-import ./notebook { Entry, Record, Subject, Topic }
+import ./notebook { Entry, Record, Subject, Topic, father_advice }
 import ./pedigree { Origin, Pedigree }
 import ./problem { Problem }
 import ./received
@@ -58,6 +58,7 @@ spec fn is_recorded_selfed(seed: Entry) -> Bool {
 
 spec fn is_father_in_doubt(entry: Entry) -> Bool {
   has_father_line = entry.record(:father) is not none
+    or not entry.suspects.is_empty()
     or any missed in entry.near_misses { missed.topic is :father }
   says(entry, :protected, "yes")
     and entry.stated(:father) is none
@@ -185,9 +186,18 @@ pub fn trace_family(entries: [Entry]) -> Pedigree {
     }
   }
 
-  // A protected flower with no father stops the edit, except in a packet with no "Father" line.
+  // A protected flower with no father stops the edit, except in a packet with no sign of one.
   claim if succeeds {
     every entry in entries { not is_father_in_doubt(entry) }
+  }
+
+  // A packet with a suspect line is self-pollinated only by its "Father" record.
+  claim if succeeds {
+    every position, entry in entries {
+      if entry.subject is :packet and result.origins[position] is :selfed(_) {
+        entry.suspects.is_empty() or entry.stated(:father) is not none
+      }
+    }
   }
 
   // No variety's share is split between two spellings.
@@ -391,13 +401,12 @@ fn refuse_doubtful_selfing(entry: Entry) {
   if not was_protected(entry) or entry.stated(:father) is not none { return }
 
   lack = "{entry.name} has a protected flower, but no father"
-  advice = `Add "Father:" with a name, "self" or "unknown"`
   unread = entry.record(:father) else entry.near_misses.first_where(miss => miss.topic is :father)
-  if unread is some(father) {
-    fail flower.problem("{lack} is read on line {father.line.number}. {advice} in its place")
+  if (unread?.line.number else entry.suspects.first()) is some(line) {
+    fail flower.problem("{lack} is read on line {line}. {father_advice} in its place")
   }
 
-  if entry.subject is :plant { fail flower.problem("{lack}. {advice}") }
+  if entry.subject is :plant { fail flower.problem("{lack}. {father_advice}") }
 }
 
 // A variety, a packet or a received cross settles an origin, so any other record would be ignored.

@@ -181,6 +181,20 @@ test "a protected packet is self-pollinated, beside a line that isn't its own un
     == :selfed(0)
 }
 
+test "a suspect line counts anywhere in its own entry, and not in the next heading" {
+  packet = "Sown from: A\n# Packet: A\nMother: Güera\nProtected flower: yes"
+  suspect = each(
+    "- ### Father: Fuego",
+    "> Hot <!-- or\nmild --> Father: Fuego",
+    "Hot <!-- Father: Fuego",
+    "<!-- so --> the father: Fuego <!-- or\nnot -->",
+  )
+  expect refusal("{packet}\n{suspect}").starts_with("9: A has a protected flower, but no father")
+
+  other = each("# My father: tips", "\nTips\n---\nMy father: hot", "~~~\nMy father: hot\n~~~")
+  expect origin_of("{packet}\n{other}") == :selfed(0)
+}
+
 test "a mistake in a received cross is reported at its line, with what to change" {
   expect refusal("Hot.\n- **received AS:** F2 of A x B x C")
     == `7: "Received as:" has more than two sides in a cross. Add parentheses, as in "(A x B) x C"`

@@ -33,7 +33,7 @@ pub fn run(document: Str) -> Outcome {
   // No edit takes away anything but an old label or old shares, though a remark may move.
   claim if succeeds {
     notebook.parse(document) returns book and every change in result.edits {
-      keeps_notes(change, document, Varieties(book.entries))
+      keeps_notes(change, document, book.varieties)
         or any entry in book.entries { moves_remark(change, entry, document) }
     }
   }
@@ -66,7 +66,7 @@ pub fn run(document: Str) -> Outcome {
 
   book = notebook.parse(document)
   fresh = captions.for_entries(book.entries)
-  varieties = Varieties(book.entries)
+  varieties = book.varieties
   newline = markdown.line_ending(document)
 
   var edits = List<Edit>(), changes = List<Change>(), rewrites = List<Rewrite>()

@@ -76,7 +76,6 @@ fn tick_off(document: Str, done: [Text]) -> Ticked {
   refuse_wrong_names(done, book.entries)
 
   keys = Set.of(done.map(name => given_key(name)))
-  varieties = Varieties(book.entries)
   var edits = List<Edit>(), packets = List<Text>()
   for position, entry in book.entries {
     invariant every change in edits {
@@ -95,7 +94,7 @@ fn tick_off(document: Str, done: [Text]) -> Ticked {
 
     if entry.subject is :plant or not keys.has(unicode.name_key(entry.name)) { continue }
     reminder = entry.record(:reminder) else continue
-    if is_holding_notes(entry, reminder) or has_own_words(entry, reminder, varieties) {
+    if is_holding_notes(entry, reminder) or has_own_words(entry, reminder, book.varieties) {
       edits.push(rekeying(entry, reminder))
     } else {
       edits.push(reminder.line.deletion(document))
