@@ -822,3 +822,66 @@ test "such a note is only warned of with no protected flower, and some don't cou
     expect run_command("patio.md") == CommandResult { stdout, stderr }
   })
 }
+
+test "stars, underscores and unseen characters don't garble or split a variety" with scenarios {
+  entries = """
+    ## Plant: Monte
+    - Variety: *Capsicum annuum* var. glabriusculum
+
+    ## Plant: Pi
+    - Variety: PI_159236 (_C. chinense_)
+
+    ## Packet: A
+    - Received as: F2 of **Poblano** Largo x Poblano Largo
+
+    ## Plant: Nuevo
+    - Variety: Poblano\u{200B}
+
+    ## Plant: Rosa
+    - Mother: Ancho
+    - Father: Verde
+
+    ## Packet: B
+    - Mother: Rosa
+    - Father: Nuevo
+
+    """
+  stdout = """
+    plant Monte: founder; all Capsicum annuum var. glabriusculum
+    plant Pi: founder; all PI_159236 (C. chinense)
+    packet A: F2 received seed; all Poblano Largo
+    plant Nuevo: founder; all Poblano
+    plant Rosa: F1 first cross; 1/2 Poblano, 1/2 Serrano
+    packet B: BC1 cross back to a parent; 3/4 Poblano, 1/4 Serrano
+    Updated 6 entries.
+
+    """
+  check_first_and_second_run(labeled_founders + entries, stdout)
+}
+
+test "garbled shares are replaced, and their packet isn't listed" with scenarios {
+  document = """
+    ## Plant: Monte [founder]
+    - Variety: *Capsicum annuum* var. glabriusculum
+    - Expected ancestry: all Capsicum annuum* var. glabriusculum
+
+    ## Packet: A [S1 self-pollinated]
+    - Mother: Monte
+    - Father: self
+    - Expected ancestry: all Capsicum annuum* var. glabriusculum
+
+    """
+  stdout = """
+    plant Monte: founder; all Capsicum annuum var. glabriusculum
+      was: founder; all Capsicum annuum* var. glabriusculum
+    packet A: S1 self-pollinated; all Capsicum annuum var. glabriusculum
+      was: S1 self-pollinated; all Capsicum annuum* var. glabriusculum
+    Updated 2 entries.
+
+    """
+  with_notebook(() => {
+    write_file("patio.md", document)
+    expect run_command("patio.md") == CommandResult { stdout }
+    expect saved_text() == document.replace("all Capsicum annuum*", "all Capsicum annuum")
+  })
+}
