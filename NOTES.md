@@ -30,6 +30,8 @@ The ticket for `--done` has a named packet's line deleted, and the packet taken 
 - Brackets inside a pair of my own, as in `[sister of Rosa [F1 first cross]]`, are part of my note, and never a label. A lone `[` or `]` isn't a pair, so a label may touch one.
 - No plant can be named `self`, `unknown` or `?`. As a father or a variety, `?` means unknown.
 - Varieties match in any case, with or without accents, however their words are spaced, and are shown as first spelled. Changing one's capitals or accents lists no packets.
+- A run of stars and underscores is kept or left out of a variety's name as a whole, so `PI__1` keeps both. One that stood alone takes a space with it. Characters that can't be seen are Unicode's default ignorable ones and control characters, and a name is shown with those that it was first spelled with.
+- A packet is listed when two of its shares become one, as `1/2 Poblano Largo, 1/2 Poblano** Largo` do. It isn't when marks in a name only reorder tied shares.
 - Shares go from the largest down, with ties by name, and the unknown share last. A whole share is written `all`.
 - Old shares are dropped only if they sum to one, and each is followed by just a name. That's one word, a variety in the notebook, or a former variety: plain words that follow `all` on one line, name a share on another, and don't begin with a present variety. A name among the shares of an entry with its own `Received as` line counts as one that follows `all`.
 - A cross that's neither between siblings nor back to a parent is `F1 first cross`, even between cousins, two plants of one variety, or a BC1 and the other founder of its line.

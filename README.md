@@ -34,6 +34,8 @@ It's one Markdown file, in UTF-8, and its keywords are in English. An entry star
 | `Sown from: 25-A` | The plant has that packet's parents. |
 | `Received as: F3 of Poblano x Habanero` | Hybrid seed that you bought or swapped. See [Received seed](#received-seed). |
 
+In `Variety` and `Received as`, stars and underscores aren't part of a name, unless they're between two letters or digits, as in `PI_159236`. So `**Poblano** Largo` is Poblano Largo. Varieties also match despite characters that can't be seen, such as a zero-width space. Old shares that differ only in these ways are replaced, and list no packet.
+
 Each entry needs one of `Variety`, `Mother`, `Sown from` and `Received as`. With a `Mother` and no `Father`, seed has an unknown father, unless it has `Protected flower: yes`. Then:
 
 - A plant stops the edit, since that line may be about its own flowers. Add `Father:` with a name, `self` or `unknown`.
@@ -105,7 +107,7 @@ Any other code or form stops the edit, as does a BC number that isn't the cross'
 The proofs are about runs that accept the notebook. They start from the headings and records that were found in it, and end at the text that's handed over to be saved. So these jobs are only tested, for every rule below:
 
 - **Reading the Markdown:** finding the headings, labels and records, telling them from notes, code and comments, and deciding which entry a record belongs to. A record that's missed counts as one that you never wrote.
-- **Matching names** of plants, packets and varieties.
+- **Matching names** of plants, packets and varieties, and leaving the marks out of a variety's.
 - **Finding the notes that are indented under a line.** Only one step of that, counting them by their indents, is proved.
 - **Reading back what was saved:** that the next run finds the label, the shares and the reminder, and changes nothing.
 - **The report:** that it shows what the run worked out, and all that a dry run shows.
@@ -121,7 +123,7 @@ The proofs are about runs that accept the notebook. They start from the headings
 | Shares are exact and sum to one, including any unknown share. Each parent gives half. An entry is given its own shares, with none left out or repeated. Varieties whose names match have one share between them. | The shares' order, that they're in lowest terms, and the layout of the line around them. |
 | A new line goes after the notes that were found under a record. | That those are all its notes, and that the line keeps out of code and comments. The line's bullet, and that a reminder follows the shares and not another record. |
 | Nothing is taken out of the notebook but ticked-off reminders, and text that reads as a label or as only shares. All else stays, in order, except that a remark on the shares moves past the notes under that line. | Which text reads that way. A note of yours that does is replaced. That only the entry's own label and shares are taken out, and that nothing else is added. |
-| A packet is put on the list if it has a reminder that isn't ticked off. It's also put there, and has a reminder, if its old and new wording differ by more than capitals and accents. | That the wording that's compared has both the label and the shares. That no other packet is listed. |
+| A packet is put on the list if it has a reminder that isn't ticked off. It's also put there, and has a reminder, if its old and new wording differ by more than capitals and accents, unless it has the same label and shares that were found to differ only in marks. | That the wording that's compared has both the label and the shares. Finding that shares differ only in stars, underscores or unseen characters. That no other packet is listed. |
 | `--done` edits the reminder of each packet that you name, and no other line, and then makes an ordinary run. Without `--done`, nothing is ticked off. | That those packets leave the list, that the other records read as before, and that no blank line is left. |
 | A reminder is deleted only if no note was found under it, it has no comment, and it's blank or begins and ends with the command's words. Otherwise it keeps all that follows `Rewrite packet`. | Telling your words from the command's inside the quotation marks. That no note becomes a heading, and that the command's own lines are deleted. |
 | With `--dry-run`, nothing is saved. Without it, the relabeled notebook is handed over to be saved, or the run fails. Nothing is saved if a mistake is found, or if you give a name that no packet has. | That a crash, a power cut or a failing disk leaves the old notebook or the new one, and that two runs can overlap. |

@@ -1,7 +1,7 @@
 // Turns what the grower recorded into a pedigree, with one origin for each entry. After those come
 // the plants that are imagined for received seed.
 import unicode
-import ./ancestry { Source, variety_key }
+import ./ancestry { Source, as_seen, variety_key, variety_name }
 import ./markdown
 import ./notebook { Entry, Record, Subject, Topic, father_advice }
 import ./pedigree { Origin, Pedigree }
@@ -87,10 +87,10 @@ spec fn is_recorded_in(origin: Origin, position: Int, entries: [Entry]) -> Bool 
 }
 
 spec fn is_source_of(source: Source, written: Str) -> Bool {
-  is_unknown = written == "?" or written.equals_no_case_ascii("unknown")
+  is_unknown = as_seen(written) == "?" or as_seen(written).equals_no_case_ascii("unknown")
   match source {
     :unknown => is_unknown
-    :variety(name) => not is_unknown and variety_key(name) == variety_key(written)
+    :variety(name) => not is_unknown and variety_key(name) == variety_key(variety_name(written))
   }
 }
 
@@ -291,7 +291,10 @@ fn Index.new(entries: [Entry]) -> Index {
     }
 
     positions[key] = position
-    for name in entry.varieties() { _ = first_spellings.get_or_insert(variety_key(name), name) }
+    for written in entry.varieties() {
+      name = variety_name(written)
+      _ = first_spellings.get_or_insert(variety_key(name), name)
+    }
 
     first_imagined.push(family_size)
     if entry.hybrid is some(hybrid) { family_size += hybrid.plants.size }
@@ -374,7 +377,7 @@ fn Index.recorded_origin(self, position: Size) -> Origin {
   entry = @entries[position]
   if entry.stated(:variety) is some(variety) {
     refuse_other_records(entry, variety)
-    if markdown.has_comment_mark(variety.field.value) {
+    if markdown.has_comment_mark(variety_name(variety.field.value)) {
       fail variety.problem(`a variety's name can't have "<!--" or "-->" in it`)
     }
 
@@ -422,8 +425,8 @@ fn refuse_other_records(entry: Entry, deciding: Record) {
 }
 
 fn Index.source(self, variety: Str) -> Source {
-  if means_unknown(variety) { return :unknown }
-  :variety(@first_spellings[variety_key(variety)])
+  if means_unknown(as_seen(variety)) { return :unknown }
+  :variety(@first_spellings[variety_key(variety_name(variety))])
 }
 
 fn Index.father(self, entry: Entry) -> Father {

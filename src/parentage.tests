@@ -149,6 +149,15 @@ test "a variety can't end a comment, since its name is copied to other lines" {
     == `6: a variety's name can't have "<!--" or "-->" in it`
 }
 
+test "leaving out a variety's stars doesn't make a comment's mark" {
+  record = each("Variety: A -*-> B", "Received as: F1 of A <_!-- B")
+  expect refusal(record).contains(`"<!--" or "-->" in`)
+}
+
+test "a variety is unknown despite a character that can't be seen" {
+  expect origin_of("Variety: {each("**unknown**", "? ")}\u{200B}") == :founder(:unknown)
+}
+
 test "an entry whose records are all commented out is refused" {
   expect refusal("Hot <!-- or not\nMother: Fuego\nTaste -->")
     == `5: Rosa needs a "Mother:" line, or "Variety:" if it's a founder`

@@ -1,4 +1,5 @@
 // Reads the record of hybrid seed that was bought or swapped, such as "F3 of Poblano x Habanero".
+import ./ancestry { variety_name }
 import ./markdown { Span }
 
 const max_generation = 99
@@ -128,6 +129,6 @@ fn Reader.founder(edit self) -> Size {
 
   last = @words[@at - 1]
   name = @text[start..last.start + last.text.size]
-  if markdown.has_comment_mark(name) { fail Mistake.comment_mark }
+  if markdown.has_comment_mark(variety_name(name)) { fail Mistake.comment_mark }
   @add(:founder(name))
 }

@@ -60,7 +60,7 @@ pub fn run(document: Str) -> Outcome {
     notebook.parse(document) returns book
       and captions.for_entries(book.entries) returns own
       and every position, entry in book.entries {
-        is_listed_if_due(entry, own[position], result.rewrites, result.edits)
+        is_listed_if_due(entry, own[position], book.varieties, result.rewrites, result.edits)
       }
   }
 
@@ -78,7 +78,7 @@ pub fn run(document: Str) -> Outcome {
 
     invariant every done in 0..position { write_caption(edits, book.entries[done], fresh[done]) }
     invariant every done in 0..position {
-      is_listed_if_due(book.entries[done], fresh[done], rewrites, edits)
+      is_listed_if_due(book.entries[done], fresh[done], varieties, rewrites, edits)
     }
 
     refuse_unclear_label(entry)
@@ -95,7 +95,9 @@ pub fn run(document: Str) -> Outcome {
     if entry.subject is :packet {
       if entry.record(:reminder) is not none {
         rewrites.push(Rewrite { packet: entry.name, caption: after })
-      } else if before is some(outdated) and is_worth_rewriting(outdated, after) {
+      } else if before is some(outdated)
+          and is_worth_rewriting(outdated, after)
+          and not has_only_new_marks(entry, fresh[position], varieties) {
         rewrites.push(Rewrite { packet: entry.name, caption: after })
         edits.push(reminder_edit(entry, outdated, newline))
       }
@@ -178,7 +180,13 @@ spec fn writes_shares(change: Edit, entry: Entry, shares: Str) -> Bool {
     }
 }
 
-spec fn is_listed_if_due(entry: Entry, own: Caption, rewrites: [Rewrite], edits: [Edit]) -> Bool {
+spec fn is_listed_if_due(
+  entry: Entry,
+  own: Caption,
+  varieties: Varieties,
+  rewrites: [Rewrite],
+  edits: [Edit],
+) -> Bool {
   if entry.subject is :plant { return true }
 
   now = caption([own.label, own.shares])
@@ -187,6 +195,7 @@ spec fn is_listed_if_due(entry: Entry, own: Caption, rewrites: [Rewrite], edits:
 
   before = written_caption(entry) else return true
   text_search.fold(before) == text_search.fold(now)
+    or has_only_new_marks(entry, own, varieties)
     or (is_listed and any change in edits { writes_reminder(change, entry, before) })
 }
 
@@ -203,6 +212,13 @@ fn caption(parts: [Str]) -> Text { parts.join("; ") }
 // A change to a variety's capitals or accents isn't worth a new packet.
 fn is_worth_rewriting(before: Str, after: Str) -> Bool {
   text_search.fold(before) != text_search.fold(after)
+}
+
+// Nor is a change to its stars, underscores or unseen characters.
+fn has_only_new_marks(entry: Entry, own: Caption, varieties: Varieties) -> Bool {
+  find_label(entry.heading)?.text == own.label
+    and entry.stated(:ancestry) is some(record)
+    and varieties.differ_only_in_marks(record.field.value, own.shares)
 }
 
 fn written_caption(entry: Entry) -> Text? {

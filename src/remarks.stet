@@ -3,7 +3,7 @@
 import big { Nat }
 import system
 import unicode
-import ./ancestry { variety_key }
+import ./ancestry { as_seen, variety_key }
 import ./notebook { Entry }
 
 // The keys of the names that an earlier run may have written, and the most commas in any of them.
@@ -74,22 +74,44 @@ pub fn Varieties.has_only_past_shares(self, line: Str) -> Bool {
   names.all(name => is_plain(name) or @names.has(variety_key(name)))
 }
 
-// Returns the text after each fraction, if they sum to one. The last runs to the end of the line.
+// Whether two lines give the same shares, and differ by stars, underscores or unseen characters in
+// their names. Those may have put tied shares in another order.
+pub fn Varieties.differ_only_in_marks(self, one: Str, other: Str) -> Bool {
+  (as_seen(one) != one or as_seen(other) != other)
+    and @sorted_shares(one) is some(shares)
+    and @sorted_shares(other) == shares
+}
+
+fn Varieties.sorted_shares(self, line: Str) -> List<Text>? {
+  shares = try @shares_in(line)
+  shares.map(share => "{share.amount} {variety_key(share.name)}").sorted()
+}
+
 fn Varieties.names_in(self, line: Str) -> List<Str>? {
-  if line.strip_prefix("all ") is some(name) { return [name] }
+  shares = try @shares_in(line)
+  shares.map(share => share.name)
+}
+
+data WrittenShare { amount: Str, name: Str }
+
+// Returns each fraction and the text after it, if they sum to one. The last runs to the line's end.
+fn Varieties.shares_in(self, line: Str) -> List<WrittenShare>? {
+  if line.strip_prefix("all ") is some(name) { return [WrittenShare { amount: "all", name }] }
 
   // The sum so far is count / 2^halvings.
-  var names = List<Str>(), rest = line, count = Nat.zero(), halvings = 0
+  var shares = List<WrittenShare>(), rest = line, count = Nat.zero(), halvings = 0
   loop {
-    (fraction, some(after)) = rest.cut(' ') else return none
-    (numerator, exponent) = try read_fraction(fraction)
+    (amount, some(after)) = rest.cut(' ') else return none
+    (numerator, exponent) = try read_fraction(amount)
     common = max(halvings, exponent)
     count = count.shl(common - halvings).add(numerator.shl(common - exponent))
     halvings = common
-    if count.trailing_zeros() == halvings and count.count_ones() == 1 { return names + [after] }
+    if count.trailing_zeros() == halvings and count.count_ones() == 1 {
+      return shares + [WrittenShare { amount, name: after }]
+    }
 
     end = try @comma_after_name(after)
-    names.push(after[..end])
+    shares.push(WrittenShare { amount, name: after[..end] })
     rest = after[end + ", ".size..]
   }
 }
