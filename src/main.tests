@@ -885,3 +885,57 @@ test "garbled shares are replaced, and their packet isn't listed" with scenarios
     expect saved_text() == document.replace("all Capsicum annuum*", "all Capsicum annuum")
   })
 }
+
+test "within one variety, the BC number goes up only for the very same parent" with scenarios {
+  entries = """
+    ## Plant: Rosa
+    - Mother: Ancho
+    - Father: self
+
+    ## Plant: Luz
+    - Mother: Rosa
+    - Father: Ancho
+
+    ## Packet: A
+    - Mother: Luz
+    - Father: Rosa
+
+    ## Packet: B
+    - Mother: Luz
+    - Father: Ancho
+
+    ## Plant: Sol
+    - Sown from: A
+
+    ## Packet: C
+    - Mother: Sol
+    - Father: self
+
+    ## Plant: Mar
+    - Mother: Ancho
+    - Father: Verde
+
+    ## Plant: Nube
+    - Mother: Mar
+    - Father: Ancho
+
+    ## Packet: D
+    - Mother: Nube
+    - Father: Rosa
+
+    """
+  stdout = """
+    plant Rosa: S1 self-pollinated; all Poblano
+    plant Luz: BC1 cross back to a parent; all Poblano
+    packet A: BC1 cross back to a parent; all Poblano
+    packet B: BC2 cross back to a parent; all Poblano
+    plant Sol: BC1 cross back to a parent; all Poblano
+    packet C: BC1F2 self-pollinated; all Poblano
+    plant Mar: F1 first cross; 1/2 Poblano, 1/2 Serrano
+    plant Nube: BC1 cross back to a parent; 3/4 Poblano, 1/4 Serrano
+    packet D: BC2 cross back to a parent; 7/8 Poblano, 1/8 Serrano
+    Updated 9 entries.
+
+    """
+  check_first_and_second_run(labeled_founders + entries, stdout)
+}
