@@ -227,6 +227,15 @@ test "every cross matches the model's, in a line of crosses back and sibling cro
   check_every_cross(Patio.of(seeds))
 }
 
+test "every cross matches the model's, in a line of plants that are all of one variety" {
+  var seeds: List<Seed> = [:bought(:poblano), :bought(:poblano)]
+  for mate in [each(0..2), each(0..3), each(0..4)] {
+    seeds.push(:bred(u8(seeds.size - 1), :of(u8(mate)), :unstated))
+  }
+
+  check_every_cross(Patio.of(seeds))
+}
+
 test "every cross matches the model's, among two records of one hybrid and their descendants" (
   hybrid: Hybrid,
 ) {

@@ -100,8 +100,12 @@ fn pure_variety(seeds: [Seed], plant: Int) -> Variety? {
   Variety.all.first_where(variety => variety != :unknown and share(seeds, plant, variety) == whole)
 }
 
-fn are_alike(seeds: [Seed], a: Int, b: Int) -> Bool {
-  a == b or (pure_variety(seeds, a) is some(variety) and pure_variety(seeds, b) == variety)
+// A plant of one variety goes back only to the very same parent. For a mixed plant, another of that
+// parent's variety counts too.
+fn counts_as(seeds: [Seed], plant: Int, parent: Int, mate: Int) -> Bool {
+  if parent == mate { return true }
+  if pure_variety(seeds, plant) is not none { return false }
+  pure_variety(seeds, parent) is some(variety) and pure_variety(seeds, mate) == variety
 }
 
 // Whether a plant is self-pollinated, or comes of two plants with the same parents.
@@ -115,8 +119,7 @@ fn is_inbred(seeds: [Seed], plant: Int) -> Bool {
 // for one. Unlike the program, this looks up the father's side too.
 fn is_cross_back(seeds: [Seed], plant: Int, mate: Int) -> Bool {
   parents(seeds[plant]).any(parent => {
-    parent == mate
-      or (are_alike(seeds, parent, mate) and pure_variety(seeds, plant) is none)
+    counts_as(seeds, plant, parent, mate)
       or (is_inbred(seeds, plant) and is_cross_back(seeds, parent, mate))
   })
 }
@@ -138,7 +141,8 @@ fn cross_back(seeds: [Seed], start: Int) -> CrossBack? {
 
 fn times_back(seeds: [Seed], cross: CrossBack) -> Int {
   earlier = cross_back(seeds, line_start(seeds, cross.child).0) else return 1
-  if are_alike(seeds, earlier.parent, cross.parent) { times_back(seeds, earlier) + 1 } else { 1 }
+  is_again = counts_as(seeds, cross.child, earlier.parent, cross.parent)
+  if is_again { times_back(seeds, earlier) + 1 } else { 1 }
 }
 
 pub fn label_text(seeds: [Seed], plant: Int) -> Text {
