@@ -35,7 +35,7 @@ The ticket for `--done` has a named packet's line deleted, and the packet taken 
 - Shares go from the largest down, with ties by name, and the unknown share last. A whole share is written `all`.
 - Old shares are dropped only if they sum to one, and each is followed by just a name. That's one word, a variety in the notebook, or a former variety: plain words that follow `all` on one line, name a share on another, and don't begin with a present variety. A name among the shares of an entry with its own `Received as` line counts as one that follows `all`.
 - A cross that's neither between siblings nor back to a parent is `F1 first cross`, even between cousins, two plants of one variety, or a BC1 and the other founder of its line.
-- In a cross back, any plant that's wholly of a parent's variety stands in for that parent, unless the plant that it's crossed with is itself of one variety.
+- In a cross back, any plant that's wholly of a parent's variety stands in for that parent, unless the plant that it's crossed with is itself of one variety. That goes for the BC number too.
 - `Father: unknown` holds even for a protected flower. An unknown mother needs her own entry, with `Variety: unknown`.
 - A blank record counts as missing, except for a protected packet's `Father`. A record that's given twice stops the edit, as does a name with no entry, or another record of the seed beside `Variety`, `Sown from` or `Received as`. Only the first mistake that's found is reported.
 - In `Received as`, a word ends at a space, a parenthesis or `×`. So `(A x B)x C` is a cross, and `Habanero (x)` and `Pepper (type X)` stop the edit. Stars, underscores and comments around a word aren't part of it.

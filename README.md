@@ -64,7 +64,7 @@ A new `Expected ancestry` line follows the entry's last record, and an `Earlier 
 | `founder` | An entry with a `Variety`. |
 | `F1 first cross` | A cross of two plants that isn't one of those below. |
 | `F2 self-pollinated` | The next generation from one plant: F2, F3 and so on. After a cross back they're BC1F2, BC1F3, and after a founder or an unknown father S1, S2. |
-| `BC1 cross back to a parent` | A plant crossed with its parent, or with a parent of an earlier generation of the same cross. Going back to that parent again gives BC2. |
+| `BC1 cross back to a parent` | A plant crossed with its parent, or with a parent of an earlier generation of the same cross. Going back to that parent again gives BC2. For a mixed plant, another of that parent's variety counts too. |
 | `F2 sibling cross` | The next generation from two plants with the same parents. |
 | `F3 received seed` | An entry with `Received as`, or a plant sown from one. |
 | `unknown father` | Half of the ancestry is the mother's, and half is unknown. |

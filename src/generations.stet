@@ -122,7 +122,7 @@ fn Elders.generation_after(self, parent: Size, kind: Kind) -> Label {
 
 fn Elders.backcross(self, plant: Size, parent: Size) -> Label {
   earlier = match @labels[plant].start {
-    :backcross(times, last) if last == parent or @are_one_variety(last, parent) => times
+    :backcross(times, last) if @counts_as(plant, last, parent) => times
     else => 0
   }
 
@@ -141,12 +141,15 @@ fn Elders.are_siblings(self, a: Size, b: Size) -> Bool {
   }
 }
 
-// Whether `mate` is a parent of `plant`, or of an earlier generation of the same cross. A parent
-// seldom lives that long, so another plant of its variety may stand in for it.
+// Whether `mate` is a parent of `plant`, or of an earlier generation of the same cross.
 fn Elders.goes_back_to(self, plant: Size, mate: Size) -> Bool {
-  is_mixed = @ancestries[plant].pure_variety() is none
-  @parents_in_line(plant)
-    .any(parent => parent == mate or (is_mixed and @are_one_variety(parent, mate)))
+  @parents_in_line(plant).any(parent => @counts_as(plant, parent, mate))
+}
+
+// Whether crossing `plant` with `mate` goes back to `parent`. A parent seldom lives that long, so
+// for a mixed plant, another of the parent's variety may stand in for it.
+fn Elders.counts_as(self, plant: Size, parent: Size, mate: Size) -> Bool {
+  parent == mate or (@ancestries[plant].pure_variety() is none and @are_one_variety(parent, mate))
 }
 
 // The parents of each generation, from the plant's back to the one that its label counts from.
