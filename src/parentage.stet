@@ -374,6 +374,8 @@ fn Index.recorded_origin(self, position: Size) -> Origin {
     is_recorded_in(result, position, @entries)
   }
 
+  claim if succeeds { not is_father_in_doubt(@entries[position]) }
+
   entry = @entries[position]
   if entry.stated(:variety) is some(variety) {
     refuse_other_records(entry, variety)
@@ -400,6 +402,8 @@ fn Index.recorded_origin(self, position: Size) -> Origin {
 // A protected flower stands in for a father only in a packet that shows no sign of having one. In
 // a plant's entry, it may be a note about that plant's own flowers.
 fn refuse_doubtful_selfing(entry: Entry) {
+  claim if succeeds { not is_father_in_doubt(entry) }
+
   flower = entry.stated(:protected) else return
   if not was_protected(entry) or entry.stated(:father) is not none { return }
 
