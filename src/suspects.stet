@@ -11,7 +11,8 @@ pub fn find(entry: Entry, varieties: Varieties) -> List<Int> {
 
   var found = List<Int>()
   for line in entry.body {
-    if is_note(line, entry, varieties) { found.append(suspects_in(line)) }
+    numbers = suspects_in(line)
+    if not numbers.is_empty() and is_note(line, entry, varieties) { found.append(numbers) }
   }
 
   // A line that's underlined or in a list may not have been meant as a heading.
@@ -32,7 +33,7 @@ fn is_note(line: Line, entry: Entry, varieties: Varieties) -> Bool {
 
 fn suspects_in(line: Line) -> List<Int> {
   var found = List<Int>()
-  if not line.text.has(':') { return found }
+  if not line.text.lower_ascii().contains("father") { return found }
 
   own_words = without_quoted_father(line.text)
   for at, text in (Line { ..line, text: own_words }).standing_text() {

@@ -54,3 +54,13 @@ timeout 30 "$PROGRAM" wide.md > out
 grep -q '^packet Swap: F99 received seed; 1/262144 Chile 0 rojo, 1/262144 Chile 1 rojo, ' out
 timeout 30 "$PROGRAM" wide.md > out
 grep -qx 'Every label in the notebook is up to date.' out
+
+# Underlined notes under one bullet, and suspect lines, are each looked at just once.
+awk 'BEGIN {
+  print "# Plant: Ancho\nVariety: *Poblano* Largo\n# Packet: A\n- Mother: Ancho"
+  for (n = 0; n < 100000; n++) print "  my father said: hot <!-- or\nmild -->\n  ---"
+  print "- Rewrite packet:"
+}' > notes.md
+timeout 30 "$PROGRAM" --done A notes.md > out 2> warnings
+grep -qx 'packet A: unknown father; 1/2 Poblano Largo, 1/2 unknown' out
+test "$(grep -c 'may name a father' warnings)" = 100000
