@@ -1,9 +1,8 @@
 # Notes
 
 ## Open questions
-The ticket for `--done` has a named packet's line deleted, and the packet taken off the list. In two cases that would break a rule below, so the rule is kept. Is this what you want?
-- **The packet's label or shares change in that same run** (rule 5). What I rewrote is already out of date. So its old line is ticked off, and it gets a new one and stays on the list, just as if I had deleted the line by hand.
-- **I've written on the line, or a note depends on it** (rules 6 and 8). The packet is ticked off, but the line stays, with `Earlier reminder` in place of `Rewrite packet`.
+- **Should underlined text be a heading if it's two or three columns in, directly below a record with no bullet?** In Markdown it is. Here it's a note, since an indented note stays under its line (rule 8). With a blank line above it, it's a heading.
+- **Should an escaped underscore stay in a variety's name?** Some editors save `PI_159236` as `PI\_159236`. That underscore isn't between two letters or digits, so the name is `PI\159236`, which is another variety.
 
 ## Rules that always hold
 1. A plant's or a packet's shares are exact fractions that sum to one, including any unknown share. Each parent gives half.
@@ -40,8 +39,8 @@ The ticket for `--done` has a named packet's line deleted, and the packet taken 
 - A blank record counts as missing, except for a protected packet's `Father`. A record that's given twice stops the edit, as does a name with no entry, or another record of the seed beside `Variety`, `Sown from` or `Received as`. Only the first mistake that's found is reported.
 - In `Received as`, a word ends at a space, a parenthesis or `×`. So `(A x B)x C` is a cross, and `Habanero (x)` and `Pepper (type X)` stop the edit. Stars, underscores and comments around a word aren't part of it.
 - A name alone is a cross inside parentheses too, as in `(Mitla) x Poblano`, and so is `unknown` or `?` alone. Parentheses around the whole cross, or doubled ones, stop the edit. A name's own don't count toward the 20 levels. A code's numbers have no leading zeros.
-- A record outside any entry gets a warning, unless it's a `Variety`. So does a notebook with no entries, and a record that isn't read because of the marks around its key, such as a number, a checkbox or a bullet other than `-`, `*` and `+`. None of these stops the edit, unless such marks leave a protected flower with no father.
-- For a suspect line, a word is a run of letters, so `father's` and `_father_` count. So does the word in a table or in `code` within a line. A `>` after a bullet starts a `>` line too. A line gets one warning at most.
+- A record outside any entry gets a warning, unless it's a `Variety`. So does a notebook with no entries, and a record that isn't read because of the marks around its key, such as a number, a checkbox or a bullet other than `-`, `*` and `+`. None of these stops the edit, unless the line is suspect and the flower was protected.
+- For a suspect line, a word is a run of letters, so `father's` and `_father_` count. So does the word in a table or in `code` within a line. A `>` after a bullet starts a `>` line too. A blank `Father:` doesn't settle a false alarm. A line gets one warning at most.
 - Lines that start with `>`, fenced code and comments aren't read. A fence or a comment that starts a line or a list item, and is left open, stops the edit. A `<!--` after other text is a comment only if it's closed before the next heading or `<!--`, and not inside fenced code.
 - A fence may follow any bullets and numbers, each with spaces or tabs after it. A fence that's four or more columns further in than the opening one closes nothing.
 - Only spaces and tabs indent a line, and a tab goes to the next fourth column. A block of code or a comment is indented as far as its first line.

@@ -132,4 +132,4 @@ Checked on every run: that the edits don't overlap, that a label has a code just
 
 Also only tested: that a sound notebook is accepted, the warnings, the messages and the exit codes.
 
-The tests in src/drawn.tests draw whole notebooks, with every kind of record and with notes that look like the command's own writing. They compare the text, before and after a correction, and the list of packets with those of a slow model in src/model.tests, which breeds every generation of received seed. They also correct and tick off packets over several runs.
+The tests in src/drawn.tests draw whole notebooks, with every kind of record and with notes that look like the command's own writing. They compare the text, before and after a correction, and the list of packets with those of a slow model in src/model.tests, which breeds every generation of received seed. They also correct and tick off packets over several runs. The files beside it draw blocks of code, headings, suspect lines and ways to mark up a variety's name.
