@@ -1,9 +1,5 @@
 # Notes
 
-## Open questions
-- **Should underlined text be a heading if it's two or three columns in, directly below a record with no bullet?** In Markdown it is. Here it's a note, since an indented note stays under its line (rule 8). With a blank line above it, it's a heading.
-- **Should an escaped underscore stay in a variety's name?** Some editors save `PI_159236` as `PI\_159236`. That underscore isn't between two letters or digits, so the name is `PI\159236`, which is another variety.
-
 ## Rules that always hold
 1. A plant's or a packet's shares are exact fractions that sum to one, including any unknown share. Each parent gives half.
 2. Seed from an unprotected flower is never labeled self-pollinated unless I say so. A plant is self-pollinated only by its `Father` line or its packet.

@@ -103,6 +103,10 @@ Any other code or form stops the edit, as does a BC number that isn't the cross'
 
 `Variety: Poblano x Habanero` is still one founder. If you put `Received as` in its place, the old `all Poblano x Habanero` looks like a remark on Poblano, and leaves `Earlier ancestry` lines that you can delete.
 
+## Limits
+- Underlined text stays a note if it's two or three columns in, directly below a record with no bullet, though Markdown shows it as a heading. Put a blank line above it.
+- `PI\_159236` is read as `PI\159236`, which is another variety. Write `PI_159236`, without the backslash.
+
 ## What's proved and what's tested
 The proofs are about runs that accept the notebook. They start from the headings and records that were found in it, and end at the text that's handed over to be saved. So these jobs are only tested, for every rule below:
 
