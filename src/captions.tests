@@ -1,11 +1,13 @@
-// The label of a plant that's sown from a received packet, or else the mistake.
-fn sown_label(record: Str) -> Text {
-  document = "# Plant: Luz\nSown from: Swap\n# Packet: Swap\nReceived as: {record}"
-  found = for_entries(notebook.parse(document).entries) catch mistake {
-    return "{mistake.line}: {mistake.message}"
-  }
+import ./expected { refusal }
 
-  found[0].label
+// A plant that's sown from a received packet, whose record is on line 4.
+fn sown_from(record: Str) -> Text {
+  "# Plant: Luz\nSown from: Swap\n# Packet: Swap\nReceived as: {record}"
+}
+
+fn sown_label(record: Str) -> Text {
+  document = sown_from(record)
+  for_entries(notebook.parse(document).entries)[0].label
 }
 
 test "a cross back may be written with its own number, or with none" {
@@ -14,12 +16,12 @@ test "a cross back may be written with its own number, or with none" {
 }
 
 test "any other number of crosses back is refused" {
-  expect sown_label("BC1F3 of ((A x B) x A) x A")
+  expect refusal(sown_from("BC1F3 of ((A x B) x A) x A"))
     == `4: "Received as:" says BC1, but its cross is BC2. `
       + "Change the code to BC2F3, or correct the cross"
 
   cross = each("A", "A x B", "(A x A) x A", "(A x ?) x ?", "((A x B) x A) x B", "(A x B) x (A x B)")
-  expect sown_label("BC1 of {cross}")
+  expect refusal(sown_from("BC1 of {cross}"))
     == `4: "Received as:" says BC1, but its cross doesn't go back to a parent. `
       + "Change the code to F1, or correct the cross"
 }

@@ -1,5 +1,6 @@
 // Draws whole notebooks, and runs them against the slow model.
 import ./drawn_notes { Aside, Note, Notes, Subnote, subnote_lines }
+import ./expected { check_second_run, refusal, reminder_of, settled }
 import ./model { Flower, Hybrid, Pollen, Seed, Side, Variety }
 import ./notebook
 import ./problem { Problem }
@@ -155,10 +156,6 @@ fn Patio.correct(self, document: Str, right: Patio) -> Text {
   text
 }
 
-fn reminder_of(said: Str) -> Text {
-  "Rewrite packet: it said \"{said}\". Delete this line when done."
-}
-
 fn without_reminders(document: Str) -> Text {
   opening = "Rewrite packet: it said"
   document.split('\n').filter(line => not line.trim_prefix("- ").starts_with(opening)).join("\n")
@@ -187,9 +184,7 @@ fn Patio.labeled(self, outdated: Map<Int, Text> = Map()) -> Text {
 test "labels and shares match the model's, and the grower's text is kept" (plantings: Plantings) {
   patio = grow(plantings, plant => plant)
   newline = each("\n", "\r\n")
-  labeled = relabel.run(patio.notebook().replace("\n", newline)).document
-  expect labeled == patio.labeled().replace("\n", newline)
-  expect relabel.run(labeled).document == labeled
+  expect settled(patio.notebook().replace("\n", newline)) == patio.labeled().replace("\n", newline)
 }
 
 // Adds a packet for every pair of plants, so that the rarer kinds of cross needn't be drawn.
@@ -307,7 +302,7 @@ test "a correction ends as if there'd been no mistake, and lists the packets tha
   }
 
   expect after.rewrites == differing
-  expect relabel.run(after.document).rewrites == after.rewrites
+  check_second_run(after)
 }
 
 // What the grower does between two runs: perhaps a correction, and rewriting some packets.
@@ -373,7 +368,7 @@ test "wherever a reminder is among my notes, ticking it off changes nothing else
     ticked = reminders.tick_off_and_relabel(listed.document, ["A"])
     expect ticked.changes == [] and ticked.rewrites == []
     expect ticked.ticked_off == listed.rewrites.map(rewrite => rewrite.packet)
-    expect relabel.run(ticked.document).document == ticked.document
+    check_second_run(ticked)
 
     // The line may be commented out, or may uncover old shares that get a reminder of their own.
     found = notebook.parse(listed.document).entries[1].record(:reminder)?.line else {
@@ -416,16 +411,11 @@ test "a plant may copy its packet's records, unless they have a protected flower
     document = copied.notebook()
     if model.is_only_for_packets(seed) {
       flower_line = document.cut_text(copied.body("Plant", plant)).0.count("\n") + 2
-      expect refused_line(document) == flower_line
+      expect refusal(document).starts_with("{flower_line}: ")
     } else {
       expect relabel.run(document).document == copied.labeled()
     }
   }
-}
-
-pub fn refused_line(document: Str) -> Int? {
-  _ = relabel.run(document) catch mistake { return mistake.line }
-  none
 }
 
 type HeadingPart = old_label | space | own(Aside)
@@ -450,29 +440,27 @@ test "a heading ends up with just the right label and all my brackets, or stops 
   // Each @ is a label, and a bracket that's never closed is no pair.
   outline = heading_with(parts, "@").replace(Aside.unclosed.markup, "died")
   if outline.count("@") > 1 or outline.contains("]@") or outline.contains("@[") {
-    expect refused_line(document) == 1
+    expect refusal(document).starts_with("1: ")
     return
   }
 
-  labeled = relabel.run(document).document
+  labeled = settled(document)
   added = if outline.has('@') { "" } else { " [founder]" }
   heading = heading_with(parts, "[founder]")
   end = heading.trim_end().size
   expect labeled.lines()[0] == heading[..end] + added + heading[end..]
-  expect relabel.run(labeled).document == labeled
 }
 
 test "whichever lines are added, the notes under a record stay there" (notes: List<Subnote>) {
   shares = "Expected ancestry: all Poblano"
-  reminder = `Rewrite packet: it said "OLD". Delete this line when done.`
   (last, updated, added): (Str, Str, List<Text>) = each(
-    ("Mother:", "Mother:", [shares, reminder.replace("OLD", "founder")]),
-    ("Expected ancestry:", shares, [reminder.replace("OLD", "founder")]),
-    ("Expected ancestry: all Ancho", shares, [reminder.replace("OLD", "founder; all Ancho")]),
+    ("Mother:", "Mother:", [shares, reminder_of("founder")]),
+    ("Expected ancestry:", shares, [reminder_of("founder")]),
+    ("Expected ancestry: all Ancho", shares, [reminder_of("founder; all Ancho")]),
     (
       "Expected ancestry: ask Luz",
       shares,
-      ["Earlier ancestry: ask Luz", reminder.replace("OLD", "founder; ask Luz")],
+      ["Earlier ancestry: ask Luz", reminder_of("founder; ask Luz")],
     ),
   )
   (indent, bullet) = each(("", ""), ("", "- "), ("  ", "* "), ("\t", "- "))
@@ -489,9 +477,8 @@ test "whichever lines are added, the notes under a record stay there" (notes: Li
   under = "\n{subnote_lines(notes, indent)}"
   new_lines = added.map(line => "{indent}{bullet}{line}").join("\n")
   document = "{top}{last}{under.trim_suffix("\n")}{below}"
-  labeled = relabel.run(document.replace("\n", newline)).document
+  labeled = settled(document.replace("\n", newline))
   expect labeled == "{top}{updated}{under}{new_lines}{below}".replace("\n", newline)
-  expect relabel.run(labeled).document == labeled
 }
 
 test "a slip of the keyboard is refused, or is labeled once and for all" {
@@ -501,9 +488,7 @@ test "a slip of the keyboard is refused, or is labeled once and for all" {
   slip = each("[", "]", "*", "_", ":", "\n", "\r", " ", "#", "ñ", "\u{A0}", "```", "<!--")
   for at in 0..=document.size {
     labeled = relabel.run(document[..at] + slip + document[at..]) catch Problem(_) { continue }
-    again = relabel.run(labeled.document)
-    expect again.document == labeled.document
-    expect again.changes == []
+    check_second_run(labeled)
   }
 }
 
@@ -521,9 +506,7 @@ test "a slip in a received record is refused, or is left as typed and labeled on
     }
 
     expect labeled.document.contains("\n{typed.cut('\n').0}\n")
-    again = relabel.run(labeled.document)
-    expect again.document == labeled.document
-    expect again.changes == []
+    check_second_run(labeled)
   }
 }
 
@@ -533,7 +516,7 @@ test "wherever a comment's marks are typed, a run doesn't change what the next o
     opened = document[..first] + "<!--" + document[first..]
     for at in 0..=opened.size {
       labeled = relabel.run(opened[..at] + "-->" + opened[at..]) catch Problem(_) { continue }
-      expect relabel.run(labeled.document).document == labeled.document
+      check_second_run(labeled)
     }
   }
 }

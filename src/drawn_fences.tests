@@ -1,5 +1,6 @@
 // Draws blocks of code with every kind of margin, and with contents that look like their end.
 import ./drawn_notes { Decoy }
+import ./expected { check_second_run }
 import ./relabel
 
 table MarginPart | text: Str {
@@ -84,5 +85,5 @@ test "fenced code is never read or changed, and hides nothing outside it" (block
   newline = each("\n", "\r\n")
   outcome = relabel.run(document.replace("\n", newline))
   expect outcome.document == labeled.replace("\n", newline) and outcome.warnings == []
-  expect relabel.run(outcome.document).document == outcome.document
+  check_second_run(outcome)
 }

@@ -1,4 +1,5 @@
 // Draws headings of every kind, and notes that look like one, between a packet's records.
+import ./expected { check_second_run }
 import ./relabel
 import ./reminders
 
@@ -34,8 +35,7 @@ fn has_heading(above: Above, between: Str) -> Bool {
   top = "# Plant: A\nVariety: B\n# Packet: C\n{above.text}\n"
   document = "{top}{between}\nProtected flower: yes\n"
   outcome = relabel.run(document)
-  again = relabel.run(outcome.document)
-  expect again.document == outcome.document and again.changes == []
+  check_second_run(outcome)
 
   // A heading starts no entry, and the record below it is either read or warned of.
   [_, packet] = outcome.changes else panic("two entries")

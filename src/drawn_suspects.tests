@@ -1,22 +1,23 @@
 // Draws lines of notes from words that may name a father, and from markup that may hide them.
+import ./expected { check_second_run, reminder_of }
 import ./relabel
 import ./reminders
 
 // None of these lets the line be read as a father.
-table Opening    | text: Str                 | is_quote: Bool {
-  words          | "Note: "                  | false
-  letter         | "a) "                     | false
-  dot            | "• "                      | false
-  indented       | "  a. "                   | false
-  cell           | "| "                      | false
-  html           | "<b>"                     | false
-  after_comment  | "<!-- note: --> (1) "     | false
-  after_long     | "<!-- was\n> wrong --> "  | false
-  shares         | "Expected ancestry: ask " | false
-  earlier_shares | "Earlier ancestry: "      | false
-  reminder       | `Rewrite packet: it said "unknown father". Delete this line when done. ` | false
-  quote          | " > "                     | true
-  listed_quote   | "- > "                    | true
+table Opening    | text: Text                          | is_quote: Bool {
+  words          | "Note: "                            | false
+  letter         | "a) "                               | false
+  dot            | "• "                                | false
+  indented       | "  a. "                             | false
+  cell           | "| "                                | false
+  html           | "<b>"                               | false
+  after_comment  | "<!-- note: --> (1) "               | false
+  after_long     | "<!-- was\n> wrong --> "            | false
+  shares         | "Expected ancestry: ask "           | false
+  earlier_shares | "Earlier ancestry: "                | false
+  reminder       | reminder_of("unknown father") + " " | false
+  quote          | " > "                               | true
+  listed_quote   | "- > "                              | true
 }
 
 table Part     | text: Str                   | is_father: Bool {
@@ -74,9 +75,8 @@ test "a suspect line stops the edit or is warned of, until a father is given" (
   expect first.changes[1].after.starts_with("S1") == (flower == "yes" or is_settled)
 
   // What the command writes, moves or ticks off is never a new reason to stop.
-  expect relabel.run(first.document).document == first.document
-  ticked = reminders.tick_off_and_relabel(first.document, ["C"]).document
-  expect relabel.run(ticked).document == ticked
+  check_second_run(first)
+  check_second_run(reminders.tick_off_and_relabel(first.document, ["C"]))
 }
 
 test "the command's own words are never suspect, whatever a variety is called" {

@@ -1,4 +1,5 @@
 // Draws ways to write one variety's name, which mustn't change what a notebook means.
+import ./expected { settled }
 import ./relabel
 
 table Mark       | text: Str  | is_seen: Bool {
@@ -72,9 +73,7 @@ test "however a variety is marked up, the labels and shares look as if it weren'
 ) {
   document = notebook(first.text(), second.text(), received.text())
   expect captions(document).map(caption => as_seen(caption)) == captions(notebook(name, name, name))
-
-  labeled = relabel.run(document).document
-  expect relabel.run(labeled).document == labeled
+  expect settled(document) succeeds
 }
 
 test "old shares that differ only in their marks are replaced, and list no packet" (

@@ -1,4 +1,4 @@
-import ./drawn { refused_line }
+import ./expected { refusal }
 import ./relabel
 
 test "records are found among tasting notes" {
@@ -94,7 +94,7 @@ test "however a protected packet's father is written, he's read or the edit stop
   if parse(document).entries[0].stated(:father) is not none {
     expect relabel.run(document).changes[0].after == "F1 first cross; 1/2 Poblano, 1/2 Serrano"
   } else {
-    expect refused_line(document) == top.count("\n")
+    expect refusal(document).starts_with("{top.count("\n")}: ")
   }
 }
 

@@ -1,15 +1,15 @@
+import ./expected { add_father, refusal }
+
 const founders = "# Plant: Güera\nVariety: Jalapeño\n# Plant: Fuego\nVariety: Habanero\n"
 
-// The origin of a plant whose heading is on line 5, and whose records follow it.
-fn origin_of(records: Str) -> Origin {
-  document = "{founders}# Plant: Rosa\n{records}"
-  trace_family(notebook.parse(document).entries).origins[2]
+// A notebook in which Rosa's heading is on line 5, and these records follow it.
+fn rosa(records: Str) -> Text { "{founders}# Plant: Rosa\n{records}" }
+
+fn origins_in(document: Str) -> List<Origin> {
+  trace_family(notebook.parse(document).entries).origins
 }
 
-fn refusal(records: Str) -> Text {
-  _ = origin_of(records) catch mistake { return "{mistake.line}: {mistake.message}" }
-  "accepted"
-}
+fn origin_of(records: Str) -> Origin { origins_in(rosa(records))[2] }
 
 test "with no father, seed is self-pollinated only if its packet's flower was protected" {
   unprotected = each("", "Protected flower: no", "Protected flower:", "Father:", "It selfed?")
@@ -40,34 +40,35 @@ test "a plant has the parents of its packet, which may share its name" {
 }
 
 test "a cycle is spelled out, even through a packet" {
-  expect refusal(
-    "Sown from: A\n# Packet: A\nMother: Luz\n# Plant: Luz\nMother: Fuego\nFather: Rosa"
-  )
+  records = "Sown from: A\n# Packet: A\nMother: Luz\n# Plant: Luz\nMother: Fuego\nFather: Rosa"
+  expect refusal(rosa(records))
     == "5: Rosa is listed as its own ancestor: "
       + "Rosa (line 5, sown from A), a child of Luz (line 9), a child of Rosa"
 }
 
 test "records that are missing, unclear or at odds are refused" {
-  expect refusal("Father: Fuego")
+  expect refusal(rosa("Father: Fuego"))
     == `5: Rosa needs a "Mother:" line, or "Variety:" if it's a founder`
-  expect refusal("Mother: Guera") == `6: there's no plant named "Guera"`
-  expect refusal("Mother: Fuego\nFather: self?") == `7: there's no plant named "self?"`
-  expect refusal("Sown from: Fuego") == `6: there's no packet named "Fuego"`
-  expect refusal("Mother: ?") == `6: give an unknown mother her own entry, with "Variety: unknown"`
-  expect refusal("Mother: Fuego\nProtected flower: maybe")
+  expect refusal(rosa("Mother: Guera")) == `6: there's no plant named "Guera"`
+  expect refusal(rosa("Mother: Fuego\nFather: self?")) == `7: there's no plant named "self?"`
+  expect refusal(rosa("Sown from: Fuego")) == `6: there's no packet named "Fuego"`
+  expect refusal(rosa("Mother: ?"))
+    == `6: give an unknown mother her own entry, with "Variety: unknown"`
+  expect refusal(rosa("Mother: Fuego\nProtected flower: maybe"))
     == `7: "Protected flower:" has to be yes or no`
-  expect refusal("Variety: Ancho\nFather: Fuego")
+  expect refusal(rosa("Variety: Ancho\nFather: Fuego"))
     == `7: Rosa can't have both "Variety:" and "Father:"`
-  expect refusal("Sown from: A\nMother: Fuego")
+  expect refusal(rosa("Sown from: A\nMother: Fuego"))
     == `7: Rosa can't have both "Sown from:" and "Mother:"`
-  expect refusal("Sown from: A\n# Packet: A\nSown from: A")
+  expect refusal(rosa("Sown from: A\n# Packet: A\nSown from: A"))
     == "8: only a plant can be sown from a packet"
-  expect refusal("# Plant: ROSA") == `6: line 5 already has a plant named "ROSA"`
-  expect refusal("# Plant: Self") == `6: a plant can't be named "Self", which is a kind of father`
+  expect refusal(rosa("# Plant: ROSA")) == `6: line 5 already has a plant named "ROSA"`
+  expect refusal(rosa("# Plant: Self"))
+    == `6: a plant can't be named "Self", which is a kind of father`
 }
 
 test "a star in a name doesn't turn a cross into a self-pollination" {
-  expect refusal("Mother: Fuego\nFather: Fuego*\n# Plant: Fuego*\nVariety: Serrano")
+  expect refusal(rosa("Mother: Fuego\nFather: Fuego*\n# Plant: Fuego*\nVariety: Serrano"))
     == `8: line 3 already has a plant named "Fuego"`
 }
 
@@ -89,7 +90,7 @@ test "a record that copies a heading's name finds that entry, and no other" (
   mother = hers.map(piece => piece.text).join("")
   father = his.map(piece => piece.text).join("")
   parents = "# Plant: {mother}\nVariety: ?\n# Plant: {father}\nVariety: ?\n"
-  _ = trace_family(notebook.parse(parents).entries) catch mistake {
+  _ = origins_in(parents) catch mistake {
     expect mistake.message == "this plant has no name"
       or mistake.message.starts_with("line 1 already has a plant named")
     return
@@ -97,7 +98,7 @@ test "a record that copies a heading's name finds that entry, and no other" (
 
   packet = "# Packet: {father}\nMother: {mother}\nFather: {father}\n"
   document = "{parents}{packet}# Plant: Rosa\nSown from: {father}"
-  expect trace_family(notebook.parse(document).entries).origins[3] == :crossed(0, 1)
+  expect origins_in(document)[3] == :crossed(0, 1)
 }
 
 test "a plant with a picture in its heading can be a parent" {
@@ -106,7 +107,7 @@ test "a plant with a picture in its heading can be a parent" {
 
 test "a comment isn't part of a variety's name" {
   expect origin_of("Variety: Habanero <!-- from the market -->") == :founder(:variety("Habanero"))
-  expect refusal("Variety: Habanero <!-- {each("or not", "pale --> orange")}")
+  expect refusal(rosa("Variety: Habanero <!-- {each("or not", "pale --> orange")}"))
     == `6: a variety's name can't have "<!--" or "-->" in it`
 }
 
@@ -122,7 +123,7 @@ test "a plant's own flowers, under an underlined heading, don't make it self-pol
 
 test "an extra space doesn't make a second variety" {
   document = "# Plant: A\nVariety: Chile de agua\n# Plant: B\nVariety: Chile de  agua"
-  origins = trace_family(notebook.parse(document).entries).origins
+  origins = origins_in(document)
   expect origins[0] == origins[1]
 }
 
@@ -140,18 +141,17 @@ test "a variety is shown as first spelled, however its words are spaced" (
   gap = first.text + others.map(other => other.text).join("")
   respelled = each("Chile de árbol", "CHILE DE ARBOL").replace(" ", gap)
   document = "# Plant: A\nVariety: Chile de árbol\n# Plant: B\nVariety: {respelled}"
-  expect trace_family(notebook.parse(document).entries).origins[1]
-    == :founder(:variety("Chile de árbol"))
+  expect origins_in(document)[1] == :founder(:variety("Chile de árbol"))
 }
 
 test "a variety can't end a comment, since its name is copied to other lines" {
-  expect refusal("Variety: Poblano --> Ancho")
+  expect refusal(rosa("Variety: Poblano --> Ancho"))
     == `6: a variety's name can't have "<!--" or "-->" in it`
 }
 
 test "leaving out a variety's stars doesn't make a comment's mark" {
   record = each("Variety: A -*-> B", "Received as: F1 of A <_!-- B")
-  expect refusal(record).contains(`"<!--" or "-->" in`)
+  expect refusal(rosa(record)).contains(`"<!--" or "-->" in`)
 }
 
 test "a variety is unknown despite a character that can't be seen" {
@@ -159,20 +159,18 @@ test "a variety is unknown despite a character that can't be seen" {
 }
 
 test "an entry whose records are all commented out is refused" {
-  expect refusal("Hot <!-- or not\nMother: Fuego\nTaste -->")
+  expect refusal(rosa("Hot <!-- or not\nMother: Fuego\nTaste -->"))
     == `5: Rosa needs a "Mother:" line, or "Variety:" if it's a founder`
 }
 
-const add_father = `Add "Father:" with a name, "self" or "unknown"`
-
 test "a plant's own flowers, under a bold line, don't make it self-pollinated" {
-  expect refusal("Mother: Güera\n\n**Flowers in May**\n- Protected flower: yes")
+  expect refusal(rosa("Mother: Güera\n\n**Flowers in May**\n- Protected flower: yes"))
     == "9: Rosa has a protected flower, but no father. {add_father}"
 }
 
 test "a packet whose father can't be read isn't taken for self-pollinated" {
   father = each("- [x] Father: Fuego", "- Father:\n  Fuego", "Father: <!-- Fuego -->")
-  expect refusal("Sown from: A\n# Packet: A\nMother: Güera\nProtected flower: yes\n{father}")
+  expect refusal(rosa("Sown from: A\n# Packet: A\nMother: Güera\nProtected flower: yes\n{father}"))
     == "9: A has a protected flower, but no father is read on line 10. {add_father} in its place"
 }
 
@@ -198,14 +196,15 @@ test "a suspect line counts anywhere in its own entry, and not in the next headi
     "Hot <!-- Father: Fuego",
     "<!-- so --> the father: Fuego <!-- or\nnot -->",
   )
-  expect refusal("{packet}\n{suspect}").starts_with("9: A has a protected flower, but no father")
+  expect refusal(rosa("{packet}\n{suspect}"))
+    .starts_with("9: A has a protected flower, but no father")
 
   other = each("# My father: tips", "\nTips\n---\nMy father: hot", "~~~\nMy father: hot\n~~~")
   expect origin_of("{packet}\n{other}") == :selfed(0)
 }
 
 test "a mistake in a received cross is reported at its line, with what to change" {
-  expect refusal("Hot.\n- **received AS:** F2 of A x B x C")
+  expect refusal(rosa("Hot.\n- **received AS:** F2 of A x B x C"))
     == `7: "Received as:" has more than two sides in a cross. Add parentheses, as in "(A x B) x C"`
 }
 
@@ -221,8 +220,8 @@ test "received seed has no other record, unless one of the two is blank" {
   entry = each("Mother: A\n# Plant: A", "Sown from: A\n# Packet: A")
   seed = "Received as: F2 of Mitla"
   message = "A can't have both \"Received as:\" and \"{key}:\". Delete one of them"
-  expect refusal("{entry}\n{seed}\n{key}: {value}") == "9: {message}"
-  expect refusal("{entry}\n{key}: {value}\n{seed}") == "8: {message}"
-  expect refusal("{entry}\n{seed}\n{key}:") == "accepted"
+  expect refusal(rosa("{entry}\n{seed}\n{key}: {value}")) == "9: {message}"
+  expect refusal(rosa("{entry}\n{key}: {value}\n{seed}")) == "8: {message}"
+  expect refusal(rosa("{entry}\n{seed}\n{key}:")) == "accepted"
   expect origin_of("Received as:\nMother: Güera") == :unknown_father(0)
 }

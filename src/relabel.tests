@@ -1,3 +1,5 @@
+import ./expected { check_second_run, reminder_of, settled }
+
 test "a label goes beside the heading, and the shares below the records" {
   outcome = run("## Plant: Ancho\n- Variety: Poblano\n\nMild.\n")
   expect outcome.document
@@ -70,9 +72,8 @@ test "a link or an aside in a heading is kept, even with a label's words" {
     "[pot] <!-- was [F1 first cross] -->",
     "[pot] ` ~~ <!--",
   )
-  labeled = run("## Plant: B {note}\nMother: A\n## Plant: A\nVariety: ?").document
+  labeled = settled("## Plant: B {note}\nMother: A\n## Plant: A\nVariety: ?")
   expect labeled.lines()[0] == "## Plant: B {note} [unknown father]"
-  expect run(labeled).document == labeled
 }
 
 test "a label is still replaced when the grower's text touches it" {
@@ -116,8 +117,9 @@ test "the marks around the shares are kept" {
 }
 
 test "a variety with a footnote's star doesn't make its packet change on every run" {
-  again = run(run("# Packet: A\nVariety: Poblano *").document)
-  expect again.changes.is_empty() and again.rewrites.is_empty()
+  first = run("# Packet: A\nVariety: Poblano *")
+  expect first.rewrites.is_empty()
+  check_second_run(first)
 }
 
 test "a byte-order mark, CR LF and a missing last newline are kept" {
@@ -127,23 +129,20 @@ test "a byte-order mark, CR LF and a missing last newline are kept" {
 
 test "a new line doesn't turn a divider into a heading's underline" {
   (under, below) = each(("  ---\n", ""), ("  hot\n", "---\n"))
-  labeled = run("# Plant: A\nVariety: ?\n{under}{below}").document
-  expect labeled
+  expect settled("# Plant: A\nVariety: ?\n{under}{below}")
     == "# Plant: A [founder]\nVariety: ?\n{under}Expected ancestry: all unknown\n{below}"
-  expect run(labeled).document == labeled
 }
 
 const packet = "# Packet: A [founder]\nExpected ancestry: all Poblano\n"
 
 test "a packet stays listed until its reminder is deleted" {
-  reminder = "Rewrite packet: it said \"founder; all Poblano\". Delete this line when done.\n"
+  reminder = reminder_of("founder; all Poblano") + "\n"
   first = run("{packet}Variety: Serrano\n")
   expect first.document
     == "# Packet: A [founder]\nExpected ancestry: all Serrano\n{reminder}Variety: Serrano\n"
   expect first.rewrites == [Rewrite { packet: "A", caption: "founder; all Serrano" }]
 
-  again = run(first.document)
-  expect again.document == first.document and again.rewrites == first.rewrites
+  check_second_run(first)
   expect run(first.document.replace(reminder, "")).rewrites.is_empty()
 }
 

@@ -1,3 +1,4 @@
+import ./expected { reminder_of, settled }
 import ./relabel
 
 const patio = """
@@ -33,13 +34,8 @@ test "a line of shares that the grower has written on is kept below the new one"
   )
   variety = each("Serrano", "Tabasco")
   corrected = patio.replace("Serrano", variety)
-  document = labeled("{corrected}Expected ancestry: {written}\n")
-  expect document == "{labeled(corrected)}Earlier ancestry: {written}\n{reminder(written)}"
-  expect labeled(document) == document
-}
-
-fn reminder(caption: Str) -> Text {
-  "Rewrite packet: it said \"{caption}\". Delete this line when done.\n"
+  document = settled("{corrected}Expected ancestry: {written}\n")
+  expect document == "{labeled(corrected)}Earlier ancestry: {written}\n{reminder_of(written)}\n"
 }
 
 test "a kept line has the same bullet, emphasis and line ending" {

@@ -1,6 +1,7 @@
+import ./expected { reminder_of }
 import ./relabel
 
-const reminder = `Rewrite packet: it said "founder; all Serrano". Delete this line when done.`
+const reminder = reminder_of("founder; all Serrano")
 const packet = "# Packet: A\nVariety: Poblano\n"
 
 test "only a named packet's reminder is deleted, and not a plant's of that name" {
