@@ -2,6 +2,7 @@
 import server/scenarios {
   CommandResult, check_all_or_nothing, check_concurrent, read_file, run_command, write_file,
 }
+import ./expected { add_father }
 
 const patio = """
   # Plant: Ancho
@@ -19,11 +20,48 @@ const patio = """
 
   """
 
-fn with_notebook(scene: fn()) {
-  scenarios.run(main, autostart: false, files: [("patio.md", patio)], scene)
+const up_to_date = "Every label in the notebook is up to date.\n"
+
+// Runs a scene on a machine where patio.md holds the document.
+fn with_notebook(document: Str, scene: fn()) {
+  scenarios.run(main, autostart: false, files: [("patio.md", document)], scene)
 }
 
 fn saved_text() -> Text { read_file("patio.md") else panic("the notebook is gone") }
+
+// Runs a command that has to leave the notebook as it is.
+fn run_unchanged(arguments: Str) -> CommandResult {
+  before = saved_text()
+  ended = run_command(arguments)
+  expect saved_text() == before
+  ended
+}
+
+// Expects a mistake on this line to stop the edit, and returns the message about it.
+fn refusal_at(line: Int, arguments: Str = "patio.md") -> Text {
+  refused = run_unchanged(arguments)
+  place = "chili-labels: patio.md:{line}: "
+  expect refused.exit_code == 1 and refused.stdout.is_empty()
+  expect refused.stderr.starts_with(place)
+  refused.stderr.trim_prefix(place)
+}
+
+// Expects this report, with no "Received as" line changed. A second run then has to change nothing,
+// and list the same packets.
+fn check_two_runs(stdout: Str) {
+  before = saved_text()
+  expect run_command("patio.md") == CommandResult { stdout }
+
+  after = saved_text()
+  expect received_lines(after) == received_lines(before)
+
+  list = stdout.cut_text("\n\n").1.map(packets => "\n{packets}") else ""
+  expect run_unchanged("patio.md") == CommandResult { stdout: up_to_date + list }
+}
+
+fn received_lines(document: Str) -> List<Str> {
+  document.lines().filter(line => line.contains("Received as"))
+}
 
 // Has the notebook labeled, and then edits it as the grower would.
 fn label_and_correct(wrong: Str, right: Str) {
@@ -32,29 +70,23 @@ fn label_and_correct(wrong: Str, right: Str) {
 }
 
 test "a first run labels every entry, and a second changes nothing" with scenarios {
-  with_notebook(() => {
-    expect run_command("patio.md") == CommandResult {
-      stdout: """
-        plant Ancho: founder; all Poblano
-        plant Fuego: founder; all Habanero
-        plant Rosa: F1 first cross; 1/2 Habanero, 1/2 Poblano
-        packet A: F2 self-pollinated; 1/2 Habanero, 1/2 Poblano
-        packet B: unknown father; 1/2 Habanero, 1/2 unknown
-        Updated 5 entries.
+  stdout = """
+    plant Ancho: founder; all Poblano
+    plant Fuego: founder; all Habanero
+    plant Rosa: F1 first cross; 1/2 Habanero, 1/2 Poblano
+    packet A: F2 self-pollinated; 1/2 Habanero, 1/2 Poblano
+    packet B: unknown father; 1/2 Habanero, 1/2 unknown
+    Updated 5 entries.
 
-        """,
-    }
-
-    labeled = saved_text()
-    expect labeled.contains("# Packet: A [F2 self-pollinated]\n")
-    expect run_command("patio.md")
-      == CommandResult { stdout: "Every label in the notebook is up to date.\n" }
-    expect saved_text() == labeled
+    """
+  with_notebook(patio, () => {
+    check_two_runs(stdout)
+    expect saved_text().contains("# Packet: A [F2 self-pollinated]\n")
   })
 }
 
 test "a correction relabels the descendants, and lists their packets" with scenarios {
-  with_notebook(() => {
+  with_notebook(patio, () => {
     label_and_correct("Father: Fuego", "Father: unknown")
     stdout = """
       plant Rosa: unknown father; 1/2 Poblano, 1/2 unknown
@@ -111,24 +143,20 @@ test "a new line doesn't come between a record and the note under it" with scena
     - Rewrite packet: it said "F1 first cross; 1/2 Poblano, 1/2 Serrano". Delete this line when done.
 
     """
-  changes = """
+  stdout = """
     packet 25-A: F1 first cross; 1/2 Poblano, 1/2 Serrano
     packet 25-B: unknown father; 1/2 Poblano, 1/2 unknown
       was: F1 first cross; 1/2 Poblano, 1/2 Serrano
     Updated 2 entries.
-    """
-  list = """
+
     Packets to rewrite:
       25-B: unknown father; 1/2 Poblano, 1/2 unknown
     When one is done, delete its "Rewrite packet:" line from the notebook.
-    """
 
-  with_notebook(() => {
-    write_file("patio.md", labeled_founders + packets)
-    for summary in [changes, "Every label in the notebook is up to date."] {
-      expect run_command("patio.md") == CommandResult { stdout: "{summary}\n\n{list}\n" }
-      expect saved_text() == labeled_founders + labeled
-    }
+    """
+  with_notebook(labeled_founders + packets, () => {
+    check_two_runs(stdout)
+    expect saved_text() == labeled_founders + labeled
   })
 }
 
@@ -146,14 +174,7 @@ test "a father in doubt or an unclear label stops the edit, at its line" with sc
     ("## Plant: Luz [blue pot][F1 first cross]\n{crossed} Serrano\n", 9, "the label"),
     ("## Plant: Luz [unknown father] [F1 first cross]\n{crossed} unknown\n", 9, "the label"),
   )
-  with_notebook(() => {
-    write_file("patio.md", labeled_founders + entry)
-    refused = run_command("patio.md")
-    expect refused.exit_code == 1 and refused.stdout.is_empty()
-    expect refused.stderr.starts_with("chili-labels: patio.md:{line}: ")
-    expect refused.stderr.contains(word)
-    expect saved_text() == labeled_founders + entry
-  })
+  with_notebook(labeled_founders + entry, () => { expect refusal_at(line).contains(word) })
 }
 
 test "a protected flower is accepted in a packet, or with a father" with scenarios {
@@ -191,8 +212,7 @@ test "a protected flower is accepted in a packet, or with a father" with scenari
     Updated 5 entries.
 
     """
-  with_notebook(() => {
-    write_file("patio.md", labeled_founders + entries)
+  with_notebook(labeled_founders + entries, () => {
     expect run_command("patio.md") == CommandResult { stdout }
     expect saved_text().contains("## Plant: Luz [first cross] [unknown father]\n")
     expect saved_text().contains("## Plant: Rosa [first cross] [F1 first cross]\n")
@@ -200,37 +220,30 @@ test "a protected flower is accepted in a packet, or with a father" with scenari
 }
 
 test "a dry run saves nothing" with scenarios {
-  with_notebook(() => {
-    expect run_command("--dry-run patio.md").stdout
+  with_notebook(patio, () => {
+    expect run_unchanged("--dry-run patio.md").stdout
       .ends_with("Would update 5 entries. Nothing was saved.\n")
-    expect saved_text() == patio
   })
 }
 
 test "a dry run lists the packets to rewrite, and leaves them for a real run" with scenarios {
-  with_notebook(() => {
+  with_notebook(patio, () => {
     label_and_correct("Father: self", "Father: Ancho")
-    corrected = saved_text()
     change = """
       packet A: BC1 cross back to a parent; 3/4 Poblano, 1/4 Habanero
         was: F2 self-pollinated; 1/2 Habanero, 1/2 Poblano
       """
     list = "\nPackets to rewrite:\n  A: BC1 cross back to a parent; 3/4 Poblano, 1/4 Habanero\n"
-    expect run_command("--dry-run patio.md")
+    expect run_unchanged("--dry-run patio.md")
       == CommandResult { stdout: "{change}\nWould update 1 entry. Nothing was saved.\n{list}" }
-    expect saved_text() == corrected
 
     expect run_command("patio.md").stdout.starts_with("{change}\nUpdated 1 entry.\n{list}")
-    reminded = saved_text()
-    expect run_command("-n patio.md")
-      == CommandResult { stdout: "Every label in the notebook is up to date.\n{list}" }
-    expect saved_text() == reminded
+    expect run_unchanged("-n patio.md") == CommandResult { stdout: up_to_date + list }
   })
 }
 
 test "a control character stays in the notebook, and out of the report" with scenarios {
-  with_notebook(() => {
-    write_file("patio.md", "# Plant: A\u{1B}c\nVariety: ?\n")
+  with_notebook("# Plant: A\u{1B}c\nVariety: ?\n", () => {
     stdout = run_command("patio.md").stdout
     expect stdout.starts_with("plant A") and not stdout.has(0x1b)
     expect saved_text().starts_with("# Plant: A\u{1B}c [founder]\n")
@@ -238,27 +251,21 @@ test "a control character stays in the notebook, and out of the report" with sce
 }
 
 test "a mistyped option saves nothing" with scenarios {
-  with_notebook(() => {
-    expect run_command("--dryrun patio.md").exit_code == 2
-    expect saved_text() == patio
-  })
+  with_notebook(patio, () => { expect run_unchanged("--dryrun patio.md").exit_code == 2 })
 }
 
 test "a plant listed as its own ancestor stops the edit" with scenarios {
-  with_notebook(() => {
+  with_notebook(patio, () => {
     label_and_correct("Variety: Poblano", "Mother: Rosa")
-    mistaken = saved_text()
-    stderr = "chili-labels: patio.md:1: Ancho is listed as its own ancestor: "
-      + "Ancho (line 1), a child of Rosa (line 7), a child of Ancho. Nothing was changed.\n"
-    expect run_command("patio.md") == CommandResult { exit_code: 1, stderr }
-    expect saved_text() == mistaken
+    expect refusal_at(1)
+      == "Ancho is listed as its own ancestor: "
+        + "Ancho (line 1), a child of Rosa (line 7), a child of Ancho. Nothing was changed.\n"
   })
 }
 
 test "a mistyped heading gets a warning, as does a notebook with no entries" with scenarios {
   headings = `a heading such as "## Plant: NAME" or "## Packet: NAME"`
-  with_notebook(() => {
-    write_file("patio.md", patio.replace("Packet: B", "Packet B"))
+  with_notebook(patio.replace("Packet: B", "Packet B"), () => {
     mistyped = run_command("patio.md")
     expect mistyped.exit_code == 0
     expect mistyped.stderr
@@ -272,7 +279,7 @@ test "a mistyped heading gets a warning, as does a notebook with no entries" wit
 
 test "a notebook that's missing or isn't UTF-8 is refused" with scenarios {
   flag = each("", "--dry-run")
-  with_notebook(() => {
+  with_notebook(patio, () => {
     expect run_command("{flag} x")
       == CommandResult { exit_code: 2, stderr: "chili-labels: \"x\": no such file or folder\n" }
     expect read_file("x") is none
@@ -283,11 +290,11 @@ test "a notebook that's missing or isn't UTF-8 is refused" with scenarios {
 }
 
 test "whatever fails, the notebook is the old one or the new one" with scenarios {
-  with_notebook(() => check_all_or_nothing("patio.md"))
+  with_notebook(patio, () => check_all_or_nothing("patio.md"))
 }
 
 test "whatever fails, a packet's new label is never saved without its reminder" with scenarios {
-  with_notebook(() => {
+  with_notebook(patio, () => {
     label_and_correct("Father: Fuego", "Father: unknown")
     check_all_or_nothing("patio.md")
   })
@@ -295,24 +302,7 @@ test "whatever fails, a packet's new label is never saved without its reminder" 
 
 test "two runs at once act as if one came after the other" with scenarios {
   second = each("patio.md", "--dry-run patio.md")
-  with_notebook(() => check_concurrent("patio.md", second))
-}
-
-fn check_first_and_second_run(document: Str, stdout: Str) {
-  with_notebook(() => {
-    write_file("patio.md", document)
-    expect run_command("patio.md") == CommandResult { stdout }
-
-    labeled = saved_text()
-    expect received_lines(labeled) == received_lines(document)
-    expect run_command("patio.md")
-      == CommandResult { stdout: "Every label in the notebook is up to date.\n" }
-    expect saved_text() == labeled
-  })
-}
-
-fn received_lines(document: Str) -> List<Str> {
-  document.lines().filter(line => line.contains("Received as"))
+  with_notebook(patio, () => check_concurrent("patio.md", second))
 }
 
 test "received seed is labeled, and its selfed seed counts on from its code" with scenarios {
@@ -348,7 +338,7 @@ test "received seed is labeled, and its selfed seed counts on from its code" wit
     Updated 6 entries.
 
     """
-  check_first_and_second_run(document, stdout)
+  with_notebook(document, () => check_two_runs(stdout))
 }
 
 test "plants from one received packet are siblings, and can be crossed back" with scenarios {
@@ -398,7 +388,7 @@ test "plants from one received packet are siblings, and can be crossed back" wit
     Updated 9 entries.
 
     """
-  check_first_and_second_run(document, stdout)
+  with_notebook(document, () => check_two_runs(stdout))
 }
 
 test "a received cross may nest, and its varieties are the notebook's" with scenarios {
@@ -438,7 +428,7 @@ test "a received cross may nest, and its varieties are the notebook's" with scen
     Updated 7 entries.
 
     """
-  check_first_and_second_run(document, stdout)
+  with_notebook(document, () => check_two_runs(stdout))
 }
 
 test "received seed with a wrong cross or code, or with a mother, stops the edit" with scenarios {
@@ -449,14 +439,7 @@ test "received seed with a wrong cross or code, or with a mother, stops the edit
     ("{swap} BC2 of (Poblano x Habanero) x Poblano\n", 2),
     ("{luz} F3 of Poblano x Habanero\n- Mother: Ancho\n", 6),
   )
-  with_notebook(() => {
-    write_file("patio.md", document)
-    refused = run_command("patio.md")
-    expect refused.exit_code == 1 and refused.stdout.is_empty()
-    expect refused.stderr.starts_with("chili-labels: patio.md:{line}: ")
-    expect refused.stderr.contains("Received as")
-    expect saved_text() == document
-  })
+  with_notebook(document, () => { expect refusal_at(line).contains("Received as") })
 }
 
 test "a corrected cross lists the received packet too, and leaves no old shares" with scenarios {
@@ -484,7 +467,7 @@ test "a corrected cross lists the received packet too, and leaves no old shares"
     - Expected ancestry: all Poblano
 
     """
-  changes = """
+  stdout = """
     packet Swap: F2 received seed; 1/2 Habanero, 1/2 Poblano
       was: F3 received seed; 1/2 Poblano, 1/2 Scotch Bonnet
     plant Luz: F2 received seed; 1/2 Habanero, 1/2 Poblano
@@ -492,22 +475,17 @@ test "a corrected cross lists the received packet too, and leaves no old shares"
     packet 26-A: F3 self-pollinated; 1/2 Habanero, 1/2 Poblano
       was: F4 self-pollinated; 1/2 Poblano, 1/2 Scotch Bonnet
     Updated 3 entries.
-    """
-  list = """
+
     Packets to rewrite:
       Swap: F2 received seed; 1/2 Habanero, 1/2 Poblano
       26-A: F3 self-pollinated; 1/2 Habanero, 1/2 Poblano
     When one is done, delete its "Rewrite packet:" line from the notebook.
-    """
 
-  with_notebook(() => {
-    write_file("patio.md", document)
-    for summary in [changes, "Every label in the notebook is up to date."] {
-      expect run_command("patio.md") == CommandResult { stdout: "{summary}\n\n{list}\n" }
-      saved = saved_text()
-      expect not saved.contains("Earlier ancestry") and saved.count("Rewrite packet:") == 2
-      expect received_lines(saved) == received_lines(document)
-    }
+    """
+  with_notebook(document, () => {
+    check_two_runs(stdout)
+    saved = saved_text()
+    expect not saved.contains("Earlier ancestry") and saved.count("Rewrite packet:") == 2
   })
 }
 
@@ -551,12 +529,8 @@ const reminded_patio = """
 
   """
 
-fn with_reminders(scene: fn()) {
-  scenarios.run(main, autostart: false, files: [("patio.md", reminded_patio)], scene)
-}
-
 test "packets are ticked off as I go, and only their lines are deleted" with scenarios {
-  with_reminders(() => {
+  with_notebook(reminded_patio, () => {
     first = """
       Every label in the notebook is up to date.
       Ticked off: 25-A
@@ -569,7 +543,6 @@ test "packets are ticked off as I go, and only their lines are deleted" with sce
       """
     expect run_command("--done 25-A patio.md") == CommandResult { stdout: first }
 
-    saved = saved_text()
     dry = """
       Every label in the notebook is up to date.
       Would tick off: 26-A
@@ -578,18 +551,15 @@ test "packets are ticked off as I go, and only their lines are deleted" with sce
         Para Toño: unknown father; 1/4 Chiltepín, 1/4 Poblano, 1/2 unknown
 
       """
-    expect run_command("--dry-run --done 26-a patio.md") == CommandResult { stdout: dry }
-    expect saved_text() == saved
+    expect run_unchanged("--dry-run --done 26-a patio.md") == CommandResult { stdout: dry }
 
-    up_to_date = "Every label in the notebook is up to date.\n"
     names = `--done 26-a --done 25-B --done "PARA TOÑO" --done 26-A --done 25-A`
     expect run_command("{names} patio.md")
       == CommandResult { stdout: "{up_to_date}Ticked off: Para Toño, 26-A\n" }
 
     kept = reminded_patio.split('\n').filter(line => not line.contains("Rewrite packet")).join("\n")
     expect saved_text() == kept
-    expect run_command("--done 26-A patio.md") == CommandResult { stdout: up_to_date }
-    expect saved_text() == kept
+    expect run_unchanged("--done 26-A patio.md") == CommandResult { stdout: up_to_date }
   })
 }
 
@@ -608,8 +578,7 @@ test "a run that ticks off packets updates the notebook too" with scenarios {
     When one is done, delete its "Rewrite packet:" line from the notebook.
 
     """
-  with_reminders(() => {
-    write_file("patio.md", "{corrected}\n## Plant: Luz\n- Sown from: 25-A\n")
+  with_notebook("{corrected}\n## Plant: Luz\n- Sown from: 25-A\n", () => {
     expect run_command("--done 26-A --done 25-A patio.md") == CommandResult { stdout }
   })
 }
@@ -628,33 +597,27 @@ test "a name that no packet has changes nothing" with scenarios {
     When one is done, delete its "Rewrite packet:" line from the notebook.
 
     """
-  with_reminders(() => {
-    expect run_command("{flag} --done 25-A --done {names} patio.md")
+  with_notebook(reminded_patio, () => {
+    expect run_unchanged("{flag} --done 25-A --done {names} patio.md")
       == CommandResult { exit_code: 2, stderr }
-    expect saved_text() == reminded_patio
     expect run_command("patio.md") == CommandResult { stdout }
 
     write_file("patio.md", patio)
-    expect run_command("{flag} --done {names} patio.md") == CommandResult { exit_code: 2, stderr }
-    expect saved_text() == patio
+    expect run_unchanged("{flag} --done {names} patio.md") == CommandResult { exit_code: 2, stderr }
   })
 }
 
 test "a mistake in the notebook comes before a wrong name" with scenarios {
   mistaken = reminded_patio.replace("Father: Chispa", "Father: Rosa")
   name = each("27-Z", "25-A")
-  with_reminders(() => {
-    write_file("patio.md", mistaken)
-    refused = run_command("--done {name} patio.md")
-    expect refused.exit_code == 1 and refused.stdout.is_empty()
-    expect refused.stderr.contains("own ancestor") and saved_text() == mistaken
+  with_notebook(mistaken, () => {
+    expect refusal_at(9, "--done {name} patio.md").contains("own ancestor")
   })
 }
 
 test "a line that's ticked off doesn't shift a mistake's or a warning's number" with scenarios {
   below = each("## Plant: Luz\n- Mother: Nadie\n", "## Notes\n- Mother: Rosa\n")
-  with_reminders(() => {
-    write_file("patio.md", reminded_patio + below)
+  with_notebook(reminded_patio + below, () => {
     expect run_command("--done 25-A patio.md").stderr.starts_with("chili-labels: patio.md:38: ")
   })
 }
@@ -671,8 +634,7 @@ test "a named packet whose label changes in that run is listed afresh" with scen
       25-B: unknown father; 1/2 Poblano, 1/2 unknown
     """
   command = `--done 25-A --done 25-B --done "Para Toño" --done 26-A patio.md`
-  with_reminders(() => {
-    write_file("patio.md", corrected)
+  with_notebook(corrected, () => {
     expect run_command(command).stdout.contains(summary)
     expect saved_text().contains(`it said "F2 self-pollinated; 1/2 Chiltepín, 1/2 Poblano".`)
     expect saved_text().count("Rewrite packet:") == 2
@@ -682,18 +644,18 @@ test "a named packet whose label changes in that run is listed afresh" with scen
 }
 
 test "the help shows how to tick off a packet" with scenarios {
-  with_reminders(() => {
+  with_notebook(reminded_patio, () => {
     expect run_command("--help").stdout.contains("--done PACKET")
   })
 }
 
 test "whatever fails, all the named packets are ticked off or none is" with scenarios {
-  with_reminders(() => check_all_or_nothing("--done 25-A --done 26-A patio.md"))
+  with_notebook(reminded_patio, () => check_all_or_nothing("--done 25-A --done 26-A patio.md"))
 }
 
 test "two runs at once lose neither's tick" with scenarios {
   second = each("--done 26-A patio.md", "--done 25-A patio.md", "patio.md")
-  with_reminders(() => check_concurrent("--done 25-A patio.md", second))
+  with_notebook(reminded_patio, () => check_concurrent("--done 25-A patio.md", second))
 }
 
 test "code hides no packet after a tab, and isn't closed by a fence that it shows" with scenarios {
@@ -729,8 +691,7 @@ test "code hides no packet after a tab, and isn't closed by a fence that it show
     When one is done, delete its "Rewrite packet:" line from the notebook.
 
     """
-  with_notebook(() => {
-    write_file("patio.md", labeled_founders + entries)
+  with_notebook(labeled_founders + entries, () => {
     expect run_command("patio.md") == CommandResult { stdout }
     expect saved_text().ends_with(template)
   })
@@ -753,8 +714,7 @@ test "another section's notes don't make open seed self-pollinated" with scenari
     """
   stderr = "chili-labels: patio.md:{13 + heading.count("\n")}: warning: \"Protected flower:\" is "
     + "only read directly under a heading such as \"## Plant: NAME\" or \"## Packet: NAME\"\n"
-  with_notebook(() => {
-    write_file("patio.md", labeled_founders + entries)
+  with_notebook(labeled_founders + entries, () => {
     expect run_command("patio.md") == CommandResult { stdout, stderr }
   })
 }
@@ -768,13 +728,10 @@ test "a note that may name a protected packet's father stops the edit" with scen
     ("<!-- was Chispa,\nwrong tag --> Father: Verde", 13),
   )
   document = "{labeled_founders}## Packet: A\n- Mother: Ancho\n- Protected flower: yes\n{note}\n"
-  stderr = "chili-labels: patio.md:11: A has a protected flower, but no father is read on line "
-    + "{line}. Add \"Father:\" with a name, \"self\" or \"unknown\" in its place. "
-    + "Nothing was changed.\n"
-  with_notebook(() => {
-    write_file("patio.md", document)
-    expect run_command("patio.md") == CommandResult { exit_code: 1, stderr }
-    expect saved_text() == document
+  with_notebook(document, () => {
+    expect refusal_at(11)
+      == "A has a protected flower, but no father is read on line {line}. "
+        + "{add_father} in its place. Nothing was changed.\n"
   })
 }
 
@@ -816,9 +773,8 @@ test "such a note is only warned of with no protected flower, and some don't cou
 
     """
   stderr = "chili-labels: patio.md:31: warning: this line may name a father, but isn't read. "
-    + "Add \"Father:\" with a name, \"self\" or \"unknown\"\n"
-  with_notebook(() => {
-    write_file("patio.md", labeled_founders + entries)
+    + "{add_father}\n"
+  with_notebook(labeled_founders + entries, () => {
     expect run_command("patio.md") == CommandResult { stdout, stderr }
   })
 }
@@ -856,7 +812,7 @@ test "stars, underscores and unseen characters don't garble or split a variety" 
     Updated 6 entries.
 
     """
-  check_first_and_second_run(labeled_founders + entries, stdout)
+  with_notebook(labeled_founders + entries, () => check_two_runs(stdout))
 }
 
 test "garbled shares are replaced, and their packet isn't listed" with scenarios {
@@ -879,8 +835,7 @@ test "garbled shares are replaced, and their packet isn't listed" with scenarios
     Updated 2 entries.
 
     """
-  with_notebook(() => {
-    write_file("patio.md", document)
+  with_notebook(document, () => {
     expect run_command("patio.md") == CommandResult { stdout }
     expect saved_text() == document.replace("all Capsicum annuum*", "all Capsicum annuum")
   })
@@ -937,5 +892,5 @@ test "within one variety, the BC number goes up only for the very same parent" w
     Updated 9 entries.
 
     """
-  check_first_and_second_run(labeled_founders + entries, stdout)
+  with_notebook(labeled_founders + entries, () => check_two_runs(stdout))
 }
