@@ -2,7 +2,10 @@
 import server/scenarios {
   CommandResult, check_all_or_nothing, check_concurrent, run_command, write_file,
 }
-import ./main { patio, refusal_at, run_unchanged, saved_text, up_to_date, with_notebook }
+import ./expected { reminder_of }
+import ./main {
+  labeled_founders, patio, refusal_at, run_unchanged, saved_text, up_to_date, with_notebook,
+}
 
 const reminded_patio = """
   ## Plant: Ancho [founder]
@@ -122,6 +125,77 @@ test "a named packet whose label changes in that run is listed afresh" with scen
     expect saved_text().count("Rewrite packet:") == 2
 
     expect run_command(command).stdout.ends_with("up to date.\nTicked off: 25-A, 25-B\n")
+  })
+}
+
+test "a remark on old shares gets its own line, which outlasts the reminder" with scenarios {
+  remarked = "1/2 Poblano, 1/2 Serrano (I doubt it)"
+  records = "- Mother: Ancho\n- Father: ?\n- Expected ancestry:"
+  document = "{labeled_founders}## Packet: A [F1 first cross]\n{records} {remarked}\n"
+  relabeled = "{labeled_founders}## Packet: A [unknown father]\n"
+    + "{records} 1/2 Poblano, 1/2 unknown\n- Earlier ancestry: {remarked}\n"
+  caption = "A: unknown father; 1/2 Poblano, 1/2 unknown\n"
+  change = "packet {caption}  was: F1 first cross; {remarked}\n"
+  list = "\nPackets to rewrite:\n  {caption}"
+  advice = "When one is done, delete its \"Rewrite packet:\" line from the notebook.\n"
+  with_notebook(document, () => {
+    expect run_unchanged("-n patio.md")
+      == CommandResult { stdout: "{change}Would update 1 entry. Nothing was saved.\n{list}" }
+
+    expect run_command("patio.md")
+      == CommandResult { stdout: "{change}Updated 1 entry.\n{list}{advice}" }
+    expect saved_text() == "{relabeled}- {reminder_of("F1 first cross; {remarked}")}\n"
+
+    expect run_command("--done A patio.md")
+      == CommandResult { stdout: "{up_to_date}Ticked off: A\n" }
+    expect saved_text() == relabeled
+  })
+}
+
+test "one run keeps my words on one reminder, and renews another" with scenarios {
+  reminder = reminder_of("unknown father; 1/2 Poblano, 1/2 unknown")
+  packets = """
+    ## Packet: -A [S1 self-pollinated]
+    - Mother: Ancho
+    - Father: self
+    - Expected ancestry: all Poblano
+    - {reminder} Needs a new envelope.
+
+    ## Packet: B [S1 self-pollinated]
+    - Mother: Ancho
+    - Father: Verde
+    - Expected ancestry: all Poblano
+    - {reminder}
+
+    """
+  ticked = """
+    ## Packet: -A [S1 self-pollinated]
+    - Mother: Ancho
+    - Father: self
+    - Expected ancestry: all Poblano
+    - {reminder.replace("Rewrite packet", "Earlier reminder")} Needs a new envelope.
+
+    ## Packet: B [F1 first cross]
+    - Mother: Ancho
+    - Father: Verde
+    - Expected ancestry: 1/2 Poblano, 1/2 Serrano
+    - {reminder_of("S1 self-pollinated; all Poblano")}
+
+    """
+  stdout = """
+    packet B: F1 first cross; 1/2 Poblano, 1/2 Serrano
+      was: S1 self-pollinated; all Poblano
+    Updated 1 entry.
+    Ticked off: -A, B
+
+    Packets to rewrite:
+      B: F1 first cross; 1/2 Poblano, 1/2 Serrano
+    When one is done, delete its "Rewrite packet:" line from the notebook.
+
+    """
+  with_notebook(labeled_founders + packets, () => {
+    expect run_command("--done=-A --done B patio.md") == CommandResult { stdout }
+    expect saved_text() == labeled_founders + ticked
   })
 }
 

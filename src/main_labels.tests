@@ -138,6 +138,32 @@ test "stars, underscores and unseen characters don't garble or split a variety" 
   with_notebook(labeled_founders + entries, () => check_two_runs(stdout))
 }
 
+test "new capitals and accents list no packet, and a comment on the shares stays" with scenarios {
+  document = """
+    ## Plant: Flaco [founder]
+    - Variety: Chile de Árbol
+    - Expected ancestry: all chile de arbol
+
+    ## Packet: A [S1 self-pollinated]
+    - Mother: Flaco
+    - Protected flower: yes
+    - Expected ancestry: all chile de arbol <!-- blue tin -->
+
+    """
+  stdout = """
+    plant Flaco: founder; all Chile de Árbol
+      was: founder; all chile de arbol
+    packet A: S1 self-pollinated; all Chile de Árbol
+      was: S1 self-pollinated; all chile de arbol
+    Updated 2 entries.
+
+    """
+  with_notebook(document, () => {
+    check_two_runs(stdout)
+    expect saved_text() == document.replace("all chile de arbol", "all Chile de Árbol")
+  })
+}
+
 test "garbled shares are replaced, and their packet isn't listed" with scenarios {
   document = """
     ## Plant: Monte [founder]

@@ -86,6 +86,12 @@ test "code hides no packet after a tab, and isn't closed by a fence that it show
   })
 }
 
+test "code that's never closed stops the edit" with scenarios {
+  with_notebook("{labeled_founders}## Packet: A\n- Mother: Ancho\n\n```\npH 6.5\n", () => {
+    expect refusal_at(12) == "this code block or comment is never closed. Nothing was changed.\n"
+  })
+}
+
 test "another section's notes don't make open seed self-pollinated" with scenarios {
   heading = each(
     "- ### Next year",
@@ -237,6 +243,16 @@ test "such a note is only warned of with no protected flower, and some don't cou
   stderr = "chili-labels: patio.md:31: warning: this line may name a father, but isn't read. "
     + "{add_father}\n"
   with_notebook(labeled_founders + entries, () => {
+    expect run_command("patio.md") == CommandResult { stdout, stderr }
+  })
+}
+
+test "a father behind a checkbox gets just the warning about his marks" with scenarios {
+  packet = "## Packet: A\n- Mother: Ancho\n- Protected flower: no\n- [x] Father: Verde\n"
+  stdout = "packet A: unknown father; 1/2 Poblano, 1/2 unknown\nUpdated 1 entry.\n"
+  stderr = "chili-labels: patio.md:12: warning: "
+    + "\"Father:\" is only read at the start of a line, or after \"- \"\n"
+  with_notebook(labeled_founders + packet, () => {
     expect run_command("patio.md") == CommandResult { stdout, stderr }
   })
 }
