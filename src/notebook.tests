@@ -1,4 +1,4 @@
-import ./expected { refusal }
+import ./expected { add_father, refusal }
 import ./relabel
 
 test "records are found among tasting notes" {
@@ -115,7 +115,33 @@ test "outside an entry, any record but a variety is warned of" {
   expect found.warnings().is_empty() == (topic is :variety)
 }
 
-test "a record that's plainly set aside gets no warning" {
-  note = each("> KEY: A", "- ~~KEY: A~~", "`KEY: A`", "<!-- KEY: A -->", "| KEY: A |", "My KEY: A")
-  expect parse("# Plant: Rosa\n{note.replace("KEY", "Father")}").warnings().is_empty()
+test "a father who's quoted, struck out or commented out gets no warning" {
+  note = each("> Father: A", "- ~~Father: A~~", "<!-- Father: A -->")
+  expect parse("# Plant: Rosa\n{note}{each("", "\nMother: B")}").warnings().is_empty()
+}
+
+const suspect = "this line may name a father, but isn't read. {add_father}"
+
+test "a father in code, a table or a sentence isn't a marked record, but is suspect" {
+  entry = "# Plant: Rosa\n{each("`Father: A`", "| Father: A |", "My Father: A")}"
+  expect parse(entry).warnings().is_empty()
+  expect parse("{entry}\nMother: B").warnings() == [Problem { line: 2, message: suspect }]
+}
+
+test "warnings are in the order of their lines, and a marked key's is the one that's shown" {
+  document = "# Plant: Rosa\nMother: B\nMy father: hot\n1. Variety: my father: mild\n"
+    + "# Notes\nMother: B\n# Plant: Luz\nMother: B\nMy father: sweet"
+  warnings = parse(document).warnings()
+  expect warnings.map(warning => warning.line) == [3, 4, 6, 9]
+  expect warnings[1].message == `"Variety:" is only read at the start of a line, or after "- "`
+}
+
+test "a father in doubt is sought on a blank record, then a marked one, then a suspect line" {
+  (notes, line) = each(
+    ("My father: hot\n1. Father: A\nFather:", 8),
+    ("My father: hot\n1. Father: A\n2. Father: A", 7),
+    ("1. Variety: my father: mild\nMy father: hot", 6),
+  )
+  expect refusal("# Plant: A\nVariety: ?\n# Packet: B\nMother: A\nProtected flower: yes\n{notes}")
+    .starts_with("5: B has a protected flower, but no father is read on line {line}.")
 }
