@@ -1,6 +1,7 @@
 // As much Markdown as a notebook needs. Each piece keeps its position, so that it can be edited
 // without touching the text around it.
 import unicode
+import ./markdown/asides { leaves_comment_open }
 import ./problem { Problem }
 
 // The text leaves off the line's ending, and `start` is its offset in the document, in bytes. A
@@ -56,21 +57,7 @@ fn is_list_mark(word: [u8]) -> Bool {
   word is ['-' | '*' | '+'] or (word.size > 1 and word[word.skip(0, digits)..] is ['.' | ')'])
 }
 
-pub fn has_comment_mark(text: Str) -> Bool { text.contains("<!--") or text.contains("-->") }
-
 pub fn Line.has_open_comment(self) -> Bool { @is_prose and leaves_comment_open(@text) }
-
-fn leaves_comment_open(text: [u8]) -> Bool {
-  var at = 0
-  while text[at..].find_in(openers) is some(distance) {
-    at += distance
-    size = aside_size(text[at..])
-    if size is none and text[at..].starts_with("<!--") { return true }
-    at += size else 1
-  }
-
-  false
-}
 
 fn Block.is_closed_by(self, line: Line) -> Bool {
   text = line.text.trim()
@@ -320,6 +307,8 @@ spec fn Pair.is_in(self, text: [u8]) -> Bool {
   @open < @close < text.size and text[@open] == '[' and text[@close] == ']'
 }
 
+const square_brackets = ascii_set("[]")
+
 // Finds the pairs of square brackets that aren't inside another pair, an aside or a link's address.
 fn outer_pairs(text: [u8]) -> List<Pair> {
   claim every pair in result { pair.is_in(text) }
@@ -327,8 +316,13 @@ fn outer_pairs(text: [u8]) -> List<Pair> {
   // No search for the end of an address goes past this, so each byte is searched just once.
   last_parenthesis = text.find_last(')') else 0
   var pairs = List<Pair>(), unclosed = List<Size>(), at = 0
-  while text[at..].find_in(brackets_and_openers) is some(distance) {
+  while text[at..].find_in(square_brackets) is some(distance) {
     invariant every open in unclosed { open < at and open < text.size and text[open] == '[' }
+
+    if asides.around(text, at + distance, from: at) is some(aside) {
+      at = aside.end
+      continue
+    }
 
     at += distance
     if text[at] == '[' {
@@ -339,7 +333,7 @@ fn outer_pairs(text: [u8]) -> List<Pair> {
       if text.get(at + 1) == '(' and at < last_parenthesis { at += text[at..].find_or_end(')') }
     }
 
-    at += aside_size(text[at..]) else 1
+    at += 1
   }
 
   pairs
@@ -348,30 +342,8 @@ fn outer_pairs(text: [u8]) -> List<Pair> {
 // Returns what's before the first bracket, or before the picture or the aside that it's part of.
 pub fn before_brackets(text: Str) -> Str {
   bracket = text.find('[') else return text
-  var at = 0
-  while at < bracket {
-    size = aside_size(text.bytes[at..]) else 1
-    if at + size > bracket { return text[..at] }
-    at += size
-  }
-
+  if asides.around(text, bracket) is some(aside) { return text[..aside.start] }
   text[..bracket].trim_suffix("!").trim_suffix("\\")
-}
-
-const openers = ascii_set("`~<")
-const brackets_and_openers = ascii_set("[]`~<")
-
-const aside_marks: List<(Text, Text)> = [("``", "``"), ("`", "`"), ("~~", "~~"), ("<!--", "-->")]
-
-// The size of the code, the struck-out text or the comment that `text` begins with.
-fn aside_size(text: [u8]) -> Int? {
-  for (opening, closing) in aside_marks {
-    if text.strip_prefix(opening) is some(rest) and rest.find_bytes(closing) is some(size) {
-      return opening.size + size + closing.size
-    }
-  }
-
-  none
 }
 
 // Returns the text of each line that's joined in this one, without what the grower has set aside:
@@ -393,19 +365,19 @@ pub fn Line.standing_text(self) -> List<Text> {
 
 // Puts a space for each comment and struck-out text, and says whether a comment is left open.
 fn without_asides(text: Str, can_open: Bool) -> (Text, Bool) {
-  var kept = "", rest = text
-  while rest.find_in(openers) is some(start) {
-    kept.add(rest[..start])
-    rest = rest[start..]
-    aside = aside_size(rest)
-    if aside is none and can_open and rest.starts_with("<!--") { return (kept, true) }
-
-    size = aside else 1
-    kept.add(if aside is none or rest.starts_with("`") { rest[..size] } else { " " })
-    rest = rest[size..]
+  var kept = "", copied_to = 0
+  for aside in asides.all_in(text) {
+    match aside.kind {
+      :code => {}  // It hides nothing from a reader.
+      :unclosed_comment => if can_open { return (kept + text[copied_to..aside.start], true) }
+      :struck_out | :comment => {
+        kept.add("{text[copied_to..aside.start]} ")
+        copied_to = aside.end
+      }
+    }
   }
 
-  (kept + rest, false)
+  (kept + text[copied_to..], false)
 }
 
 // A line such as "Mother: Rosa" or "- **Mother:** Rosa". The key is in lower case.
@@ -455,18 +427,13 @@ pub fn unpadded(text: Str) -> Str { without_padding(Span { start: 0, text }).tex
 fn without_padding(span: Span) -> Span {
   claim appears_at(span.text, result.text, result.start - span.start)
 
-  var start = 0, end = 0, at = 0, comment_end = 0
-  for char in span.text.chars {
-    if at >= comment_end and char == '<' and aside_size(span.text.bytes[at..]) is some(size) {
-      comment_end = at + size
+  var start = 0, end = 0
+  for (from, to) in asides.outside_comments(span.text) {
+    for (offset, char) in unicode.char_indices(span.text[from..to]) {
+      if is_padding(char) { continue }
+      if end == 0 { start = from + offset }
+      end = from + offset + char.utf8_size()
     }
-
-    if at >= comment_end and not is_padding(char) {
-      if end == 0 { start = at }
-      end = at + char.utf8_size()
-    }
-
-    at += char.utf8_size()
   }
 
   Span { start: span.start + start, text: span.text[start..end] }
@@ -476,28 +443,27 @@ fn without_padding(span: Span) -> Span {
 // field's value is, and is left out if nothing remains.
 pub fn words_and_signs(text: Str, signs: [Char]) -> List<Span> {
   var words = List<Span>(), start = 0
-  while start < text.size {
-    end = start + first_word_size(text[start..], signs)
-    word = without_padding(Span { start, text: text[start..end] })
-    if not word.text.is_empty() { words.push(word) }
-    start = end
-  }
+  for (from, to) in asides.outside_comments(text) {
+    for (offset, char) in unicode.char_indices(text[from..to]) {
+      is_sign = signs.has(char)
+      if not is_sign and not char.is_space() { continue }
 
-  words
-}
-
-// A space or a sign counts as a word by itself.
-fn first_word_size(text: Str, signs: [Char]) -> Int {
-  var comment_end = 0
-  for (at, char) in unicode.char_indices(text) {
-    if at < comment_end { continue }
-    if char == '<' and aside_size(text.bytes[at..]) is some(size) { comment_end = at + size }
-    if char.is_space() or signs.has(char) {
-      return if at == 0 { char.utf8_size() } else { at }
+      at = from + offset
+      add_word(edit words, Span { start, text: text[start..at] })
+      start = at + char.utf8_size()
+      if is_sign { words.push(Span { start: at, text: text[at..start] }) }
     }
   }
 
-  text.size
+  add_word(edit words, Span { start, text: text[start..] })
+  words
+}
+
+fn add_word(edit words: List<Span>, padded: Span) {
+  from padded
+
+  word = without_padding(padded)
+  if not word.text.is_empty() { words.push(word) }
 }
 
 // The line ending for any line that's added to this document.

@@ -2,7 +2,7 @@
 // the plants that are imagined for received seed.
 import unicode
 import ./ancestry { Source, as_seen, variety_key, variety_name }
-import ./markdown
+import ./markdown/asides { has_comment_mark }
 import ./notebook { Entry, Record, Subject, Topic, father_advice }
 import ./pedigree { Origin, Pedigree }
 import ./problem { Problem }
@@ -379,7 +379,7 @@ fn Index.recorded_origin(self, position: Size) -> Origin {
   entry = @entries[position]
   if entry.stated(:variety) is some(variety) {
     refuse_other_records(entry, variety)
-    if markdown.has_comment_mark(variety_name(variety.field.value)) {
+    if has_comment_mark(variety_name(variety.field.value)) {
       fail variety.problem(`a variety's name can't have "<!--" or "-->" in it`)
     }
 

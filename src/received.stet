@@ -1,6 +1,7 @@
 // Reads the record of hybrid seed that was bought or swapped, such as "F3 of Poblano x Habanero".
 import ./ancestry { variety_name }
 import ./markdown { Span }
+import ./markdown/asides { has_comment_mark }
 
 const max_generation = 99
 const max_nesting = 20
@@ -129,6 +130,6 @@ fn Reader.founder(edit self) -> Size {
 
   last = @words[@at - 1]
   name = @text[start..last.start + last.text.size]
-  if markdown.has_comment_mark(variety_name(name)) { fail Mistake.comment_mark }
+  if has_comment_mark(variety_name(name)) { fail Mistake.comment_mark }
   @add(:founder(name))
 }

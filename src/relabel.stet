@@ -3,6 +3,7 @@ import text_search
 import ./captions { Caption }
 import ./label
 import ./markdown { Edit, Line, Span }
+import ./markdown/asides { has_comment_mark }
 import ./notebook { Entry, Record, Subject, Topic }
 import ./problem { Problem }
 import ./remarks { Varieties }
@@ -293,9 +294,7 @@ fn shares_edit(
   end = entry.end_of_notes(record)
   remark = document[field.value_start..record.line.end()]
   notes = document[record.line.end()..end]
-  if markdown.has_comment_mark(remark) and markdown.has_comment_mark(notes) {
-    refuse_open_comment(entry)
-  }
+  if has_comment_mark(remark) and has_comment_mark(notes) { refuse_open_comment(entry) }
 
   (closing, opening) = marks_around_remark(record)
   text = "{shares}{closing}{notes}{newline}{opening}{remark}"

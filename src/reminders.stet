@@ -2,6 +2,7 @@
 import unicode
 import ./label
 import ./markdown { Edit, Line }
+import ./markdown/asides { has_comment_mark }
 import ./notebook { Entry, Record }
 import ./relabel { Outcome }
 import ./remarks { Varieties }
@@ -175,7 +176,7 @@ fn is_holding_notes(packet: Entry, reminder: Record) -> Bool {
 
 // Whether the line may have something that the grower wrote, and that's nowhere else.
 fn has_own_words(packet: Entry, reminder: Record, varieties: Varieties) -> Bool {
-  if markdown.has_comment_mark(reminder.line.text) { return true }
+  if has_comment_mark(reminder.line.text) { return true }
   if reminder.field.value.is_empty() { return false }
 
   opened = reminder.field.value.strip_prefix(notebook.reminder_opening) else return true
