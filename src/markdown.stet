@@ -6,7 +6,10 @@ import ./problem { Problem }
 
 // The text leaves off the line's ending, and `start` is its offset in the document, in bytes. A
 // block of code or a comment is one Line, however long, so that nothing is put inside it.
-pub data Line { number: Int, start: Int, text: Str, is_prose: Bool = true }
+pub data Line { number: Int, start: Int, text: Str, kind: LineKind = :prose }
+
+// A comment that opens after other text is part of that line of prose.
+pub type LineKind = prose | code | comment
 
 pub fn Line.end(self) -> Int { @start + @text.size }
 
@@ -31,6 +34,13 @@ fn all_lines(document: Str) -> List<Line> {
 // A run of lines that aren't read.
 type Block = comment | code(fence: Text, column: Int)
 
+fn Block.kind(self) -> LineKind {
+  match self {
+    :comment => :comment
+    :code(_, _) => :code
+  }
+}
+
 fn block_opened_by(line: Str) -> Block? {
   text = without_list_marks(line)
   if text.starts_with("<!--") and leaves_comment_open(text) { return :comment }
@@ -40,6 +50,7 @@ fn block_opened_by(line: Str) -> Block? {
   :code(text[..size], width(line[..line.size - text.size]))
 }
 
+const bullets = ascii_set("-*+")
 const digits = ascii_set("0123456789")
 const blanks = ascii_set(" \t")
 
@@ -54,10 +65,17 @@ fn without_list_marks(line: Str) -> Str {
 }
 
 fn is_list_mark(word: [u8]) -> Bool {
-  word is ['-' | '*' | '+'] or (word.size > 1 and word[word.skip(0, digits)..] is ['.' | ')'])
+  if word is [mark] { bullets.has(mark) } else { word[word.skip(0, digits)..] is ['.' | ')'] }
 }
 
-pub fn Line.has_open_comment(self) -> Bool { @is_prose and leaves_comment_open(@text) }
+// Leaves out the indent and one bullet at most.
+fn without_bullet(line: Str) -> Str {
+  text = line.trim_start()
+  has_bullet = text.bytes is [mark, next, ..] and bullets.has(mark) and blanks.has(next)
+  if has_bullet { text[1..].trim_start() } else { text }
+}
+
+pub fn Line.has_open_comment(self) -> Bool { @kind is :prose and leaves_comment_open(@text) }
 
 fn Block.is_closed_by(self, line: Line) -> Bool {
   text = line.text.trim()
@@ -90,7 +108,8 @@ pub fn joined_lines(document: Str) -> List<Line> {
     last = closing
       else fail Problem { line: line.number, message: "this code block or comment is never closed" }
     end = lines[last].end()
-    joined.push(Line { ..line, text: document[line.start..end], is_prose: block is none })
+    kind = block?.kind() else :prose
+    joined.push(Line { ..line, text: document[line.start..end], kind })
   }
 
   joined
@@ -192,7 +211,7 @@ fn Line.is_list_item(self) -> Bool { without_list_marks(@text).size < @text.trim
 
 fn Line.is_plain_text(self) -> Bool {
   text = @text.trim()
-  @is_prose
+  @kind is :prose
     and @indent() < code_indent
     and text.bytes is not ['>' | '|', ..]
     and not is_rule(text)
@@ -349,9 +368,9 @@ pub fn before_brackets(text: Str) -> Str {
 // Returns the text of each line that's joined in this one, without what the grower has set aside:
 // fenced code, a quotation, comments and struck-out text.
 pub fn Line.standing_text(self) -> List<Text> {
-  var texts = List<Text>(), is_in_comment = false
-  if block_opened_by(@text.cut('\n').0) is some(:code(_, _)) { return texts }
+  if @kind is :code { return [] }
 
+  var texts = List<Text>(), is_in_comment = false
   lines = @text.split('\n').list()
   for at, line in lines {
     rest = if is_in_comment { line.cut_text("-->").1 } else { line }
@@ -385,12 +404,14 @@ pub data Field { bullet: Str, key: Text, value: Str, after_key: Int, value_start
 
 const emphasis = ascii_set("*_")
 
+// A field may follow one bullet, but not a number or the other list marks that a fence or a heading
+// may. A line that's added below it copies its bullet, and would then repeat a number or start a
+// new list.
 pub fn Line.field(self) -> Field? {
   claim if result is some(found) { @holds(found.value, found.value_start) }
 
   colon = try @text.find(':')
-  var key = @text[..colon].trim_start()
-  if key.bytes is ['-' | '*' | '+', ' ' | '\t', ..] { key = key[1..].trim_start() }
+  key = without_bullet(@text[..colon])
 
   // In "**Mother:** Rosa", the marks that open the key close after the colon.
   marks = key[..key.skip(0, emphasis)]

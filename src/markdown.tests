@@ -1,7 +1,7 @@
 fn line(text: Str) -> Line { Line { number: 1, start: 0, text } }
 
 fn prose(document: Str) -> Text {
-  joined_lines(document).filter(found => found.is_prose).map(found => found.text).join("|")
+  joined_lines(document).filter(found => found.kind is :prose).map(found => found.text).join("|")
 }
 
 test "lines know where they start, past a byte-order mark and CR LF" {
@@ -13,6 +13,11 @@ test "code blocks and comments are skipped, and have to be closed" {
   expect prose("a\n````md\n```\nb\n````\nc\n~~~\nd\n~~~\n<!--\ne\n-->\nf") == "a|c|f"
   expect prose("```inline```\n<!-- short -->\na") == "```inline```|<!-- short -->|a"
   expect prose("a\n{each("```", "<!--")}\nb") fails Problem { line: 2, .. }
+}
+
+test "a block knows whether it's code or a comment" {
+  expect joined_lines("```\n<!--\n```\n<!--\n```\n-->\na <!--\n-->").map(found => found.kind)
+    == [:code, :comment, :prose]
 }
 
 test "a heading has a space after its marks" {
@@ -30,6 +35,11 @@ test "a field may be in a list, or in bold" {
     after_key: text.size - " Güera  ".size,
     value_start: text.size - "Güera  ".size,
   }
+}
+
+test "a number or a second bullet is part of a field's key" {
+  expect line("1. Mother: A").field()?.key == "1. mother"
+  expect line("- - Mother: A").field()?.key == "- mother"
 }
 
 test "emphasis isn't part of a value" {

@@ -70,7 +70,7 @@ pub fn parse(document: Str) -> Notebook {
   var entries = List<Entry>(), strays = List<Record>(), entry_end = 0
   lines = markdown.joined_lines(document)
   for at, line in lines {
-    if not line.is_prose {
+    if line.kind is not :prose {
       // Code and comments aren't read.
     } else if line.heading() is some(title) {
       entry = entry_titled(title, line, lines[at + 1..]) else continue

@@ -23,7 +23,7 @@ const any_opener = ascii_set("`~<")
 const comment_opener = ascii_set("<")
 
 // Finds the first aside that starts in `from..to` with one of the openers. It may end past `to`.
-fn first_between(text: [u8], from: Int, to: Int, openers: AsciiSet) -> Aside? {
+inline fn first_between(text: [u8], from: Int, to: Int, openers: AsciiSet) -> Aside? {
   var at = from
   while text[at..to].find_in(openers) is some(distance) {
     at += distance
