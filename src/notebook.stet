@@ -1,5 +1,9 @@
 // Finds the plants and packets in a notebook, and the records among their notes.
-import ./markdown { Field, Line }
+import ./markdown/blocks { joined_lines }
+import ./markdown/brackets { before_brackets }
+import ./markdown/fields { Field, field_on, unpadded }
+import ./markdown/headings { count_above_heading, heading_title }
+import ./markdown/lines { Line }
 import ./problem { Problem }
 import ./received { Hybrid }
 import ./remarks { Varieties }
@@ -68,11 +72,11 @@ pub fn parse(document: Str) -> Notebook {
   }
 
   var entries = List<Entry>(), strays = List<Record>(), entry_end = 0
-  lines = markdown.joined_lines(document)
+  lines = joined_lines(document)
   for at, line in lines {
     if line.kind is not :prose {
       // Code and comments aren't read.
-    } else if line.heading() is some(title) {
+    } else if heading_title(line) is some(title) {
       entry = entry_titled(title, line, lines[at + 1..]) else continue
       entry_end = at + 1 + entry.body.size
       entries.push(entry)
@@ -120,31 +124,31 @@ fn Record.only_read(self, place: Str) -> Problem {
 fn entry_titled(title: Str, heading: Line, below: [Line]) -> Entry? {
   (word, some(rest)) = title.cut(':') else return none
   subject = try Subject.from_name(word.trim().lower_ascii())
-  name = markdown.unpadded(markdown.before_brackets(rest))
+  name = unpadded(before_brackets(rest))
   if name.is_empty() {
     fail Problem { line: heading.number, message: "this {subject.name} has no name" }
   }
 
-  size = markdown.count_above_heading(below, is_underlined_title)
+  size = count_above_heading(below, is_underlined_title)
   Entry { subject, name, heading, body: below[..size], ending: below[size..].first_items(2) }
 }
 
 // The command may have put a line above a divider, which mustn't change what's read. An earlier
 // reminder gets a bullet for that, unless the divider is one of the notes under it.
 fn is_underlined_title(line: Line, divider: Line) -> Bool {
-  key = line.field()?.key else return true
+  key = field_on(line)?.key else return true
   topic_titled(key) is none
     and key != earlier_ancestry.lower_ascii()
     and (key != earlier_reminder.lower_ascii() or line.count_under([divider]) == 0)
 }
 
 fn record_on(line: Line) -> Record? {
-  field = try line.field()
+  field = try field_on(line)
   Record { topic: try topic_titled(field.key), line, field }
 }
 
 fn near_miss_on(line: Line) -> Record? {
-  field = try line.field()
+  field = try field_on(line)
   Record { topic: try topic_titled(field.bare_key()), line, field }
 }
 
@@ -209,7 +213,7 @@ fn Entry.lines_below(self, record: Record) -> [Line] {
 pub fn Entry.would_end_elsewhere(self, record: Record, replacement: [Line]) -> Bool {
   below = @lines_below(record)
   body = @body[..@body.size - below.size - 1] + replacement + below
-  markdown.count_above_heading(body + @ending, is_underlined_title) != body.size
+  count_above_heading(body + @ending, is_underlined_title) != body.size
 }
 
 pub fn Entry.problem(self, message: Str) -> Problem { Problem { line: @heading.number, message } }

@@ -1,7 +1,8 @@
 // Reads the record of hybrid seed that was bought or swapped, such as "F3 of Poblano x Habanero".
 import ./ancestry { variety_name }
-import ./markdown { Span }
 import ./markdown/asides { has_comment_mark }
+import ./markdown/fields { words_and_signs }
+import ./markdown/lines { Span }
 
 const max_generation = 99
 const max_nesting = 20
@@ -37,7 +38,7 @@ pub fn Hybrid.varieties(self) -> List<Str> {
 
 // Fails with a Mistake.
 pub fn parse(text: Str) -> Hybrid {
-  words = markdown.words_and_signs(text, ['(', ')', '×'])
+  words = words_and_signs(text, ['(', ')', '×'])
   code = read_code(words.first()?.text else "") else fail Mistake.bad_code
   if not (words.get(1) is some(word) and word.text.equals_no_case_ascii("of")) {
     fail Mistake.no_of

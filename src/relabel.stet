@@ -2,8 +2,11 @@
 import text_search
 import ./captions { Caption }
 import ./label
-import ./markdown { Edit, Line, Span }
 import ./markdown/asides { has_comment_mark }
+import ./markdown/blocks { has_open_comment }
+import ./markdown/brackets { bracketed, has_brackets_touching }
+import ./markdown/edits { Edit, apply, fit, line_ending, with_edits }
+import ./markdown/lines { Line, Span }
 import ./notebook { Entry, Record, Subject, Topic }
 import ./problem { Problem }
 import ./remarks { Varieties }
@@ -27,8 +30,7 @@ pub data Outcome {
 pub fn run(document: Str) -> Outcome {
   // The new notebook is the old one, apart from the edits.
   claim if succeeds {
-    markdown.fit(document, result.edits)
-      and result.document == markdown.with_edits(document, result.edits)
+    fit(document, result.edits) and result.document == with_edits(document, result.edits)
   }
 
   // No edit takes away anything but an old label or old shares, though a remark may move.
@@ -68,7 +70,7 @@ pub fn run(document: Str) -> Outcome {
   book = notebook.parse(document)
   fresh = captions.for_entries(book.entries)
   varieties = book.varieties
-  newline = markdown.line_ending(document)
+  newline = line_ending(document)
 
   var edits = List<Edit>(), changes = List<Change>(), rewrites = List<Rewrite>()
   for position, entry in book.entries {
@@ -106,7 +108,7 @@ pub fn run(document: Str) -> Outcome {
   }
 
   Outcome {
-    document: markdown.apply(document, edits),
+    document: apply(document, edits),
     changes,
     rewrites,
     warnings: book.warnings(),
@@ -142,9 +144,9 @@ spec fn write_caption(edits: [Edit], entry: Entry, own: Caption) -> Bool {
 }
 
 spec fn has_clear_label(heading: Line) -> Bool {
-  every span in heading.bracketed() {
+  every span in bracketed(heading) {
     if label.is_label(span.text) {
-      find_label(heading) == span and not heading.has_brackets_touching(span)
+      find_label(heading) == span and not has_brackets_touching(heading, span)
     }
   }
 }
@@ -230,7 +232,7 @@ fn written_caption(entry: Entry) -> Text? {
 }
 
 fn find_label(heading: Line) -> Span? {
-  heading.bracketed().first_where(span => label.is_label(span.text))
+  bracketed(heading).first_where(span => label.is_label(span.text))
 }
 
 // A label that touches other brackets may be part of a link, and of two, one may be a note.
@@ -239,7 +241,7 @@ fn refuse_unclear_label(entry: Entry) {
 
   first = find_label(entry.heading) else return
   quoted = "the label \"[{first.text}]\""
-  for other in entry.heading.bracketed() {
+  for other in bracketed(entry.heading) {
     if other != first and label.is_label(other.text) {
       fail entry.problem(
         "this heading has {quoted}, and also \"[{other.text}]\". Delete all but one label"
@@ -247,7 +249,7 @@ fn refuse_unclear_label(entry: Entry) {
     }
   }
 
-  if entry.heading.has_brackets_touching(first) {
+  if has_brackets_touching(entry.heading, first) {
     fail entry.problem("{quoted} touches other square brackets. Put a space between them")
   }
 }
@@ -304,7 +306,7 @@ fn shares_edit(
 
 // Once marks have changed places, a "<!--" that was just text could comment out a record.
 fn refuse_open_comment(entry: Entry) {
-  line = entry.body.first_where(found => found.has_open_comment()) else return
+  line = entry.body.first_where(found => has_open_comment(found)) else return
   message =
     `this "<!--" is never closed. Close or delete it, so that a remark on the shares can move`
   fail Problem { line: line.number, message }

@@ -1,8 +1,10 @@
 // Ticks off the packets that the grower has rewritten, by deleting their reminders.
 import unicode
 import ./label
-import ./markdown { Edit, Line }
 import ./markdown/asides { has_comment_mark }
+import ./markdown/edits { Edit, apply, deletion, fit, is_deleted_by, with_edits }
+import ./markdown/fields { field_on, unpadded }
+import ./markdown/lines { Line }
 import ./notebook { Entry, Record }
 import ./relabel { Outcome }
 import ./remarks { Varieties }
@@ -55,8 +57,8 @@ fn tick_off(document: Str, done: [Text]) -> Ticked {
   // Nothing changes but the reminders of packets that were named.
   claim if succeeds {
     notebook.parse(document) returns book
-      and markdown.fit(document, result.edits)
-      and result.document == markdown.with_edits(document, result.edits)
+      and fit(document, result.edits)
+      and result.document == with_edits(document, result.edits)
       and every change in result.edits {
         any entry in book.entries { is_due(entry, done) and ticks_off(change, entry, document) }
       }
@@ -98,18 +100,17 @@ fn tick_off(document: Str, done: [Text]) -> Ticked {
     if is_holding_notes(entry, reminder) or has_own_words(entry, reminder, book.varieties) {
       edits.push(rekeying(entry, reminder))
     } else {
-      edits.push(reminder.line.deletion(document))
+      edits.push(deletion(reminder.line, document))
     }
 
     packets.push(entry.name)
   }
 
-  Ticked { document: markdown.apply(document, edits), packets, edits: proof_only(edits) }
+  Ticked { document: apply(document, edits), packets, edits: proof_only(edits) }
 }
 
 spec fn is_packet_named(entry: Entry, name: Str) -> Bool {
-  entry.subject is :packet
-    and unicode.name_key(entry.name) == unicode.name_key(markdown.unpadded(name))
+  entry.subject is :packet and unicode.name_key(entry.name) == unicode.name_key(unpadded(name))
 }
 
 spec fn is_due(entry: Entry, done: [Text]) -> Bool {
@@ -126,7 +127,7 @@ spec fn is_ticked_off(packet: Entry, reported: [Text], edits: [Edit], document: 
 spec fn ticks_off(change: Edit, packet: Entry, document: Str) -> Bool {
   reminder = packet.record(:reminder) else return false
   (line, value) = (reminder.line, reminder.field.value)
-  if line.is_deleted_by(change, document) {
+  if is_deleted_by(line, change, document) {
     return packet.end_of_notes(reminder) == line.start + line.text.size
       and not line.text.contains("<!--")
       and (value.size == 0
@@ -141,7 +142,7 @@ spec fn ticks_off(change: Edit, packet: Entry, document: Str) -> Bool {
 }
 
 // A name is trimmed and matched just as the value of "Sown from" is.
-fn given_key(name: Str) -> Text { unicode.name_key(markdown.unpadded(name)) }
+fn given_key(name: Str) -> Text { unicode.name_key(unpadded(name)) }
 
 fn refuse_wrong_names(done: [Text], entries: [Entry]) {
   claim succeeds == every name in done {
@@ -189,7 +190,7 @@ fn has_own_words(packet: Entry, reminder: Record, varieties: Varieties) -> Bool 
 fn has_earlier_ancestry(packet: Entry, shares: Str) -> Bool {
   key = notebook.earlier_ancestry.lower_ascii()
   packet.body.any(
-    line => line.field() is some(field) and field.key == key and field.value == shares
+    line => field_on(line) is some(field) and field.key == key and field.value == shares
   )
 }
 

@@ -1,7 +1,9 @@
 // Finds the notes that may name a father who isn't read, so that crossed seed isn't taken for
 // self-pollinated. The rule is simple, and the grower settles a false alarm with a "Father" record.
 import unicode
-import ./markdown { Line }
+import ./markdown/blocks { standing_text }
+import ./markdown/headings { heading_title }
+import ./markdown/lines { Line }
 import ./notebook { Entry }
 import ./remarks { Varieties }
 
@@ -16,7 +18,7 @@ pub fn find(entry: Entry, varieties: Varieties) -> List<Int> {
   }
 
   // A line that's underlined or in a list may not have been meant as a heading.
-  if entry.ending.first() is some(line) and line.heading() is none {
+  if entry.ending.first() is some(line) and heading_title(line) is none {
     found.append(suspects_in(line))
   }
 
@@ -36,7 +38,7 @@ fn suspects_in(line: Line) -> List<Int> {
   if not line.text.lower_ascii().contains("father") { return found }
 
   own_words = without_quoted_father(line.text)
-  for at, text in (Line { ..line, text: own_words }).standing_text() {
+  for at, text in standing_text(Line { ..line, text: own_words }) {
     if has_father_before_colon(text) { found.push(line.number + at) }
   }
 

@@ -1,5 +1,3 @@
-fn line(text: Str) -> Line { Line { number: 1, start: 0, text } }
-
 fn prose(document: Str) -> Text {
   joined_lines(document).filter(found => found.kind is :prose).map(found => found.text).join("|")
 }
@@ -20,34 +18,6 @@ test "a block knows whether it's code or a comment" {
     == [:code, :comment, :prose]
 }
 
-test "a heading has a space after its marks" {
-  expect line("## Plant: Rosa ").heading() == "Plant: Rosa"
-  expect line(each("#3 was hotter", "Rosa", "")).heading() is none
-}
-
-test "a field may be in a list, or in bold" {
-  bullet = each("", "- ", "  * ")
-  text = "{bullet}{each("Mother:", "MOTHER :", "**Mother:**", "__Mother__:")} Güera  "
-  expect line(text).field() == Field {
-    bullet,
-    key: "mother",
-    value: "Güera",
-    after_key: text.size - " Güera  ".size,
-    value_start: text.size - "Güera  ".size,
-  }
-}
-
-test "a number or a second bullet is part of a field's key" {
-  expect line("1. Mother: A").field()?.key == "1. mother"
-  expect line("- - Mother: A").field()?.key == "- mother"
-}
-
-test "emphasis isn't part of a value" {
-  expect line(each("**Variety: Poblano**", "Variety: *Poblano*", "Variety: Poblano *"))
-      .field()?.value
-    == "Poblano"
-}
-
 test "a comment that opens after text hides nothing past a heading" {
   expect prose("a <!--\nb\n# c\n-->") == "a <!--|b|# c|-->"
   expect prose("a <!--\n- # c\n-->") == "a <!--|- # c|-->"
@@ -62,10 +32,4 @@ test "a comment that opens after text may hold a fence, but doesn't end inside c
 
 test "a comment may start a list item, whatever marks that has" {
   expect prose("{each("- ", "-\t", "1. - ")}<!--\n# a\n-->\nb") == "b"
-}
-
-test "a tab indents to the next fourth column" {
-  four = each("\t", "  \t", "    ")
-  expect line("{four}a").count_under([line("     b"), line("\t c"), line("   \td")]) == 2
-  expect line("   a").count_under([line("{four}b")]) == 1
 }
