@@ -1,8 +1,8 @@
 // Works out the words that belong to each entry. They come afresh from the records on every run,
 // so a correction reaches every descendant.
+import ./entries { Entry }
 import ./generations
 import ./label { Label }
-import ./notebook { Entry }
 import ./parentage
 
 pub data Caption { label: Text, shares: Text }

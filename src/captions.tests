@@ -1,4 +1,5 @@
 import ./expected { refusal }
+import ./notebook
 
 // A plant that's sown from a received packet, whose record is on line 4.
 fn sown_from(record: Str) -> Text {

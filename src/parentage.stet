@@ -2,8 +2,9 @@
 // the plants that are imagined for received seed.
 import unicode
 import ./ancestry { Source, as_seen, variety_key, variety_name }
+import ./entries { Entry, Record, Subject, Topic }
 import ./markdown/asides { has_comment_mark }
-import ./notebook { Entry, Record, Subject, Topic, father_advice }
+import ./notebook { father_advice }
 import ./pedigree { Origin, Pedigree }
 import ./problem { Problem }
 import ./received

@@ -1,4 +1,5 @@
 import ./expected { add_father, refusal }
+import ./notebook
 
 const founders = "# Plant: Güera\nVariety: Jalapeño\n# Plant: Fuego\nVariety: Habanero\n"
 

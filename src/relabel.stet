@@ -1,13 +1,15 @@
 // Writes every entry's label and shares into a notebook.
 import text_search
 import ./captions { Caption }
+import ./entries { Entry, Record, Subject, Topic }
 import ./label
 import ./markdown/asides { has_comment_mark }
 import ./markdown/blocks { has_open_comment }
 import ./markdown/brackets { bracketed, has_brackets_touching }
 import ./markdown/edits { Edit, apply, fit, line_ending, with_edits }
 import ./markdown/lines { Line, Span }
-import ./notebook { Entry, Record, Subject, Topic }
+import ./notebook
+import ./own_lines { Earlier, Reminder, caption }
 import ./problem { Problem }
 import ./remarks { Varieties }
 
@@ -209,9 +211,6 @@ spec fn writes_reminder(change: Edit, packet: Entry, outdated: Str) -> Bool {
     )
 }
 
-// A label and its shares on one line, as they'd go on a packet.
-fn caption(parts: [Str]) -> Text { parts.join("; ") }
-
 // A change to a variety's capitals or accents isn't worth a new packet.
 fn is_worth_rewriting(before: Str, after: Str) -> Bool {
   text_search.fold(before) != text_search.fold(after)
@@ -315,20 +314,17 @@ fn refuse_open_comment(entry: Entry) {
 // Returns what ends the line of shares, and what starts one in the same style for what was on it.
 fn marks_around_remark(record: Record) -> (Str, Text) {
   (line, value_at) = (record.line.text, record.field.value_start - record.line.start)
-  key_at = record.key_offset()
 
   // The marks around the value are copied, but not a comment.
   closing = line[value_at + record.field.value.size..].cut('<').0
-  after_key = line[key_at + record.topic.title.size..value_at].cut('<').0
-  (closing, "{line[..key_at]}{notebook.earlier_ancestry}{after_key}")
+  (closing, Earlier.ancestry.rekey(line[..value_at].cut('<').0))
 }
 
 // The reminder is saved along with the new label, so it outlasts a report that nobody read.
 fn reminder_edit(packet: Entry, outdated: Str, newline: Str) -> Edit {
   claim result.start == result.end and writes_reminder(result, packet, outdated)
 
-  value = "{notebook.reminder_opening}{outdated}{notebook.reminder_closing}"
-  new_record(packet, :reminder, value, newline)
+  new_record(packet, :reminder, Reminder { quoted: outdated }.text(), newline)
 }
 
 // Adds a line below the entry's shares, or else below its last record, and past that one's notes.

@@ -4,7 +4,7 @@ import big { Nat }
 import system
 import unicode
 import ./ancestry { as_seen, variety_key }
-import ./notebook { Entry }
+import ./entries { Entry }
 
 // The keys of the names that an earlier run may have written, and the most commas in any of them.
 pub type Varieties { names: Set<Text>, most_commas: Int }

@@ -1,4 +1,5 @@
 import ./expected { reminder_of, settled }
+import ./notebook
 import ./relabel
 
 const patio = """

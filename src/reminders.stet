@@ -1,11 +1,12 @@
 // Ticks off the packets that the grower has rewritten, by deleting their reminders.
 import unicode
-import ./label
+import ./entries { Entry, Record }
 import ./markdown/asides { has_comment_mark }
 import ./markdown/edits { Edit, apply, deletion, fit, is_deleted_by, with_edits }
 import ./markdown/fields { field_on, unpadded }
 import ./markdown/lines { Line }
-import ./notebook { Entry, Record }
+import ./notebook { would_end_elsewhere }
+import ./own_lines { Earlier, Reminder }
 import ./relabel { Outcome }
 import ./remarks { Varieties }
 
@@ -134,7 +135,8 @@ spec fn ticks_off(change: Edit, packet: Entry, document: Str) -> Bool {
         or (value.starts_with(`it said "`) and value.ends_with(`". Delete this line when done.`)))
   }
 
-  after_key = reminder.key_offset() + "Rewrite packet".size
+  key_at = line.text.bytes.find_where(byte => byte.is_letter()) else return false
+  after_key = key_at + "Rewrite packet".size
   change.start == line.start
     and change.end == line.start + line.text.size
     and after_key <= line.text.size
@@ -172,7 +174,7 @@ fn refuse_wrong_names(done: [Text], entries: [Entry]) {
 
 // Whether deleting the line would put a note under another line, or change what's a heading.
 fn is_holding_notes(packet: Entry, reminder: Record) -> Bool {
-  packet.end_of_notes(reminder) != reminder.line.end() or packet.would_end_elsewhere(reminder, [])
+  packet.end_of_notes(reminder) != reminder.line.end() or would_end_elsewhere(packet, reminder, [])
 }
 
 // Whether the line may have something that the grower wrote, and that's nowhere else.
@@ -180,32 +182,27 @@ fn has_own_words(packet: Entry, reminder: Record, varieties: Varieties) -> Bool 
   if has_comment_mark(reminder.line.text) { return true }
   if reminder.field.value.is_empty() { return false }
 
-  opened = reminder.field.value.strip_prefix(notebook.reminder_opening) else return true
-  quoted = opened.strip_suffix(notebook.reminder_closing) else return true
-  (first, rest) = quoted.cut_text("; ")
-  shares = if label.is_label(first) { rest else return false } else { quoted }
+  words = Reminder.find_in(reminder.field.value) else return true
+  if not words.before.is_empty() or not words.after.is_empty() { return true }
+
+  shares = own_lines.shares_in(words.quoted) else return false
   not varieties.has_only_past_shares(shares) and not has_earlier_ancestry(packet, shares)
 }
 
 fn has_earlier_ancestry(packet: Entry, shares: Str) -> Bool {
-  key = notebook.earlier_ancestry.lower_ascii()
   packet.body.any(
-    line => field_on(line) is some(field) and field.key == key and field.value == shares
+    line => field_on(line) is some(field)
+      and Earlier.titled(field.key) is some(:ancestry)
+      and field.value == shares
   )
 }
 
 // Turns a reminder into a plain note. Above a divider it needs a bullet, or it would be a heading.
 fn rekeying(packet: Entry, reminder: Record) -> Edit {
   line = reminder.line
-  marks = line.text[..reminder.key_offset()]
-  rest = line.text[marks.size + reminder.topic.title.size..]
-  note = "{marks}{notebook.earlier_reminder}{rest}"
-  is_heading = packet.would_end_elsewhere(reminder, [Line { ..line, text: note }])
+  note = Earlier.reminder.rekey(line.text)
+  is_heading = would_end_elsewhere(packet, reminder, [Line { ..line, text: note }])
   bullet: Str = if is_heading { "- " } else { "" }
-  indent = marks.size - marks.trim_start().size
-  Edit {
-    start: line.start,
-    end: line.end(),
-    text: "{marks[..indent]}{bullet}{marks[indent..]}{notebook.earlier_reminder}{rest}",
-  }
+  indent = line.text.size - line.text.trim_start().size
+  Edit { start: line.start, end: line.end(), text: "{note[..indent]}{bullet}{note[indent..]}" }
 }

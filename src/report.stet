@@ -1,6 +1,6 @@
 // What the command tells the grower after a run.
 import printf
-import ./notebook { Topic }
+import ./entries { Topic }
 import ./relabel { Outcome }
 
 pub fn text(outcome: Outcome, is_dry_run: Bool) -> Text {

@@ -1,10 +1,11 @@
 // Finds the notes that may name a father who isn't read, so that crossed seed isn't taken for
 // self-pollinated. The rule is simple, and the grower settles a false alarm with a "Father" record.
 import unicode
+import ./entries { Entry }
 import ./markdown/blocks { standing_text }
 import ./markdown/headings { heading_title }
 import ./markdown/lines { Line }
-import ./notebook { Entry }
+import ./own_lines { Reminder }
 import ./remarks { Varieties }
 
 // Returns the numbers of the suspect lines. Only an entry with a mother and no father has any.
@@ -47,10 +48,9 @@ fn suspects_in(line: Line) -> List<Int> {
 
 // What a reminder quotes, such as "unknown father", is the command's writing.
 fn without_quoted_father(text: Str) -> Text {
-  start = text.find_bytes(notebook.reminder_opening) else return text
-  size = text[start..].find_last_bytes(notebook.reminder_closing) else return text
-  quoted = text[start..start + size].lower_ascii().replace("father", " ")
-  "{text[..start]}{quoted}{text[start + size..]}"
+  reminder = Reminder.find_in(text) else return text
+  quoted = reminder.quoted.lower_ascii().replace("father", " ")
+  Reminder { ..reminder, quoted }.text()
 }
 
 fn has_father_before_colon(text: Str) -> Bool {
