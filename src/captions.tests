@@ -8,7 +8,7 @@ fn sown_from(record: Str) -> Text {
 
 fn sown_label(record: Str) -> Text {
   document = sown_from(record)
-  for_entries(notebook.parse(document).entries)[0].label
+  for_entries(notebook.parse(document))[0].label
 }
 
 test "a cross back may be written with its own number, or with none" {

@@ -32,9 +32,7 @@ pub data Entry {
   body: List<Line>,
   ending: List<Line>,  // the next heading and the line below it, which may be its underline
   records: List<Record> = [],
-  near_misses: List<Record> = [],  // lines that would be records, but for some marks
-  suspects: List<Int> = [],        // the numbers of the lines that may name its missing father
-  hybrid: Hybrid? = none,          // what its "Received as" record says
+  hybrid: Hybrid? = none,  // what its "Received as" record says
 }
 
 // Whether the heading, and each record's line and value, are where the entry says that they are.

@@ -8,13 +8,14 @@ import ./markdown/lines { Line }
 import ./own_lines { Earlier }
 import ./problem { Problem }
 import ./remarks { Varieties }
-import ./suspects
+import ./unread { UnreadLine }
 
 pub data Notebook {
   entries: List<Entry>,
-  strays: List<Record>,  // records that belong to no entry, as under a mistyped heading
+  unread_lines: List<List<UnreadLine>>,  // each entry's, at the same position
+  strays: List<Record>,                  // records in no entry, as under a mistyped heading
   varieties: Varieties,
-}
+} where unread_lines.size == entries.size
 
 pub fn parse(document: Str) -> Notebook {
   claim if succeeds {
@@ -36,18 +37,13 @@ pub fn parse(document: Str) -> Notebook {
       } else if record.topic is not :variety {
         strays.push(record)
       }
-    } else if at < entry_end and near_miss_on(line) is some(record) {
-      entries[entries.size - 1].near_misses.push(record)
     }
   }
 
   varieties = Varieties(entries)
-  for edit entry in entries { entry.suspects = suspects.find(entry, varieties) }
-
-  Notebook { entries, strays, varieties }
+  unread_lines = entries.map(entry => unread.find(entry, varieties))
+  Notebook { entries, unread_lines, strays, varieties }
 }
-
-pub const father_advice = `Add "Father:" with a name, "self" or "unknown"`
 
 // What the grower should hear of, though it needn't stop the edit.
 pub fn Notebook.warnings(self) -> List<Problem> {
@@ -56,18 +52,14 @@ pub fn Notebook.warnings(self) -> List<Problem> {
     return [Problem { line: 1, message: "nothing here has {headings}" }]
   }
 
-  near_misses = @entries.flat_map(entry => entry.near_misses)
-  message = "this line may name a father, but isn't read. {father_advice}"
-  var unread = @strays.map(stray => only_read(stray, "directly under {headings}"))
-    + near_misses.map(missed => only_read(missed, `at the start of a line, or after "- "`))
-    + @entries.flat_map(entry => entry.suspects).map(line => Problem { line, message })
-  unread.sort_by(warning => warning.line)
-  unread.dedup_by(warning => warning.line)
-  unread
-}
+  var warnings = @strays.map(
+    stray => stray.problem("\"{stray.topic.title}:\" is only read directly under {headings}")
+  )
+  for lines in @unread_lines { warnings.append(lines.map(line => line.warning())) }
 
-fn only_read(record: Record, place: Str) -> Problem {
-  record.problem("\"{record.topic.title}:\" is only read {place}")
+  // This only puts the strays in their places among the entries. No line has two warnings.
+  warnings.sort_by(warning => warning.line)
+  warnings
 }
 
 // Reads a title such as "Plant: Rosa [blue pot]", whose name ends at the first bracket.
@@ -104,9 +96,4 @@ pub fn would_end_elsewhere(entry: Entry, record: Record, replacement: [Line]) ->
 fn record_on(line: Line) -> Record? {
   field = try field_on(line)
   Record { topic: try Topic.titled(field.key), line, field }
-}
-
-fn near_miss_on(line: Line) -> Record? {
-  field = try field_on(line)
-  Record { topic: try Topic.titled(field.bare_key()), line, field }
 }

@@ -4,10 +4,11 @@ import unicode
 import ./ancestry { Source, as_seen, variety_key, variety_name }
 import ./entries { Entry, Record, Subject, Topic }
 import ./markdown/asides { has_comment_mark }
-import ./notebook { father_advice }
+import ./notebook { Notebook }
 import ./pedigree { Origin, Pedigree }
 import ./problem { Problem }
 import ./received
+import ./unread { UnreadLine, father_advice, likeliest_father_line }
 
 // What the grower wrote about a seed's father.
 type Father = unstated | unknown | itself | named(Size)
@@ -57,13 +58,12 @@ spec fn is_recorded_selfed(seed: Entry) -> Bool {
       and unicode.name_key(father.field.value) == unicode.name_key(mother.field.value))
 }
 
-spec fn is_father_in_doubt(entry: Entry) -> Bool {
-  has_father_line = entry.record(:father) is not none
-    or not entry.suspects.is_empty()
-    or any missed in entry.near_misses { missed.topic is :father }
+spec fn is_father_in_doubt(entry: Entry, unread_lines: [UnreadLine]) -> Bool {
+  has_sign_of_father = entry.record(:father) is not none
+    or any line in unread_lines { line.is_suspect or line.near_miss is some(:father) }
   says(entry, :protected, "yes")
     and entry.stated(:father) is none
-    and (entry.subject is :plant or has_father_line)
+    and (entry.subject is :plant or has_sign_of_father)
 }
 
 // Whether an origin is what the records of a seed say.
@@ -156,31 +156,31 @@ spec fn have_distinct_names(entries: [Entry]) -> Bool {
 }
 
 // Fails with the first Problem in the records.
-pub fn trace_family(entries: [Entry]) -> Pedigree {
-  claim if succeeds { have_distinct_names(entries) }
+pub fn trace_family(book: Notebook) -> Pedigree {
+  claim if succeeds { have_distinct_names(book.entries) }
   claim if succeeds {
-    result.origins.size == first_imagined_for(entries.size, entries)
-      and every position, entry in entries {
-        is_origin_of(result.origins[position], position, entries)
-          and has_imagined(result.origins, first_imagined_for(position, entries), entry)
+    result.origins.size == first_imagined_for(book.entries.size, book.entries)
+      and every position, entry in book.entries {
+        is_origin_of(result.origins[position], position, book.entries)
+          and has_imagined(result.origins, first_imagined_for(position, book.entries), entry)
       }
   }
 
   claim if succeeds {
-    every position, entry in entries {
-      (result.origins[position] is :received(_, _, _)) == is_called_received(entry, entries)
+    every position, entry in book.entries {
+      (result.origins[position] is :received(_, _, _)) == is_called_received(entry, book.entries)
     }
   }
 
   claim if succeeds {
-    every position, entry in entries {
-      (result.origins[position] is :selfed(_)) == is_called_selfed(entry, entries)
+    every position, entry in book.entries {
+      (result.origins[position] is :selfed(_)) == is_called_selfed(entry, book.entries)
     }
   }
 
   // A plant is self-pollinated only by its own "Father" line, or by its packet.
   claim if succeeds {
-    every position, entry in entries {
+    every position, entry in book.entries {
       if entry.subject is :plant and result.origins[position] is :selfed(_) {
         entry.stated(:father) is not none or entry.stated(:sown_from) is not none
       }
@@ -189,14 +189,17 @@ pub fn trace_family(entries: [Entry]) -> Pedigree {
 
   // A protected flower with no father stops the edit, except in a packet with no sign of one.
   claim if succeeds {
-    every entry in entries { not is_father_in_doubt(entry) }
+    every position, entry in book.entries {
+      not is_father_in_doubt(entry, book.unread_lines[position])
+    }
   }
 
   // A packet with a suspect line is self-pollinated only by its "Father" record.
   claim if succeeds {
-    every position, entry in entries {
+    every position, entry in book.entries {
       if entry.subject is :packet and result.origins[position] is :selfed(_) {
-        entry.suspects.is_empty() or entry.stated(:father) is not none
+        entry.stated(:father) is not none
+          or every line in book.unread_lines[position] { not line.is_suspect }
       }
     }
   }
@@ -212,23 +215,23 @@ pub fn trace_family(entries: [Entry]) -> Pedigree {
     }
   }
 
-  index = Index(entries)
+  index = Index(book.entries)
   var origins = List<Origin>()
-  for position in 0..entries.size {
+  for position in 0..book.entries.size {
     invariant origins.size == position
-    invariant every done, origin in origins { is_origin_of(origin, done, entries) }
+    invariant every done, origin in origins { is_origin_of(origin, done, book.entries) }
 
     // Each founder so far has its variety as it was first spelled.
     invariant every origin in origins { index.has_first_spelling(origin) }
 
-    origins.push(index.origin(position))
+    origins.push(index.origin(position, book.unread_lines))
   }
 
   index.add_imagined(edit origins)
 
   // Recorded and imagined founders take their names from one list of spellings.
   prove every origin in origins { index.has_first_spelling(origin) }
-  Pedigree(origins) catch pedigree.Cycle(cycle) { fail cycle_problem(entries, cycle.plants) }
+  Pedigree(origins) catch pedigree.Cycle(cycle) { fail cycle_problem(book.entries, cycle.plants) }
 }
 
 fn cycle_problem(entries: [Entry], cycle: [Size]) -> Problem {
@@ -341,11 +344,14 @@ fn Index.imagined_origin(self, plant: received.Plant, first: Size) -> Origin {
   }
 }
 
-fn Index.origin(self, position: Size) -> Origin {
+fn Index.origin(self, position: Size, unread_lines: [List<UnreadLine>]) -> Origin {
   require position < @entries.size
   claim if succeeds { is_origin_of(result, position, @entries) }
   claim if succeeds { @has_first_spelling(result) }
-  claim if succeeds { not is_father_in_doubt(@entries[position]) }
+  claim if succeeds {
+    not is_father_in_doubt(@entries[position], unread_lines[position])
+  }
+
   claim if succeeds and @entries[position].stated(:received) is not none {
     @entries[position].stated(:sown_from) is none
   }
@@ -362,20 +368,22 @@ fn Index.origin(self, position: Size) -> Origin {
     return :received(first + hybrid.mother, first + hybrid.father, hybrid.code.generation - 1)
   }
 
-  sown = entry.stated(:sown_from) else return @recorded_origin(position)
+  sown = entry.stated(:sown_from) else return @recorded_origin(position, unread_lines)
   if entry.subject is :packet { fail sown.problem("only a plant can be sown from a packet") }
 
   refuse_other_records(entry, sown)
-  @origin(@find(:packet, sown))
+  @origin(@find(:packet, sown), unread_lines)
 }
 
-fn Index.recorded_origin(self, position: Size) -> Origin {
+fn Index.recorded_origin(self, position: Size, unread_lines: [List<UnreadLine>]) -> Origin {
   require position < @entries.size
   claim if succeeds and @entries[position].stated(:received) is none {
     is_recorded_in(result, position, @entries)
   }
 
-  claim if succeeds { not is_father_in_doubt(@entries[position]) }
+  claim if succeeds {
+    not is_father_in_doubt(@entries[position], unread_lines[position])
+  }
 
   entry = @entries[position]
   if entry.stated(:variety) is some(variety) {
@@ -396,21 +404,20 @@ fn Index.recorded_origin(self, position: Size) -> Origin {
   }
 
   origin = seed_origin(@find(:plant, mother), @father(entry), was_protected(entry))
-  refuse_doubtful_selfing(entry)
+  refuse_doubtful_selfing(entry, unread_lines[position])
   origin
 }
 
 // A protected flower stands in for a father only in a packet that shows no sign of having one. In
 // a plant's entry, it may be a note about that plant's own flowers.
-fn refuse_doubtful_selfing(entry: Entry) {
-  claim if succeeds { not is_father_in_doubt(entry) }
+fn refuse_doubtful_selfing(entry: Entry, unread_lines: [UnreadLine]) {
+  claim if succeeds { not is_father_in_doubt(entry, unread_lines) }
 
   flower = entry.stated(:protected) else return
   if not was_protected(entry) or entry.stated(:father) is not none { return }
 
   lack = "{entry.name} has a protected flower, but no father"
-  unread = entry.record(:father) else entry.near_misses.first_where(miss => miss.topic is :father)
-  if (unread?.line.number else entry.suspects.first()) is some(line) {
+  if likeliest_father_line(entry, unread_lines) is some(line) {
     fail flower.problem("{lack} is read on line {line}. {father_advice} in its place")
   }
 

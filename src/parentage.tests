@@ -6,9 +6,7 @@ const founders = "# Plant: Güera\nVariety: Jalapeño\n# Plant: Fuego\nVariety: 
 // A notebook in which Rosa's heading is on line 5, and these records follow it.
 fn rosa(records: Str) -> Text { "{founders}# Plant: Rosa\n{records}" }
 
-fn origins_in(document: Str) -> List<Origin> {
-  trace_family(notebook.parse(document).entries).origins
-}
+fn origins_in(document: Str) -> List<Origin> { trace_family(notebook.parse(document)).origins }
 
 fn origin_of(records: Str) -> Origin { origins_in(rosa(records))[2] }
 

@@ -46,10 +46,10 @@ pub fn run(document: Str) -> Outcome {
   // Each entry gets its own label and its own shares.
   claim if succeeds {
     notebook.parse(document) returns book
-      and captions.for_entries(book.entries) returns own
+      and captions.for_entries(book) returns own
       and every position, entry in book.entries {
-        captions.is_label_of(own[position].label, position, book.entries)
-          and captions.are_shares_of(own[position].shares, position, book.entries)
+        captions.is_label_of(own[position].label, position, book)
+          and captions.are_shares_of(own[position].shares, position, book)
           and write_caption(result.edits, entry, own[position])
       }
   }
@@ -63,14 +63,14 @@ pub fn run(document: Str) -> Outcome {
   // A packet that's out of date is listed, and has a reminder that keeps it so.
   claim if succeeds {
     notebook.parse(document) returns book
-      and captions.for_entries(book.entries) returns own
+      and captions.for_entries(book) returns own
       and every position, entry in book.entries {
         is_listed_if_due(entry, own[position], book.varieties, result.rewrites, result.edits)
       }
   }
 
   book = notebook.parse(document)
-  fresh = captions.for_entries(book.entries)
+  fresh = captions.for_entries(book)
   varieties = book.varieties
   newline = line_ending(document)
 
