@@ -1,60 +1,6 @@
 // The expected share of each founding variety in a plant, as exact fractions.
 import big { Nat }
-import text_search
-import unicode
-
-// Where a share comes from. A variety is known by its name.
-pub type Source = variety(Text) | unknown
-
-// Names that look alike but for capitals, accents or spacing have one key, and are one variety.
-pub fn variety_key(name: Str) -> Text { unicode.words(text_search.fold(as_seen(name))).join(" ") }
-
-// Leaves out stars and underscores, unless they're between two letters or digits. Characters that
-// can't be seen stay, since some scripts need them to be shown right.
-pub fn variety_name(written: Str) -> Text {
-  if not written.has('*') and not written.has('_') { return written }
-
-  var name = "", gap = "", last = ' '
-  for char in written.chars {
-    if char is '*' | '_' or is_unseen(char) {
-      gap.push_char(char)
-      continue
-    }
-
-    kept = if is_alphanumeric(last) and is_alphanumeric(char) { gap } else { without_emphasis(gap) }
-    name.add(kept)
-
-    // Marks that were a word by themselves don't leave two spaces.
-    if kept == gap or not last.is_space() or not char.is_space() { name.push_char(char) }
-    gap.clear()
-    last = char
-  }
-
-  name + without_emphasis(gap)
-}
-
-fn without_emphasis(text: Str) -> Text { text.replace("*", "").replace("_", "") }
-
-// An accent that's typed as a character of its own is part of its letter.
-fn is_alphanumeric(char: Char) -> Bool {
-  unicode.is_letter(char)
-    or unicode.category(char) is :decimal_number | :nonspacing_mark | :spacing_mark
-}
-
-// What a reader sees of a variety's name.
-pub fn as_seen(written: Str) -> Text {
-  name = variety_name(written)
-  if not name.chars.any(is_unseen) { return name }
-  unicode.trim(unicode.split_where(name, is_unseen).join(""))
-}
-
-fn is_unseen(char: Char) -> Bool {
-  match char {
-    ' '..='~' => false
-    '\u{0}'..='\u{9F}' => not char.is_space()  // the control characters
-    else => unicode.is_default_ignorable(char)
-  }
-}
+import ./varieties { Name, Source }
 
 // A plant is cut into 2^halvings equal parts, and each part comes from one source. The counts are
 // big numbers because every generation of crossing doubles them.
@@ -137,7 +83,7 @@ fn add_parts(edit parts: Map<Source, Nat>, parent: Map<Source, Nat>, splits: Siz
 }
 
 // Returns the variety's name if the plant is wholly of one known variety.
-pub fn Ancestry.pure_variety(self) -> Text? {
+pub fn Ancestry.pure_variety(self) -> Name? {
   if @parts.size == 1 and @parts.keys() is [:variety(name)] { name } else { none }
 }
 
@@ -182,7 +128,7 @@ fn Ancestry.shares(self) -> List<Share> {
 
   var parts = @parts.entry_list()
   prove parts.sum(part => part.value.value()) == @whole()
-  parts.sort_by(part => text_search.fold(as_seen(part.key.text())))
+  parts.sort_by(part => part.key.sort_key())
   parts.sort_with((a, b) => a.value.compare(b.value) > 0)
   parts.sort_by(part => part.key is :unknown)
   prove is_permutation(parts, @parts.entry_list())
@@ -204,17 +150,10 @@ fn Ancestry.shares(self) -> List<Share> {
   shares
 }
 
-fn Source.text(self) -> Str {
-  match self {
-    :variety(name) => name
-    :unknown => "unknown"
-  }
-}
-
 spec fn words_for(share: Share) -> [u8] {
   (above, below) = (share.fraction.numerator.value(), share.fraction.denominator.value())
   amount = if above == below { "all".bytes } else { decimal(above) + "/" + decimal(below) }
-  amount + " " + if share.source is :variety(name) { name.bytes } else { "unknown".bytes }
+  amount + " " + if share.source is :variety(name) { name.text.bytes } else { "unknown".bytes }
 }
 
 fn Share.text(self) -> Text {

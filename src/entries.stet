@@ -3,6 +3,7 @@ import ./markdown/fields { Field }
 import ./markdown/lines { Line }
 import ./problem { Problem }
 import ./received { Hybrid }
+import ./varieties { Name }
 
 pub table Topic | title: Str {
   variety       | "Variety"
@@ -80,9 +81,9 @@ pub fn Entry.stated(self, topic: Topic) -> Record? {
 }
 
 // The varieties that an entry's own records name, in order.
-pub fn Entry.varieties(self) -> List<Str> {
+pub fn Entry.varieties(self) -> List<Name> {
   if @hybrid is some(hybrid) { return hybrid.varieties() }
-  if @stated(:variety) is some(record) { [record.field.value] } else { [] }
+  if @stated(:variety) is some(record) { [Name(record.field.value)] } else { [] }
 }
 
 // Where a record and the notes that are indented under it end, which is where a new line goes.

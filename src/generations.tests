@@ -1,3 +1,5 @@
+import ./varieties { Name }
+
 const poblano = 0
 const habanero = 1
 const other_poblano = 2
@@ -7,10 +9,10 @@ const hybrid = 4
 // Adds plants to those above, numbered from 5, and returns the last one's label.
 fn last_label(added: List<Origin>) -> Text {
   var origins: List<Origin> = [
-    :founder(:variety("Poblano")),
-    :founder(:variety("Habanero")),
-    :founder(:variety("Poblano")),
-    :founder(:variety("Serrano")),
+    :founder(:variety(Name("Poblano"))),
+    :founder(:variety(Name("Habanero"))),
+    :founder(:variety(Name("Poblano"))),
+    :founder(:variety(Name("Serrano"))),
     :crossed(poblano, habanero),
   ]
   origins.extend(added)

@@ -7,8 +7,9 @@ import ./markdown/headings { count_above_heading, heading_title }
 import ./markdown/lines { Line }
 import ./own_lines { Earlier }
 import ./problem { Problem }
-import ./remarks { Varieties }
+import ./remarks { known_varieties }
 import ./unread { UnreadLine }
+import ./varieties { Varieties }
 
 pub data Notebook {
   entries: List<Entry>,
@@ -40,7 +41,7 @@ pub fn parse(document: Str) -> Notebook {
     }
   }
 
-  varieties = Varieties(entries)
+  varieties = known_varieties(entries)
   unread_lines = entries.map(entry => unread.find(entry, varieties))
   Notebook { entries, unread_lines, strays, varieties }
 }

@@ -1,7 +1,6 @@
 // Turns what the grower recorded into a pedigree, with one origin for each entry. After those come
 // the plants that are imagined for received seed.
 import unicode
-import ./ancestry { Source, as_seen, variety_key, variety_name }
 import ./entries { Entry, Record, Subject, Topic }
 import ./markdown/asides { has_comment_mark }
 import ./notebook { Notebook }
@@ -9,6 +8,7 @@ import ./pedigree { Origin, Pedigree }
 import ./problem { Problem }
 import ./received
 import ./unread { UnreadLine, father_advice, likeliest_father_line }
+import ./varieties { Name, Source, Varieties, means_unknown }
 
 // What the grower wrote about a seed's father.
 type Father = unstated | unknown | itself | named(Size)
@@ -88,10 +88,11 @@ spec fn is_recorded_in(origin: Origin, position: Int, entries: [Entry]) -> Bool 
 }
 
 spec fn is_source_of(source: Source, written: Str) -> Bool {
-  is_unknown = as_seen(written) == "?" or as_seen(written).equals_no_case_ascii("unknown")
+  is_unknown =
+    Name(written).as_seen() == "?" or Name(written).as_seen().equals_no_case_ascii("unknown")
   match source {
     :unknown => is_unknown
-    :variety(name) => not is_unknown and variety_key(name) == variety_key(variety_name(written))
+    :variety(name) => not is_unknown and name.key() == Name(written).key()
   }
 }
 
@@ -209,13 +210,13 @@ pub fn trace_family(book: Notebook) -> Pedigree {
     every one in result.origins {
       every other in result.origins {
         if one is :founder(:variety(a)) and other is :founder(:variety(b)) {
-          (a == b) == (variety_key(a) == variety_key(b))
+          (a == b) == (a.key() == b.key())
         }
       }
     }
   }
 
-  index = Index(book.entries)
+  index = Index(book.entries, book.varieties)
   var origins = List<Origin>()
   for position in 0..book.entries.size {
     invariant origins.size == position
@@ -251,14 +252,13 @@ fn cycle_problem(entries: [Entry], cycle: [Size]) -> Problem {
   first.problem("{first.name} is listed as its own ancestor: {chain}, a child of {first.name}")
 }
 
-fn means_unknown(word: Str) -> Bool { word == "?" or word.equals_no_case_ascii("unknown") }
 fn means_itself(word: Str) -> Bool { word.equals_no_case_ascii("self") }
 
 // Looks up entries and varieties by name.
 type Index {
   entries: [Entry],
   positions: Map<(Subject, Text), Size>,
-  first_spellings: Map<Text, Text>,
+  varieties: read Varieties,
   first_imagined: List<Size>,  // where each entry's imagined plants start in the pedigree
 }
   claim every key, position in @positions {
@@ -266,15 +266,14 @@ type Index {
       and key.0 == @entries[position].subject
       and key.1 == unicode.name_key(@entries[position].name)
   }
-  claim every key, spelling in @first_spellings { variety_key(spelling) == key }
   claim every position, first in @first_imagined { first == first_imagined_for(position, @entries) }
 
-fn Index.new(entries: [Entry]) -> Index {
+fn Index.new(entries: [Entry], varieties: Varieties) -> Index {
   claim if succeeds {
     identical(result.entries, entries) and have_distinct_names(entries)
   }
 
-  var positions = Map<(Subject, Text), Size>(), first_spellings = Map<Text, Text>()
+  var positions = Map<(Subject, Text), Size>()
   var first_imagined = List<Size>(), family_size: Size = entries.size
   for position, entry in entries {
     // The family so far is all the entries, and the imagined plants of those above this one.
@@ -295,21 +294,16 @@ fn Index.new(entries: [Entry]) -> Index {
     }
 
     positions[key] = position
-    for written in entry.varieties() {
-      name = variety_name(written)
-      _ = first_spellings.get_or_insert(variety_key(name), name)
-    }
-
     first_imagined.push(family_size)
     if entry.hybrid is some(hybrid) { family_size += hybrid.plants.size }
   }
 
-  Index { entries, positions, first_spellings, first_imagined }
+  Index { entries, positions, varieties, first_imagined }
 }
 
 spec fn Index.has_first_spelling(self, origin: Origin) -> Bool {
   :founder(:variety(name)) = origin else return true
-  @first_spellings.get(variety_key(name)) == name
+  @varieties.is_first_spelling(name)
 }
 
 fn Index.add_imagined(self, edit origins: List<Origin>) {
@@ -339,7 +333,7 @@ fn Index.imagined_origin(self, plant: received.Plant, first: Size) -> Origin {
   claim is_imagined_as(result, plant, first) and @has_first_spelling(result)
 
   match plant {
-    :founder(name) => :founder(@source(name))
+    :founder(name) => :founder(@varieties.source(Name(name)))
     :crossed(mother, father) => :crossed(first + mother, first + father)
   }
 }
@@ -388,11 +382,12 @@ fn Index.recorded_origin(self, position: Size, unread_lines: [List<UnreadLine>])
   entry = @entries[position]
   if entry.stated(:variety) is some(variety) {
     refuse_other_records(entry, variety)
-    if has_comment_mark(variety_name(variety.field.value)) {
+    name = Name(variety.field.value)
+    if has_comment_mark(name.text) {
       fail variety.problem(`a variety's name can't have "<!--" or "-->" in it`)
     }
 
-    return :founder(@source(variety.field.value))
+    return :founder(@varieties.source(name))
   }
 
   mother = entry.stated(:mother) else fail entry.problem(
@@ -434,11 +429,6 @@ fn refuse_other_records(entry: Entry, deciding: Record) {
       )
     }
   }
-}
-
-fn Index.source(self, variety: Str) -> Source {
-  if means_unknown(as_seen(variety)) { return :unknown }
-  :variety(@first_spellings[variety_key(variety_name(variety))])
 }
 
 fn Index.father(self, entry: Entry) -> Father {

@@ -1,5 +1,6 @@
 import ./expected { add_father, refusal }
 import ./notebook
+import ./varieties { Name }
 
 const founders = "# Plant: Güera\nVariety: Jalapeño\n# Plant: Fuego\nVariety: Habanero\n"
 
@@ -29,7 +30,7 @@ test "what the grower says of the father is believed" {
 test "names match in any case, and varieties without their accents too" {
   expect origin_of("Mother: GU\u{308}ERA") == :unknown_father(0)
   expect origin_of("Variety: {each("jalapeno", "JALAPEN\u{303}O")}")
-    == :founder(:variety("Jalapeño"))
+    == :founder(:variety(Name("Jalapeño")))
   expect origin_of("Variety: Unknown") == :founder(:unknown)
 }
 
@@ -105,7 +106,8 @@ test "a plant with a picture in its heading can be a parent" {
 }
 
 test "a comment isn't part of a variety's name" {
-  expect origin_of("Variety: Habanero <!-- from the market -->") == :founder(:variety("Habanero"))
+  expect origin_of("Variety: Habanero <!-- from the market -->")
+    == :founder(:variety(Name("Habanero")))
   expect refusal(rosa("Variety: Habanero <!-- {each("or not", "pale --> orange")}"))
     == `6: a variety's name can't have "<!--" or "-->" in it`
 }
@@ -140,7 +142,7 @@ test "a variety is shown as first spelled, however its words are spaced" (
   gap = first.text + others.map(other => other.text).join("")
   respelled = each("Chile de árbol", "CHILE DE ARBOL").replace(" ", gap)
   document = "# Plant: A\nVariety: Chile de árbol\n# Plant: B\nVariety: {respelled}"
-  expect origins_in(document)[1] == :founder(:variety("Chile de árbol"))
+  expect origins_in(document)[1] == :founder(:variety(Name("Chile de árbol")))
 }
 
 test "a variety can't end a comment, since its name is copied to other lines" {

@@ -1,6 +1,7 @@
 // Who descends from whom. Plants and packets are known by their positions in one list.
 import graph
-import ./ancestry { Ancestry, Source }
+import ./ancestry { Ancestry }
+import ./varieties { Source }
 
 pub type Origin =
   | founder(Source)

@@ -1,10 +1,12 @@
+import ./varieties { Name }
+
 test "shares pass down, in whatever order the plants are listed" {
   shares = Pedigree([
     :unknown_father(1),
     :selfed(2),
     :crossed(3, 4),
-    :founder(:variety("Poblano")),
-    :founder(:variety("Habanero")),
+    :founder(:variety(Name("Poblano"))),
+    :founder(:variety(Name("Habanero"))),
   ]).ancestries()
 
   expect shares[1].text() == "1/2 Habanero, 1/2 Poblano"

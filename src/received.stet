@@ -1,8 +1,8 @@
 // Reads the record of hybrid seed that was bought or swapped, such as "F3 of Poblano x Habanero".
-import ./ancestry { variety_name }
 import ./markdown/asides { has_comment_mark }
 import ./markdown/fields { words_and_signs }
 import ./markdown/lines { Span }
+import ./varieties { Name }
 
 const max_generation = 99
 const max_nesting = 20
@@ -27,13 +27,13 @@ pub type Generation = Int where 1 <= it <= max_generation
 pub data Code { times_back: Int? = none, generation: Generation }
 
 // An imagined plant. Its parents are earlier plants of the same record.
-pub type Plant = founder(name: Str) | crossed(mother: Size, father: Size)
+pub type Plant = founder(written: Str) | crossed(mother: Size, father: Size)
 
 // The founders are in the order that they were mentioned. The parents are those of the last cross.
 pub data Hybrid { code: Code, plants: List<Plant>, mother: Size, father: Size }
 
-pub fn Hybrid.varieties(self) -> List<Str> {
-  @plants.filter_map(plant => if plant is :founder(name) { name } else { none })
+pub fn Hybrid.varieties(self) -> List<Name> {
+  @plants.filter_map(plant => if plant is :founder(written) { Name(written) } else { none })
 }
 
 // Fails with a Mistake.
@@ -130,7 +130,7 @@ fn Reader.founder(edit self) -> Size {
   }
 
   last = @words[@at - 1]
-  name = @text[start..last.start + last.text.size]
-  if has_comment_mark(variety_name(name)) { fail Mistake.comment_mark }
-  @add(:founder(name))
+  written = @text[start..last.start + last.text.size]
+  if has_comment_mark(Name(written).text) { fail Mistake.comment_mark }
+  @add(:founder(written))
 }

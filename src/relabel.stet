@@ -11,7 +11,8 @@ import ./markdown/lines { Line, Span }
 import ./notebook
 import ./own_lines { Earlier, Reminder, caption }
 import ./problem { Problem }
-import ./remarks { Varieties }
+import ./remarks { differ_only_in_marks, has_only_shares }
+import ./varieties { Varieties }
 
 // An entry's label and shares, before and after. A new entry has nothing before.
 pub data Change { subject: Subject, name: Text, before: Text?, after: Text }
@@ -123,7 +124,7 @@ spec fn keeps_notes(change: Edit, document: Str, varieties: Varieties) -> Bool {
   change.start == change.end or any removed: Text {
     appears_at(document, removed, change.start)
       and change.end == change.start + removed.size
-      and (removed == change.text or label.is_label(removed) or varieties.has_only_shares(removed))
+      and (removed == change.text or label.is_label(removed) or has_only_shares(removed, varieties))
   }
 }
 
@@ -220,7 +221,7 @@ fn is_worth_rewriting(before: Str, after: Str) -> Bool {
 fn has_only_new_marks(entry: Entry, own: Caption, varieties: Varieties) -> Bool {
   find_label(entry.heading)?.text == own.label
     and entry.stated(:ancestry) is some(record)
-    and varieties.differ_only_in_marks(record.field.value, own.shares)
+    and differ_only_in_marks(record.field.value, own.shares, varieties)
 }
 
 fn written_caption(entry: Entry) -> Text? {
@@ -283,7 +284,7 @@ fn shares_edit(
   record = entry.record(:ancestry) else return new_record(entry, :ancestry, shares, newline)
   field = record.field
   if field.value.is_empty() { return Edit.insertion(field.after_key, " {shares}") }
-  if field.value == shares or varieties.has_only_shares(field.value) {
+  if field.value == shares or has_only_shares(field.value, varieties) {
     return Edit {
       start: field.value_start,
       end: field.value_start + field.value.size,

@@ -3,39 +3,36 @@
 import big { Nat }
 import system
 import unicode
-import ./ancestry { as_seen, variety_key }
 import ./entries { Entry }
+import ./varieties { Name, Varieties }
 
-// The keys of the names that an earlier run may have written, and the most commas in any of them.
-pub type Varieties { names: Set<Text>, most_commas: Int }
+// The varieties that the records name, and those that they named at the last run.
+pub fn known_varieties(entries: [Entry]) -> Varieties {
+  var varieties = Varieties(entries.flat_map(entry => entry.varieties()))
+  former = former_names(entries, varieties)
+  for name in former { varieties.add(name) }
 
-pub fn Varieties.new(entries: [Entry]) -> Varieties {
-  var names = Set.of(entries.flat_map(entry => entry.varieties()).map(name => variety_key(name)))
-  names.add("unknown")
-  most_commas = names.map(name => name.count(", ")).max() else 0
-  var varieties = Varieties { names, most_commas }
-  varieties.names.add_all(varieties.former_names(entries))
   varieties
 }
 
 // A name that was just corrected is still on the line of its founder or its received seed, and on a
 // descendant's.
-fn Varieties.former_names(self, entries: [Entry]) -> Set<Text> {
+fn former_names(entries: [Entry], varieties: Varieties) -> List<Name> {
   var mentions = Map<Text, Int>()
   for entry in entries {
     line = entry.stated(:ancestry)?.field.value else continue
     if entry.hybrid is none and not line.starts_with("all ") { continue }
-    for name in @names_in(line) else [] {
+    for name in names_in(line, varieties) else [] {
       if not is_one_word(name) { mentions[name] = 0 }
     }
   }
 
-  mentions.retain((name, _) => is_plain(name) and not begins_with_any(name, @names))
-  if mentions.is_empty() { return Set() }
+  mentions.retain((name, _) => is_plain(name) and not varieties.has_start_of(Name(name)))
+  if mentions.is_empty() { return [] }
 
   for entry in entries {
     line = entry.stated(:ancestry)?.field.value else continue
-    var names = @names_in(line) else continue
+    var names = names_in(line, varieties) else continue
     names.sort()
     names.dedup()  // A name that's twice on one line isn't yet on another.
     for name in names {
@@ -44,7 +41,7 @@ fn Varieties.former_names(self, entries: [Entry]) -> Set<Text> {
   }
 
   mentions.retain((_, count) => count > 1)
-  Set.of(mentions.map((name, _) => variety_key(name)))
+  mentions.map((name, _) => Name(name))
 }
 
 fn is_plain(name: Str) -> Bool {
@@ -57,45 +54,40 @@ fn is_in_word(char: Char) -> Bool {
   not char.is_space() and not unicode.is_punctuation_or_symbol(char)
 }
 
-fn begins_with_any(name: Str, keys: Set<Text>) -> Bool {
-  key = variety_key(name)
-  keys.has(key) or keys.any(known => key.starts_with(known))
-}
-
 // Whether a line has only shares, so that replacing it loses nothing of the grower's.
-pub fn Varieties.has_only_shares(self, line: Str) -> Bool {
-  names = @names_in(line) else return false
-  names.all(name => is_one_word(name) or @names.has(variety_key(name)))
+pub fn has_only_shares(line: Str, varieties: Varieties) -> Bool {
+  names = names_in(line, varieties) else return false
+  names.all(name => is_one_word(name) or varieties.has(Name(name)))
 }
 
 // Whether a line has only shares, whose varieties may have left the notebook since.
-pub fn Varieties.has_only_past_shares(self, line: Str) -> Bool {
-  names = @names_in(line) else return false
-  names.all(name => is_plain(name) or @names.has(variety_key(name)))
+pub fn has_only_past_shares(line: Str, varieties: Varieties) -> Bool {
+  names = names_in(line, varieties) else return false
+  names.all(name => is_plain(name) or varieties.has(Name(name)))
 }
 
 // Whether two lines give the same shares, and differ by stars, underscores or unseen characters in
 // their names. Those may have put tied shares in another order.
-pub fn Varieties.differ_only_in_marks(self, one: Str, other: Str) -> Bool {
-  (as_seen(one) != one or as_seen(other) != other)
-    and @sorted_shares(one) is some(shares)
-    and @sorted_shares(other) == shares
+pub fn differ_only_in_marks(one: Str, other: Str, varieties: Varieties) -> Bool {
+  (Name(one).as_seen() != one or Name(other).as_seen() != other)
+    and sorted_shares(one, varieties) is some(shares)
+    and sorted_shares(other, varieties) == shares
 }
 
-fn Varieties.sorted_shares(self, line: Str) -> List<Text>? {
-  shares = try @shares_in(line)
-  shares.map(share => "{share.amount} {variety_key(share.name)}").sorted()
+fn sorted_shares(line: Str, varieties: Varieties) -> List<Text>? {
+  shares = try shares_in(line, varieties)
+  shares.map(share => "{share.amount} {Name(share.name).key()}").sorted()
 }
 
-fn Varieties.names_in(self, line: Str) -> List<Str>? {
-  shares = try @shares_in(line)
+fn names_in(line: Str, varieties: Varieties) -> List<Str>? {
+  shares = try shares_in(line, varieties)
   shares.map(share => share.name)
 }
 
 data WrittenShare { amount: Str, name: Str }
 
 // Returns each fraction and the text after it, if they sum to one. The last runs to the line's end.
-fn Varieties.shares_in(self, line: Str) -> List<WrittenShare>? {
+fn shares_in(line: Str, varieties: Varieties) -> List<WrittenShare>? {
   if line.strip_prefix("all ") is some(name) { return [WrittenShare { amount: "all", name }] }
 
   // The sum so far is count / 2^halvings.
@@ -110,20 +102,20 @@ fn Varieties.shares_in(self, line: Str) -> List<WrittenShare>? {
       return shares + [WrittenShare { amount, name: after }]
     }
 
-    end = try @comma_after_name(after)
+    end = try comma_after_name(after, varieties)
     shares.push(WrittenShare { amount, name: after[..end] })
     rest = after[end + ", ".size..]
   }
 }
 
 // Finds the first comma that isn't part of a variety's name.
-fn Varieties.comma_after_name(self, text: Str) -> Int? {
+fn comma_after_name(text: Str, varieties: Varieties) -> Int? {
   var comma: Int = try text.find_bytes(", ")
   var end = comma
-  for _ in 0..@most_commas {
+  for _ in 0..varieties.most_commas {
     distance = text[comma + 1..].find_bytes(", ") else break
     comma += 1 + distance
-    if @names.has(variety_key(text[..comma])) { end = comma }
+    if varieties.has(Name(text[..comma])) { end = comma }
   }
 
   end

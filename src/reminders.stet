@@ -8,7 +8,8 @@ import ./markdown/lines { Line }
 import ./notebook { would_end_elsewhere }
 import ./own_lines { Earlier, Reminder }
 import ./relabel { Outcome }
-import ./remarks { Varieties }
+import ./remarks { has_only_past_shares }
+import ./varieties { Varieties }
 
 // The notebook without some reminders, and the names of the packets that had them.
 data Ticked { document: Text, packets: List<Text>, edits: ProofOnly<List<Edit>> }
@@ -186,7 +187,7 @@ fn has_own_words(packet: Entry, reminder: Record, varieties: Varieties) -> Bool 
   if not words.before.is_empty() or not words.after.is_empty() { return true }
 
   shares = own_lines.shares_in(words.quoted) else return false
-  not varieties.has_only_past_shares(shares) and not has_earlier_ancestry(packet, shares)
+  not has_only_past_shares(shares, varieties) and not has_earlier_ancestry(packet, shares)
 }
 
 fn has_earlier_ancestry(packet: Entry, shares: Str) -> Bool {

@@ -8,7 +8,8 @@ import ./markdown/headings { heading_title }
 import ./markdown/lines { Line }
 import ./own_lines { Reminder }
 import ./problem { Problem }
-import ./remarks { Varieties }
+import ./remarks { has_only_shares }
+import ./varieties { Varieties }
 
 // A line may be both a near miss and suspect, as "1. Father: Verde" is.
 pub data UnreadLine {
@@ -76,7 +77,7 @@ fn mentions_father(line: Line) -> Bool { line.text.lower_ascii().contains("fathe
 fn may_hold_note(on_line: read Record?, varieties: Varieties) -> Bool {
   record = on_line else return true
   record.topic is :reminder
-    or (record.topic is :ancestry and not varieties.has_only_shares(record.field.value))
+    or (record.topic is :ancestry and not has_only_shares(record.field.value, varieties))
 }
 
 // The rule is simple, and the grower settles a false alarm with a "Father" record.
