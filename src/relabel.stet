@@ -102,8 +102,7 @@ pub fn run(document: Str) -> Outcome {
       if entry.record(:reminder) is not none {
         rewrites.push(Rewrite { packet: entry.name, caption: after })
       } else if before is some(outdated)
-          and is_worth_rewriting(outdated, after)
-          and not has_only_new_marks(entry, fresh[position], varieties) {
+          and is_worth_rewriting(entry, outdated, fresh[position], varieties) {
         rewrites.push(Rewrite { packet: entry.name, caption: after })
         edits.push(reminder_edit(entry, outdated, newline))
       }
@@ -212,12 +211,15 @@ spec fn writes_reminder(change: Edit, packet: Entry, outdated: Str) -> Bool {
     )
 }
 
-// A change to a variety's capitals or accents isn't worth a new packet.
-fn is_worth_rewriting(before: Str, after: Str) -> Bool {
-  text_search.fold(before) != text_search.fold(after)
+// A change to a variety's capitals, accents or marks isn't worth a new packet.
+fn is_worth_rewriting(packet: Entry, said: Str, own: Caption, varieties: Varieties) -> Bool {
+  now = caption([own.label, own.shares])
+  said != now
+    and text_search.fold(said) != text_search.fold(now)
+    and not has_only_new_marks(packet, own, varieties)
 }
 
-// Nor is a change to its stars, underscores or unseen characters.
+// Whether the label is the same, and the shares differ by stars, underscores or unseen characters.
 fn has_only_new_marks(entry: Entry, own: Caption, varieties: Varieties) -> Bool {
   find_label(entry.heading)?.text == own.label
     and entry.stated(:ancestry) is some(record)
