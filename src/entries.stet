@@ -80,6 +80,10 @@ pub fn Entry.stated(self, topic: Topic) -> Record? {
   if record.field.value.is_empty() { none } else { record }
 }
 
+pub spec fn says(entry: Entry, topic: Topic, word: Str) -> Bool {
+  entry.stated(topic) is some(record) and record.field.value.equals_no_case_ascii(word)
+}
+
 // The varieties that an entry's own records name, in order.
 pub fn Entry.varieties(self) -> List<Name> {
   if @hybrid is some(hybrid) { return hybrid.varieties() }

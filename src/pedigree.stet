@@ -1,7 +1,7 @@
 // Who descends from whom. Plants and packets are known by their positions in one list.
 import graph
 import ./ancestry { Ancestry }
-import ./varieties { Source }
+import ./varieties { Source, Varieties }
 
 pub type Origin =
   | founder(Source)
@@ -16,6 +16,11 @@ pub fn Origin.has_parent(self, plant: Int) -> Bool {
     :selfed(mother) | :unknown_father(mother) => plant == mother
     :crossed(mother, father) | :received(mother, father, _) => plant == mother or plant == father
   }
+}
+
+pub spec fn Origin.has_first_spelling(self, varieties: Varieties) -> Bool {
+  :founder(:variety(name)) = self else return true
+  varieties.is_first_spelling(name)
 }
 
 // A family in which no plant is its own ancestor.

@@ -73,6 +73,15 @@ pub fn Source.sort_key(self) -> Text {
   }
 }
 
+pub spec fn is_source_of(source: Source, written: Str) -> Bool {
+  is_unknown =
+    Name(written).as_seen() == "?" or Name(written).as_seen().equals_no_case_ascii("unknown")
+  match source {
+    :unknown => is_unknown
+    :variety(name) => not is_unknown and name.key() == Name(written).key()
+  }
+}
+
 // These words stand for an unknown parent too.
 pub fn means_unknown(word: Str) -> Bool { word == "?" or word.equals_no_case_ascii("unknown") }
 
