@@ -4,6 +4,11 @@ import ./unread { UnreadLine, father_advice, likeliest_father_line }
 
 // A received cross, a packet or a variety settles an origin, so any other record would be ignored.
 pub fn refuse_conflicts(entry: Entry) {
+  // Only a plant is sown, and then it wasn't received and has no protected flower of its own.
+  claim if succeeds and entry.stated(:sown_from) is not none {
+    entry.subject is :plant and entry.stated(:received) is none and entry.stated(:protected) is none
+  }
+
   deciding =
     entry.stated(:received) else entry.stated(:sown_from) else entry.stated(:variety) else return
   if deciding.topic is :sown_from and entry.subject is :packet {

@@ -127,6 +127,14 @@ spec fn keeps_notes(change: Edit, document: Str, varieties: Varieties) -> Bool {
   }
 }
 
+spec fn takes_only_label(change: Edit, document: Str) -> Bool {
+  change.start == change.end or any removed: Text {
+    appears_at(document, removed, change.start)
+      and change.end == change.start + removed.size
+      and (removed == change.text or label.is_label(removed))
+  }
+}
+
 // The edit writes back both the notes under the entry's shares, and then what was on that line.
 spec fn moves_remark(change: Edit, entry: Entry, document: [u8]) -> Bool {
   record = entry.record(:ancestry) else return false
@@ -259,9 +267,7 @@ fn refuse_unclear_label(entry: Entry) {
 fn label_edit(heading: Line, generation: Str) -> Edit {
   claim writes_label(result, heading, generation)
   claim every document: Text {
-    every varieties: Varieties {
-      if heading.is_in(document) { keeps_notes(result, document, varieties) }
-    }
+    if heading.is_in(document) { takes_only_label(result, document) }
   }
 
   if find_label(heading) is some(found) {

@@ -128,14 +128,20 @@ spec fn is_ticked_off(packet: Entry, reported: [Text], edits: [Edit], document: 
 // words. Otherwise it keeps all that follows its key.
 spec fn ticks_off(change: Edit, packet: Entry, document: Str) -> Bool {
   reminder = packet.record(:reminder) else return false
-  (line, value) = (reminder.line, reminder.field.value)
-  if is_deleted_by(line, change, document) {
-    return packet.end_of_notes(reminder) == line.start + line.text.size
-      and not line.text.contains("<!--")
-      and (value.size == 0
-        or (value.starts_with(`it said "`) and value.ends_with(`". Delete this line when done.`)))
-  }
+  line = reminder.line
+  if not is_deleted_by(line, change, document) { return keeps_all_after_key(change, line) }
+  packet.end_of_notes(reminder) == line.start + line.text.size
+    and has_nothing_around_words(reminder)
+}
 
+spec fn has_nothing_around_words(reminder: Record) -> Bool {
+  value = reminder.field.value
+  not reminder.line.text.contains("<!--")
+    and (value.size == 0
+      or (value.starts_with(`it said "`) and value.ends_with(`". Delete this line when done.`)))
+}
+
+spec fn keeps_all_after_key(change: Edit, line: Line) -> Bool {
   key_at = line.text.bytes.find_where(byte => byte.is_letter()) else return false
   after_key = key_at + "Rewrite packet".size
   change.start == line.start
@@ -180,6 +186,8 @@ fn is_holding_notes(packet: Entry, reminder: Record) -> Bool {
 
 // Whether the line may have something that the grower wrote, and that's nowhere else.
 fn has_own_words(packet: Entry, reminder: Record, varieties: Varieties) -> Bool {
+  claim result or has_nothing_around_words(reminder)
+
   if has_comment_mark(reminder.line.text) { return true }
   if reminder.field.value.is_empty() { return false }
 
@@ -200,6 +208,8 @@ fn has_earlier_ancestry(packet: Entry, shares: Str) -> Bool {
 
 // Turns a reminder into a plain note. Above a divider it needs a bullet, or it would be a heading.
 fn rekeying(packet: Entry, reminder: Record) -> Edit {
+  claim keeps_all_after_key(result, reminder.line)
+
   line = reminder.line
   note = Earlier.reminder.rekey(line.text)
   is_heading = would_end_elsewhere(packet, reminder, [Line { ..line, text: note }])
