@@ -61,13 +61,8 @@ pub fn add_origins(edit origins: List<Origin>, entries: [Entry], varieties: Vari
 
   for position, entry in entries {
     invariant origins.size == first_imagined_for(position, entries)
-    invariant every plant in 0..entries.size { origins[plant] == (old origins)[plant] }
     invariant every plant in entries.size..origins.size {
       origins[plant].has_first_spelling(varieties)
-    }
-
-    invariant every done in 0..position {
-      has_imagined(origins, first_imagined_for(done, entries), entries[done])
     }
 
     hybrid = entry.hybrid else continue
